@@ -1,0 +1,36 @@
+// Says where in a record a violation is, in a way that survives the reordering of keyed lists.
+
+import json { Json }
+
+const plain_name_bytes = ascii_set_where(c => c is 'a'..='z' | 'A'..='Z' | '0'..='9' | '_')
+
+// A path from the top of a record, which prints as $.lines["A-1"].notes[#0]. Each step has just one
+// spelling and shows where it ends, so two paths have the same text only if they're the same path.
+pub type Location { path: Text }
+
+pub Location is Equal, Ordered
+
+pub Location is Shown {
+  fn text(self) -> Text { @path }
+}
+
+// The record as a whole.
+pub fn Location.root() -> Location { Location { path: "$" } }
+
+// Steps into a field of an object.
+pub fn Location.member(self, name: Str) -> Location {
+  is_plain = not name.is_empty() and name.bytes.all(byte => plain_name_bytes.has(byte))
+  Location { path: if is_plain { "{@path}.{name}" } else { "{@path}.{json.quote(name)}" } }
+}
+
+// Steps into the list item that has this key, wherever in the list it is. The key is usually a text
+// or a number. For a key of several parts, pass a tuple or a list.
+pub fn Location.item<K: Json>(self, key: K) -> Location {
+  spelling = json.normalize(json.encode(key)) catch _ { panic("a key is JSON of less than 1 GiB") }
+  Location {
+    path: if spelling.starts_with("[") { @path + spelling } else { "{@path}[{spelling}]" },
+  }
+}
+
+// Steps into a list whose items have no key. An item that moves gets a different location.
+pub fn Location.position(self, index: Size) -> Location { Location { path: "{@path}[#{index}]" } }

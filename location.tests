@@ -1,0 +1,51 @@
+test "a location prints as a path" {
+  line = Location.root().member("lines").item("A-1")
+  expect "{Location.root()}" == "$"
+  expect "{line.member("notes").position(0)}" == `$.lines["A-1"].notes[#0]`
+  expect "{Location.root().member("first name").member("")}" == `$."first name".""`
+  expect "{Location.root().item(7).item(("eu", 2))}" == `$[7]["eu",2]`
+}
+
+test "a key is compared by its value and its type" {
+  root = Location.root()
+  expect root.item(1.0) == root.item(1)
+  expect root.item("1") != root.item(1)
+  expect root.item(1) != root.position(1)
+  expect root.item(("a", "b")) != root.item(`a","b`)
+}
+
+type Step = member(Text) | text_key(Text) | number_key(Int) | position(Size)
+
+fn follow(steps: [Step]) -> Location {
+  var location = Location.root()
+  for step in steps {
+    location = match step {
+      :member(name) => location.member(name)
+      :text_key(key) => location.item(key)
+      :number_key(key) => location.item(key)
+      :position(index) => location.position(index)
+    }
+  }
+
+  location
+}
+
+test "different paths are different locations" (a: List<Step>, b: List<Step>) {
+  expect (follow(a) == follow(b)) == (a == b)
+}
+
+test "a name or a key can't pose as several steps" {
+  var steps: List<Step> = [:number_key(0), :position(0)]
+  for text in ["", "a", "0", "#0", "a.a", `"a"`, `a"."a`, `a["a"]`, `a"]["a`, "a[0]", "a\\"] {
+    steps.push(:member(text))
+    steps.push(:text_key(text))
+  }
+
+  var seen = Set<Location>()
+  for first in steps {
+    seen.add(follow([first]))
+    for second in steps { seen.add(follow([first, second])) }
+  }
+
+  expect seen.size == steps.size + steps.size * steps.size
+}
