@@ -3,5 +3,75 @@
 pub module
 
 import ./location
+import ./pairing
+import ./term
 
+pub type Excess = pairing.Excess
 pub type Location = location.Location
+pub type Term = term.Term
+
+// One occurrence of a broken rule. If a rule has no degrees, give it the same excess every time.
+pub data Violation { rule: Text, location: Location, excess: Excess }
+
+// Permits one occurrence of a violation, with this excess or less.
+pub data Allowance { rule: Text, location: Location, excess: Excess, term: Term }
+
+// The violations that one record is allowed to keep. Store it with that record.
+pub type Baseline { grants: Map<Site, Grant> }
+
+pub Baseline is Equal
+
+// An allowance only applies at its own site.
+data Site { rule: Text, location: Location }
+
+Site is Ordered
+
+// The allowances at one site, with the worst first. They share a term, since nothing could say
+// which of the site's occurrences had which last day.
+data Grant { excesses: List<Excess>, term: Term }
+
+fn Violation.site(self) -> Site { Site { rule: @rule, location: @location } }
+
+fn Site.allowance(self, excess: Excess, term: Term) -> Allowance {
+  Allowance { rule: @rule, location: @location, excess, term }
+}
+
+fn worst_first(violations: [Violation]) -> List<Excess> {
+  violations.map(violation => violation.excess).sorted_by(excess => -excess)
+}
+
+// Tolerates nothing, which is right for a record that's being created.
+pub fn Baseline.new() -> Baseline { Baseline { grants: Map() } }
+
+// Grants an allowance for each violation. Call it with what a stored record breaks when a rule is
+// tightened, and never with the results of an edit, since this is how a baseline grows.
+//
+// These replace any allowances for the same rule and location, so a second call adds nothing. They
+// keep the earlier allowances' term if it's shorter, so a second call can't put off a deadline.
+pub fn Baseline.tolerate(edit self, violations: [Violation], wanted: Term) {
+  for site, group in violations.group_by(violation => violation.site()) {
+    earlier = @grants.get(site)?.term else :forever
+    @grants[site] = Grant { excesses: worst_first(group), term: term.shorter(earlier, wanted) }
+  }
+}
+
+// Gives all of a rule's allowances a new term, which may be longer, even if they've expired.
+pub fn Baseline.reschedule(edit self, rule: Str, wanted: Term) {
+  for site, edit grant in @grants {
+    if site.rule == rule { grant.term = wanted }
+  }
+}
+
+// The number of allowances.
+pub fn Baseline.count(self) -> Int { @grants.map((_, grant) => grant.excesses.size).sum() }
+
+// Lists the allowances by rule, then by location, and then with the worst first.
+pub fn Baseline.allowances(self) -> List<Allowance> {
+  var allowances = List<Allowance>()
+  for site in @grants.keys().sorted() {
+    grant = @grants[site]
+    for excess in grant.excesses { allowances.push(site.allowance(excess, grant.term)) }
+  }
+
+  allowances
+}
