@@ -40,3 +40,9 @@ pub fn pair(found: [Excess], allowed: [Excess]) -> Pairing {
 
   Pairing { partners, unused: copy free[outgrown..] }
 }
+
+// Returns the allowances that are left when none may be worse, or more numerous, than what was
+// found. All three lists have the worst first.
+pub fn still_needed(found: [Excess], allowed: [Excess]) -> List<Excess> {
+  List.filled_by(min(found.size, allowed.size), rank => min(found[rank], allowed[rank]))
+}

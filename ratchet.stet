@@ -75,3 +75,17 @@ pub fn Baseline.allowances(self) -> List<Allowance> {
 
   allowances
 }
+
+// Returns the baseline without the allowances that these violations no longer need, and with the
+// others cut down to the excess that remains. `review` does this for an edit that it accepts, so
+// only call it for a record that has changed whatever the verdict, as an audit finds.
+pub fn Baseline.tightened(self, violations: [Violation]) -> Baseline {
+  var grants = Map<Site, Grant>()
+  for site, group in violations.group_by(violation => violation.site()) {
+    grant = @grants.get(site) else continue
+    excesses = pairing.still_needed(worst_first(group), grant.excesses)
+    grants[site] = Grant { excesses, term: grant.term }
+  }
+
+  Baseline { grants }
+}

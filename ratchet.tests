@@ -43,3 +43,19 @@ test "rescheduling moves one rule's deadline" {
   baseline.reschedule("long", june)
   expect baseline.allowances().map(each => each.term) == [march, june]
 }
+
+test "tightening drops what's fixed and lowers what's improved, and grants nothing" {
+  march = Term.through(day("2027-03-31"))
+  baseline = tolerating(["a", "b", "c", "d"].map(field => broken("long", field, 5)), march)
+  tighter = baseline.tightened([
+    broken("long", "b", 3),
+    broken("long", "c", 5),
+    broken("long", "c", 5),
+    broken("long", "d", 9),
+    broken("long", "e", 1),
+  ])
+
+  expect summary(tighter.allowances()) == "long $.b 3, long $.c 5, long $.d 5"
+  expect tighter.allowances().all(each => each.term == march)
+  expect baseline.tightened([]) == Baseline.new()
+}
