@@ -2,6 +2,7 @@
 
 pub module
 
+import time { Date }
 import ./location
 import ./pairing
 import ./term
@@ -20,6 +21,30 @@ pub data Allowance { rule: Text, location: Location, excess: Excess, term: Term 
 pub type Baseline { grants: Map<Site, Grant> }
 
 pub Baseline is Equal
+
+// What a review decided about one violation. `was` is the excess that its allowance permits.
+pub type Status =
+  | inherited
+  | improved(was: Excess)
+  | worsened(was: Excess)
+  | expired(last_day: Date)
+  | new
+
+pub data Finding { violation: Violation, status: Status }
+
+// An accepted edit comes with the baseline to store in place of the old one. After a refused edit,
+// the record is as it was, so it keeps its old baseline.
+pub type Verdict = accepted(Baseline) | refused
+
+pub data Review {
+  verdict: Verdict,
+
+  // One for each violation, in the order that they were given.
+  findings: List<Finding>,
+
+  // The allowances whose violations the edit removes, in the order of `Baseline.allowances`.
+  fixed: List<Allowance>,
+}
 
 // An allowance only applies at its own site.
 data Site { rule: Text, location: Location }
@@ -88,4 +113,67 @@ pub fn Baseline.tightened(self, violations: [Violation]) -> Baseline {
   }
 
   Baseline { grants }
+}
+
+// Judges an edit by all the violations that the record would have after it. Any that's left out
+// counts as fixed.
+pub fn Baseline.review(self, violations: [Violation], today: Date) -> Review {
+  var findings = violations.map(violation => Finding { violation, status: :new })
+  var fixed = List<Allowance>()
+  by_site =
+    List.filled_by(violations.size, index => index).group_by(index => violations[index].site())
+
+  for site, grant in @grants {
+    indexes = (by_site.get(site) else []).sorted_by(index => -violations[index].excess)
+    paired = pairing.pair(indexes.map(index => violations[index].excess), grant.excesses)
+    for rank, index in indexes {
+      findings[index].status =
+        status_of(violations[index].excess, paired.partners[rank], grant.term, today)
+    }
+
+    for excess in paired.unused { fixed.push(site.allowance(excess, grant.term)) }
+  }
+
+  fixed.sort_by(allowance => Site { rule: allowance.rule, location: allowance.location })
+  is_accepted = findings.all(finding => finding.status.is_tolerated())
+  Review {
+    verdict: if is_accepted { :accepted(@tightened(violations)) } else { :refused },
+    findings,
+    fixed,
+  }
+}
+
+fn status_of(excess: Excess, allowed: Excess?, lasting: Term, today: Date) -> Status {
+  was = allowed else return :new
+
+  // This comes first, since going back to the old excess wouldn't help any more.
+  if lasting is :through(last_day) and not lasting.covers(today) { return :expired(last_day) }
+  if excess > was { :worsened(was) } else if excess < was { :improved(was) } else { :inherited }
+}
+
+pub fn Status.is_tolerated(self) -> Bool {
+  match self {
+    :inherited | :improved(_) => true
+    :worsened(_) | :expired(_) | :new => false
+  }
+}
+
+// The findings that stand in the edit's way. There are none if it was accepted.
+pub fn Review.objections(self) -> List<Finding> {
+  @findings.filter(finding => not finding.status.is_tolerated())
+}
+
+pub Finding is Shown {
+  fn text(self) -> Text {
+    Violation { rule, location, excess } = @violation
+    outcome = match @status {
+      :inherited => "inherited"
+      :improved(was) => "improved from {was}"
+      :worsened(was) => "worsened from {was}"
+      :expired(last_day) => "expired after {last_day}"
+      :new => "new"
+    }
+
+    "{rule} at {location}, excess {excess}: {outcome}"
+  }
 }

@@ -59,3 +59,69 @@ test "tightening drops what's fixed and lowers what's improved, and grants nothi
   expect tighter.allowances().all(each => each.term == march)
   expect baseline.tightened([]) == Baseline.new()
 }
+
+fn statuses(review: Review) -> List<Status> { review.findings.map(finding => finding.status) }
+
+fn after_edit(baseline: Baseline, violations: [Violation]) -> Baseline {
+  :accepted(next) =
+    baseline.review(violations, day("2027-01-07")).verdict else panic("the edit should be accepted")
+  next
+}
+
+test "a review sorts violations into five kinds, and lists what's fixed" {
+  var baseline = tolerating(["z", "a", "b", "c", "y"].map(field => broken("long", field, 5)))
+  baseline.tolerate([broken("ascii", "d", 1)], :through(day("2027-01-06")))
+  review = baseline.review(
+    [
+      broken("long", "c", 6),
+      broken("long", "a", 5),
+      broken("ascii", "a", 1),
+      broken("long", "b", 4),
+      broken("ascii", "d", 1),
+    ],
+    day("2027-01-07"),
+  )
+
+  expect review.verdict is :refused
+  expect review.findings.map(finding => "{finding}") == [
+    "long at $.c, excess 6: worsened from 5",
+    "long at $.a, excess 5: inherited",
+    "ascii at $.a, excess 1: new",
+    "long at $.b, excess 4: improved from 5",
+    "ascii at $.d, excess 1: expired after 2027-01-06",
+  ]
+  expect review.objections() == [review.findings[0], review.findings[2], review.findings[4]]
+  expect summary(review.fixed) == "long $.y 5, long $.z 5"
+}
+
+test "a fixed violation can't return, and an improved one can't slip back" {
+  (title, body) = (broken("long", "title", 5), broken("long", "body", 5))
+  next = after_edit(tolerating([title, body]), [broken("long", "body", 2)])
+  expect summary(next.allowances()) == "long $.body 2"
+  expect statuses(next.review([title, body], day("2027-01-07"))) == [:new, :worsened(2)]
+}
+
+test "one allowance covers one occurrence" {
+  title = broken("long", "title", 5)
+  review = tolerating([title]).review([title, title], day("2027-01-07"))
+  expect review.verdict is :refused and statuses(review) == [:inherited, :new]
+  expect after_edit(tolerating([title, title]), [title]) == tolerating([title])
+}
+
+test "after its last day, a violation has to go" {
+  last_day = day("2027-01-06")
+  baseline = tolerating([broken("long", "title", 5)], :through(last_day))
+  edited = [broken("long", "title", each(4, 5, 6))]
+  expect (baseline.review(edited, last_day).verdict is :refused) == (edited[0].excess == 6)
+
+  late = baseline.review(edited, day("2027-01-07"))
+  expect late.verdict is :refused and statuses(late) == [:expired(last_day)]
+  expect after_edit(baseline, []) == Baseline.new()
+}
+
+test "the smallest and largest excesses are compared like any others" {
+  (least, most) = (broken("low", "age", 0), broken("low", "age", Int.max_value()))
+  expect statuses(Baseline.new().review([least], day("2027-01-07"))) == [:new]
+  expect statuses(tolerating([least]).review([most], day("2027-01-07"))) == [:worsened(0)]
+  expect after_edit(tolerating([least, most]), [least]) == tolerating([least])
+}
