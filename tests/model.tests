@@ -1,0 +1,117 @@
+// Runs a record's history through the package and through a slow model of SPEC.md.
+
+import ratchet { Allowance, Baseline, Location, Term, Violation }
+import time { Date }
+
+// There are few values of each, so that violations often meet.
+type Rule = long | ascii
+type Field = title | body
+type Small = Int where 0 <= it <= 3
+data Sample { rule: Rule, field: Field, excess: Small }
+type Samples = List<Sample> where it.size <= 5
+
+// `keep` is an edit that leaves some of the current violations, each changed by -1, 0 or 1.
+type Change = fix | improve | leave | worsen
+type Step = tolerate(Samples, Small?) | rewrite(Samples) | keep(List<Change>) | wait
+
+fn violations_of(samples: [Sample]) -> List<Violation> {
+  samples.map(sample => Violation {
+    rule: sample.rule.name,
+    location: Location.root().member(sample.field.name),
+    excess: sample.excess,
+  })
+}
+
+fn date(days: Int) -> Date {
+  Date.of(2027, 12, 30)?.plus_days(days) else panic("that's a date")
+}
+
+fn is_about(allowance: Allowance, violation: Violation) -> Bool {
+  allowance.rule == violation.rule and allowance.location == violation.location
+}
+
+fn allowance_for(violation: Violation, term: Term) -> Allowance {
+  Allowance { rule: violation.rule, location: violation.location, excess: violation.excess, term }
+}
+
+// Tries every way to give each violation an allowance of its own. Returns the allowances that were
+// used, cut down to size, or none if there's no way.
+fn cover(violations: [Violation], allowances: [Allowance], today: Date) -> List<Allowance>? {
+  violation = violations.first() else return []
+  for index, allowance in allowances {
+    if not is_about(allowance, violation) or violation.excess > allowance.excess { continue }
+    if allowance.term is :through(last_day) and last_day.is_before(today) { continue }
+    var others = copy allowances
+    others.remove(index)
+    if cover(violations[1..], others, today) is some(used) {
+      return used + [allowance_for(violation, allowance.term)]
+    }
+  }
+
+  none
+}
+
+fn grant(edit model: List<Allowance>, violations: [Violation], term: Term) {
+  var granted = List<Allowance>()
+  for violation in violations {
+    last_days = (
+      model.filter(each => is_about(each, violation)).map(each => each.term) + [term]
+    ).filter_map(each => if each is :through(last_day) { last_day } else { none })
+    granted.push(
+      allowance_for(violation, last_days.min().map(day => Term.through(day)) else :forever)
+    )
+  }
+
+  model.retain(allowance => not violations.any(violation => is_about(allowance, violation)))
+  model.append(granted)
+}
+
+fn changed(model: [Allowance], changes: [Change]) -> List<Violation> {
+  var violations = List<Violation>()
+  for index, allowance in model {
+    excess = match changes.get(index) else :leave {
+      :fix => continue
+      :improve => max(allowance.excess - 1, 0)
+      :leave => allowance.excess
+      :worsen => allowance.excess + 1
+    }
+
+    violations.push(Violation { rule: allowance.rule, location: allowance.location, excess })
+  }
+
+  violations
+}
+
+fn try_edit(edit baseline: Baseline, edit model: List<Allowance>, found: [Violation], today: Date) {
+  review = baseline.review(found, today)
+  expect review.findings.map(finding => finding.violation) == found
+
+  // Each allowance either went to one violation or is reported as fixed.
+  expect review.findings.count(finding => finding.status != :new) + review.fixed.size == model.size
+  expect review.fixed.all(allowance => model.has(allowance))
+
+  expected = cover(found, model, today)
+  expect (review.verdict is :refused) == (expected is none)
+  expect review.objections().is_empty() == (expected is not none)
+  if review.verdict is :accepted(next) { baseline = next }
+  if expected is some(used) { model = used }
+}
+
+test "a record's history agrees with the model" (first: Samples, steps: List<Step>) {
+  var baseline = Baseline.new(), model = List<Allowance>(), days = 0
+  for step in [Step.tolerate(first, 2)] + steps {
+    match step {
+      :tolerate(samples, last_day) => {
+        term = last_day.map(day => Term.through(date(day))) else :forever
+        baseline.tolerate(violations_of(samples), term)
+        grant(edit model, violations_of(samples), term)
+      }
+      :rewrite(samples) => try_edit(edit baseline, edit model, violations_of(samples), date(days))
+      :keep(changes) => try_edit(edit baseline, edit model, changed(model, changes), date(days))
+      :wait => days += 1
+    }
+
+    expect baseline.allowances()
+      == model.sorted_by(each => (each.rule[..], each.location, -each.excess))
+  }
+}
