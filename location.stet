@@ -10,8 +10,13 @@ pub type Location { path: Text }
 
 pub Location is Equal, Ordered
 
-pub Location is Shown {
+// The steps aren't parsed when one is read. A misspelled path matches no violation, so it's no
+// risk.
+pub Location is Shown, FromText {
   fn text(self) -> Text { @path }
+  fn read(text: Str) -> Location? {
+    if text.starts_with("$") { Location { path: text } } else { none }
+  }
 }
 
 // The record as a whole.

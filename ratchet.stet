@@ -2,6 +2,7 @@
 
 pub module
 
+import json { Json }
 import time { Date }
 import ./location
 import ./pairing
@@ -17,10 +18,32 @@ pub data Violation { rule: Text, location: Location, excess: Excess }
 // Permits one occurrence of a violation, with this excess or less.
 pub data Allowance { rule: Text, location: Location, excess: Excess, term: Term }
 
+pub Allowance is Json
+
 // The violations that one record is allowed to keep. Store it with that record.
 pub type Baseline { grants: Map<Site, Grant> }
 
 pub Baseline is Equal
+
+// It's saved as its sorted list of allowances, so equal baselines are saved as the same text.
+pub Baseline is StandIn {
+  fn stand_in(self) -> List<Allowance> { @allowances() }
+
+  // To choose one of two terms would either put off a deadline or bring one forward.
+  rejection = "must have one term for each rule and location"
+
+  fn from_stand_in(take allowances: List<Allowance>) -> Baseline? {
+    var grants = Map<Site, Grant>()
+    for site, group in allowances.group_by(allowance => allowance.site()) {
+      lasting = group[0].term
+      if group.any(allowance => allowance.term != lasting) { return none }
+      excesses = group.map(allowance => allowance.excess).sorted_by(excess => -excess)
+      grants[site] = Grant { excesses, term: lasting }
+    }
+
+    Baseline { grants }
+  }
+}
 
 // What a review decided about one violation. `was` is the excess that its allowance permits.
 pub type Status =
@@ -56,6 +79,8 @@ Site is Ordered
 data Grant { excesses: List<Excess>, term: Term }
 
 fn Violation.site(self) -> Site { Site { rule: @rule, location: @location } }
+
+fn Allowance.site(self) -> Site { Site { rule: @rule, location: @location } }
 
 fn Site.allowance(self, excess: Excess, term: Term) -> Allowance {
   Allowance { rule: @rule, location: @location, excess, term }
@@ -134,7 +159,7 @@ pub fn Baseline.review(self, violations: [Violation], today: Date) -> Review {
     for excess in paired.unused { fixed.push(site.allowance(excess, grant.term)) }
   }
 
-  fixed.sort_by(allowance => Site { rule: allowance.rule, location: allowance.location })
+  fixed.sort_by(allowance => allowance.site())
   is_accepted = findings.all(finding => finding.status.is_tolerated())
   Review {
     verdict: if is_accepted { :accepted(@tightened(violations)) } else { :refused },

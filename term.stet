@@ -3,6 +3,21 @@ import time { Date }
 // How long an allowance lasts. One that lasts through a date is still good on that date.
 pub type Term = forever | through(Date)
 
+// It's saved as "forever" or as a date, and isn't optional, so a term that's lost isn't made
+// endless.
+pub Term is Shown, FromText {
+  fn text(self) -> Text {
+    match self {
+      :forever => "forever"
+      :through(last_day) => "{last_day}"
+    }
+  }
+
+  fn read(text: Str) -> Term? {
+    if text == "forever" { Term.forever } else { Term.through(try Date.parse(text)) }
+  }
+}
+
 pub fn Term.covers(self, today: Date) -> Bool {
   match self {
     :forever => true

@@ -1,0 +1,52 @@
+import json { Json }
+import ratchet { Baseline, Location, Term, Violation }
+import ../helpers { broken, day }
+
+// Users keep this text in their databases, so it has to stay readable.
+const saved = `[{"rule":"ascii","location":"$.title","excess":1,"term":"forever"},`
+  + `{"rule":"long","location":"$.lines[\"A-1\"]","excess":7,"term":"2027-03-31"},`
+  + `{"rule":"long","location":"$.lines[\"A-1\"]","excess":2,"term":"2027-03-31"}]`
+
+fn sample() -> Baseline {
+  line = Location.root().member("lines").item("A-1")
+  var baseline = Baseline.new()
+  baseline.tolerate(
+    [2, 7].map(excess => Violation { rule: "long", location: line, excess }),
+    :through(day("2027-03-31")),
+  )
+  baseline.tolerate([broken("ascii", "title", 1)], :forever)
+  baseline
+}
+
+data Stored is Json { title: Text, baseline: Baseline }
+
+test "a baseline is saved as a sorted list, and can be a field of a record" {
+  expect json.encode(sample()) == saved and json.encode(Baseline.new()) == "[]"
+  expect json.decode<Stored>(`{"title":"Tea","baseline":` + saved + "}").baseline == sample()
+}
+
+test "the order of a saved list doesn't matter" {
+  reversed = json.encode(sample().allowances().reversed())
+  expect json.decode<Baseline>(reversed) == sample()
+}
+
+test "a baseline reads back" (batches: List<(List<(Text, Text, u32)>, Term)>) {
+  var baseline = Baseline.new()
+  for (batch, term) in batches {
+    baseline.tolerate(batch.map(((rule, field, excess)) => broken(rule, field, excess)), term)
+  }
+
+  expect json.decode<Baseline>(json.encode(baseline)) == baseline
+}
+
+test "a damaged baseline is refused, and isn't read as a looser one" {
+  (good, bad) = each(
+    (`"excess":2,"term":"2027-03-31"`, `"excess":2,"term":"forever"`),
+    (`"term":"2027-03-31"`, `"trem":"2027-03-31"`),
+    (`"2027-03-31"`, "null"),
+    ("2027-03-31", "2027-02-31"),
+    (`"excess":1`, `"excess":-1`),
+    ("$.title", "/title"),
+  )
+  expect json.decode<Baseline>(saved.replace(good, bad)) fails json.Error { .. }
+}
