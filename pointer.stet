@@ -1,0 +1,24 @@
+// Reads JSON Pointers (RFC 6901), such as /lines/0/sku, which is how most validators say where.
+
+pub type PointerError = malformed(Text) | no_such_item(Text)
+
+pub PointerError is Shown {
+  fn text(self) -> Text {
+    match self {
+      :malformed(pointer) => "\"{pointer}\" should be empty or a path such as /lines/0/sku"
+      :no_such_item(pointer) => "\"{pointer}\" names a list item that the record doesn't have"
+    }
+  }
+}
+
+// The empty pointer has no tokens, and means the whole value.
+pub fn tokens(pointer: Str) -> List<Text> fails PointerError {
+  if pointer.is_empty() { return [] }
+  rest = pointer.strip_prefix("/") else fail :malformed(pointer)
+  if rest.count("~") != rest.count("~0") + rest.count("~1") { fail :malformed(pointer) }
+
+  // In the other order, ~01 would become / and not ~1.
+  rest.split('/').map(token => token.replace("~1", "/").replace("~0", "~"))
+}
+
+pub fn index(token: Str) -> Size? { Size.of(try token.parse_digits(10)) }

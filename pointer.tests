@@ -1,0 +1,24 @@
+test "a pointer is split at its slashes, and then unescaped" {
+  expect tokens("").is_empty()
+  expect tokens("/") == [""]
+  expect tokens("/lines/0//é") == ["lines", "0", "", "é"]
+  expect tokens("/a~1b/m~0n/~01") == ["a/b", "m~n", "~1"]
+}
+
+test "other text is refused" {
+  text = each("lines/0", "#/lines", "/a~", "/a~2", "/~~0")
+  expect tokens(text) fails :malformed(_)
+}
+
+test "any name can be escaped" (name: Text) {
+  expect tokens("/" + name.replace("~", "~0").replace("/", "~1")) == [name]
+}
+
+test index {
+  "0"                       => 0
+  "12"                      => 12
+  ""                        => none
+  "-"                       => none
+  "-1"                      => none
+  "99999999999999999999999" => none
+}
