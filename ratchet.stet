@@ -4,12 +4,16 @@ pub module
 
 import json { Json }
 import time { Date }
+import ./keys
 import ./location
 import ./pairing
+import ./pointer
 import ./term
 
 pub type Excess = pairing.Excess
+pub type Keys = keys.Keys
 pub type Location = location.Location
+pub type PointerError = pointer.PointerError
 pub type Term = term.Term
 
 // One occurrence of a broken rule. If a rule has no degrees, give it the same excess every time.

@@ -1,0 +1,77 @@
+// Turns a validator's /lines/2/quantity into $.lines["A-1"].quantity, by looking at the record.
+
+import json { Tree }
+import ./location { Location }
+import ./pointer { PointerError }
+
+// Says which of a record's lists are keyed, and by what. Any other list is followed by position.
+pub type Keys { lists: List<KeyedList> }
+
+data KeyedList { pattern: List<Text>, is_at_any_depth: Bool, parts: List<List<Text>> }
+
+pub fn Keys.new() -> Keys { Keys { lists: [] } }
+
+// Declares a keyed list. If several declarations match a list, the first one applies.
+//
+// `list` is a JSON Pointer in which * stands for any item or member, as in /lines/*/taxes. If it
+// begins with /**, the rest can match at any depth, as in /**/children.
+//
+// Each of `parts` points from an item to a part of its key, as in ["/sku"] or ["/product/id",
+// "/size"]. For a list of plain values, [""] makes each one its own key.
+pub fn Keys.add(edit self, list: Str, parts: [Str]) fails PointerError {
+  var pattern = pointer.tokens(list)
+  is_at_any_depth = pattern.first() == "**"
+  if is_at_any_depth { pattern.remove(0) }
+
+  // Anywhere else it would be taken for a name, and the list would silently go unkeyed.
+  if pattern.has("**") { fail :malformed(list) }
+  @lists.push(KeyedList { pattern, is_at_any_depth, parts: parts.map(pointer.tokens) })
+}
+
+// Finds the location of a JSON Pointer in the version of the record that was validated. It may lead
+// to something that's absent, as it does when a required field is missing, but not to an absent
+// item of a keyed list, which has no key to give.
+pub fn Keys.locate(self, record: Tree, at: Str) -> Location fails PointerError {
+  var location = Location.root(), trail = List<Str?>(), value: read Tree? = record
+  tokens = pointer.tokens(at)
+  for token in tokens {
+    if value is not some(:list(items)) {
+      location = location.member(token)
+      value = value?.get(token)
+      trail.push(token)
+      continue
+    }
+
+    index = pointer.index(token) else fail :no_such_item(at)
+    if @lists.first_where(list => list.matches(trail)) is some(list) {
+      location = location.item(list.key_of(items.get(index) else fail :no_such_item(at)))
+      trail.push(none)
+    } else {
+      location = location.position(index)
+      trail.push(token)
+    }
+
+    value = items.get(index)
+  }
+
+  location
+}
+
+// `trail` has the tokens that lead to a list. It has none for each keyed item, which only *
+// matches, so that where that item stands can't change how the lists inside it are keyed.
+fn KeyedList.matches(self, trail: [Str?]) -> Bool {
+  skipped = trail.size - @pattern.size
+  if skipped < 0 or (skipped > 0 and not @is_at_any_depth) { return false }
+  every i, token in @pattern { token == "*" or trail[skipped + i] == token }
+}
+
+fn KeyedList.key_of(self, item: Tree) -> List<Tree> { @parts.map(part => key_part(item, part)) }
+
+// A bad key may be the very violation that's being tolerated, so it counts as null and isn't
+// refused. Lists and objects are never part of a key, since reordering a list inside one would
+// change it.
+fn key_part(item: Tree, part: [Text]) -> Tree {
+  var value: read Tree = item
+  for name in part { value = value.get(name) else return :null }
+  if value is :list(_) | :object(_) { :null } else { value }
+}

@@ -1,0 +1,64 @@
+fn located(record: Str, at: Str) -> Text {
+  var keys = Keys.new()
+  keys.add("/lines", ["/sku"])
+  keys.add("/lines/*/taxes", ["/region/code", "/year"])
+  keys.add("/lines/0/notes", [""])
+  keys.add("/pair/1", [""])
+  keys.add("/tags", [""])
+  keys.add("/bag", [])
+  keys.add("/**/children", ["/id"])
+  keys.add("/children", ["/name"])
+  "{keys.locate(json.parse(record).tree(), at)}"
+}
+
+test "an item of a keyed list is named by its key" {
+  order = `{"lines":[{"sku":"A"},{"sku":"B","taxes":[{"region":{"code":"eu"},"year":2027.0}]}]}`
+  expect located(order, "") == "$"
+  expect located(order, "/lines") == "$.lines"
+  expect located(order, "/lines/1/taxes/0/rate") == `$.lines["B"].taxes["eu",2027].rate`
+  expect located(`{"tags":["a",true]}`, "/tags/1") == "$.tags[true]"
+  expect located(`{"bag":["a","b"]}`, "/bag/1") == "$.bag[]"
+}
+
+test "other lists are followed by position, and a number may be a member's name" {
+  expect located(`{"steps":["a"]}`, "/steps/3") == "$.steps[#3]"
+  expect located(`{"old":{"tags":["a"]}}`, "/old/tags/0") == "$.old.tags[#0]"
+  expect located(`{"lines":{"0":1}}`, "/lines/0") == "$.lines.0"
+}
+
+test "a pattern can name a position, but not in a keyed list" {
+  expect located(`{"pair":[["a"],["b"]]}`, "/pair/0/0") == "$.pair[#0][#0]"
+  expect located(`{"pair":[["a"],["b"]]}`, "/pair/1/0") == `$.pair[#1]["b"]`
+  expect located(`{"lines":[{"sku":"A","notes":["x"]}]}`, "/lines/0/notes/0")
+    == `$.lines["A"].notes[#0]`
+}
+
+test "a pattern can match at any depth, and the first match applies" {
+  tree = `{"children":[{"id":1,"name":"a","children":[{"id":2}]}]}`
+  expect located(tree, "/children/0/children/0") == "$.children[1].children[2]"
+}
+
+test "items with no usable key share a location, wherever they stand" {
+  order = `{"lines":[{},{"sku":null},{"sku":[1,2]},{"sku":{"a":1}},7]}`
+  expect located(order, "/lines/{each(0..5)}/sku") == "$.lines[null].sku"
+}
+
+test "a pointer to a keyed item that isn't there is refused" {
+  at = each("/lines/1", "/lines/-", "/lines/sku")
+  expect located(`{"lines":[{"sku":"A"}]}`, at) fails PointerError.no_such_item(_)
+}
+
+test "a declaration that could never match is refused" {
+  var keys = Keys.new()
+  expect keys.add("lines", ["/sku"]) fails :malformed("lines")
+  expect keys.add("/lines", ["sku"]) fails :malformed("sku")
+  expect keys.add("/a/**/b", ["/id"]) fails :malformed("/a/**/b")
+  expect keys.lists.is_empty()
+}
+
+test "a key is the same as one that's given by hand" (sku: Text, number: Int) {
+  order = "\{\"lines\":[\{\"sku\":{json.quote(sku)}},\{\"sku\":{number}}]}"
+  lines = Location.root().member("lines")
+  expect located(order, "/lines/0") == "{lines.item(sku)}"
+  expect located(order, "/lines/1") == "{lines.item(number)}"
+}
