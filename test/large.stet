@@ -1,0 +1,44 @@
+// Takes many records, and two very large ones, through every call, and prints how long each took.
+
+import json { Json }
+import ratchet { Baseline, Keys, Violation }
+import time { Date }
+
+data Line is Json { sku: Int, excess: Int }
+
+fn validate(lines: List<Line>) -> List<Violation> {
+  var keys = Keys.new()
+  keys.add("", ["/sku"])
+  record = json.parse(json.encode(lines)).tree()
+  List.filled_by(lines.size, index => Violation {
+    rule: "maximum",
+    location: keys.locate(record, "/{index}/excess"),
+    excess: lines[index].excess,
+  })
+}
+
+// Tolerates a record's violations, saves and loads its baseline, and then reviews an edit that
+// reverses the lines and fixes one, and another that puts that line back.
+fn follow_record(line_count: Size, key_count: Size) {
+  today = Date.of(2027, 1, 7) else panic("that's a date")
+  lines = List.filled_by(line_count, index => Line { sku: index % key_count, excess: index % 977 })
+  var first = Baseline.new()
+  first.tolerate(validate(lines), :through(today))
+
+  review = json.decode<Baseline>(json.encode(first)).review(validate(lines[1..].reversed()), today)
+  :accepted(next) = review.verdict else panic("the first edit should be accepted")
+  if next.count() != line_count - 1 or review.fixed.size != 1 { panic("one should be fixed") }
+  if next.review(validate(lines), today).objections().size != 1 { panic("one should be new") }
+}
+
+fn measure(title: Str, records: Size, line_count: Size, key_count: Size) {
+  start = Clock.monotonic()
+  for _ in 0..records { follow_record(line_count, key_count) }
+  Console.print("{title}: {(Clock.monotonic() - start).ms()} ms")
+}
+
+fn main() {
+  measure("20,000 records of 10 violations", 20_000, 10, 10)
+  measure("200,000 violations in one record", 1, 200_000, 200_000)
+  measure("200,000 violations at one location", 1, 200_000, 1)
+}
