@@ -12,15 +12,76 @@ pub data Pairing {
   unused: List<Excess>,
 }
 
-// Both lists have to be sorted with the worst first.
-//
-// Each occurrence gets the tightest free allowance that covers it. That covers as many as possible,
-// and leaves an unchanged occurrence with its own allowance, so the blame falls on what changed.
+// Covers as many occurrences as possible, and gives the others what they've outgrown. Both lists
+// have the worst first.
 pub fn pair(found: [Excess], allowed: [Excess]) -> Pairing {
+  proved require is_worst_first(found), is_worst_first(allowed)
+  claim result.partners.size == found.size
+  claim covers_all(result.partners, found) == fits(found, allowed) by {
+    fits_by_rank(found, allowed)
+  }
+
+  covered = cover(found, allowed)
+  var partners = List<Excess?>(), outgrown = 0
+  for rank, partner in covered.partners {
+    invariant partners.size == rank
+    invariant every i in 0..rank {
+      (partners[i] is some(was) and was >= found[i]) == (covered.partners[i] is not none)
+    }
+
+    if partner is none and outgrown < covered.unused.size {
+      partners.push(covered.unused[outgrown])
+      outgrown += 1
+    } else {
+      partners.push(partner)
+    }
+  }
+
+  Pairing { partners, unused: copy covered.unused[outgrown..] }
+}
+
+// Gives each occurrence the tightest free allowance that covers it. That leaves an unchanged
+// occurrence with its own allowance, so the blame falls on what changed.
+fn cover(found: [Excess], allowed: [Excess]) -> Pairing {
+  proved require is_worst_first(found), is_worst_first(allowed)
+  claim result.partners.size == found.size
+  claim (every partner in result.partners { partner is not none }) == ranks_fit(found, allowed)
+  claim every rank, partner in result.partners {
+    if partner is some(was) { was >= found[rank] } else { all_below(result.unused, found[rank]) }
+  }
+
   // `free` has the untaken allowances of allowed[..next], which all cover the current occurrence.
   var partners = List<Excess?>(), free = List<Excess>(), next = 0
-  for excess in found {
+  for rank, excess in found {
+    invariant partners.size == rank and next <= allowed.size
+    invariant if rank > 0 {
+      every each in free { each >= found[rank - 1] }
+    } else {
+      next == 0 and free.size == 0
+    }
+
+    invariant if rank > 0 and next > 0 { allowed[next - 1] >= found[rank - 1] }
+    invariant every i, partner in partners {
+      if partner is some(was) {
+        was >= found[i]
+      } else {
+        all_below(free, found[i]) and (next == allowed.size or allowed[next] < found[i])
+      }
+    }
+
+    invariant if every partner in partners { partner is not none } {
+      free.size == next - rank and every i in 0..rank { found[i] <= allowed[i] }
+    }
+
+    invariant if ranks_fit(found, allowed) {
+      every partner in partners { partner is not none }
+    }
+
+    spec (first, earlier) = (next, free)
     while next < allowed.size and allowed[next] >= excess {
+      invariant first <= next and free == earlier + allowed[first..next]
+      invariant next == first or allowed[next - 1] >= excess
+
       free.push(allowed[next])
       next += 1
     }
@@ -28,21 +89,74 @@ pub fn pair(found: [Excess], allowed: [Excess]) -> Pairing {
     partners.push(free.pop())
   }
 
-  // What's left is too tight for any uncovered occurrence, so those have outgrown it.
   free.extend(allowed[next..])
-  var outgrown = 0
-  for edit partner in partners {
-    if partner is none and outgrown < free.size {
-      partner = free[outgrown]
-      outgrown += 1
-    }
-  }
-
-  Pairing { partners, unused: copy free[outgrown..] }
+  Pairing { partners, unused: free }
 }
 
 // Returns the allowances that are left when none may be worse, or more numerous, than what was
 // found. All three lists have the worst first.
 pub fn still_needed(found: [Excess], allowed: [Excess]) -> List<Excess> {
+  proved require is_worst_first(found), is_worst_first(allowed)
+  claim is_worst_first(result)
+  claim every level: Int {
+    at_least(result, level) == min(at_least(found, level), at_least(allowed, level))
+  }
+
   List.filled_by(min(found.size, allowed.size), rank => min(found[rank], allowed[rank]))
+}
+
+// The claims above are written in terms of these definitions, which are never compiled.
+
+pub spec fn is_worst_first(excesses: [Excess]) -> Bool {
+  every j in 0..excesses.size {
+    every i in 0..j { excesses[i] >= excesses[j] }
+  }
+}
+
+pub spec fn at_least(excesses: [Excess], level: Int) -> Int {
+  excesses.count(excess => excess >= level)
+}
+
+// There are enough allowances at every level of excess for each occurrence to have its own.
+pub spec fn fits(found: [Excess], allowed: [Excess]) -> Bool {
+  every level: Int { at_least(found, level) <= at_least(allowed, level) }
+}
+
+pub spec fn covers_all(partners: [Excess?], found: [Excess]) -> Bool {
+  partners.size == found.size
+    and every rank, partner in partners { partner is some(was) and was >= found[rank] }
+}
+
+spec fn all_below(excesses: [Excess], level: Int) -> Bool {
+  every excess in excesses { excess < level }
+}
+
+spec fn ranks_fit(found: [Excess], allowed: [Excess]) -> Bool {
+  found.size <= allowed.size and every rank, excess in found { excess <= allowed[rank] }
+}
+
+// In a sorted list, the items that reach a level are the first ones.
+proof fn count_is_rank(excesses: [Excess], level: Int) {
+  require is_worst_first(excesses)
+  claim 0 <= at_least(excesses, level) <= excesses.size
+  claim every rank, excess in excesses { (excess >= level) == (rank < at_least(excesses, level)) }
+}
+
+proof fn fits_by_rank(found: [Excess], allowed: [Excess]) {
+  require is_worst_first(found), is_worst_first(allowed)
+  claim fits(found, allowed) == ranks_fit(found, allowed)
+
+  if ranks_fit(found, allowed) {
+    prove every level: Int { at_least(found, level) <= at_least(allowed, level) } by {
+      count_is_rank(found, level)
+      count_is_rank(allowed, level)
+    }
+  }
+
+  if fits(found, allowed) {
+    prove every rank in 0..found.size { rank < allowed.size and found[rank] <= allowed[rank] } by {
+      count_is_rank(found, found[rank])
+      count_is_rank(allowed, found[rank])
+    }
+  }
 }

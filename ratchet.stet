@@ -80,7 +80,10 @@ Site is Ordered
 
 // The allowances at one site, with the worst first. They share a term, since nothing could say
 // which of the site's occurrences had which last day.
-data Grant { excesses: List<Excess>, term: Term }
+type Grant { excesses: List<Excess>, term: Term }
+  claim pairing.is_worst_first(@excesses)
+
+Grant is Equal
 
 fn Violation.site(self) -> Site { Site { rule: @rule, location: @location } }
 
