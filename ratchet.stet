@@ -74,9 +74,9 @@ pub data Review {
 }
 
 // An allowance only applies at its own site.
-data Site { rule: Text, location: Location }
+pub data Site { rule: Text, location: Location }
 
-Site is Ordered
+pub Site is Ordered
 
 // The allowances at one site, with the worst first. They share a term, since nothing could say
 // which of the site's occurrences had which last day.
@@ -93,12 +93,38 @@ fn Site.allowance(self, excess: Excess, term: Term) -> Allowance {
   Allowance { rule: @rule, location: @location, excess, term }
 }
 
-fn worst_first(violations: [Violation]) -> List<Excess> {
-  violations.map(violation => violation.excess).sorted_by(excess => -excess)
+// Each site's excesses, with the worst first.
+fn excesses_by_site(violations: [Violation]) -> Map<Site, List<Excess>> {
+  claim every _, excesses in result { excesses.size > 0 and pairing.is_worst_first(excesses) }
+  claim every site: Site {
+    every level: Int {
+      occurrences(violations, site, level)
+        == if result.get(site) is some(excesses) { pairing.at_least(excesses, level) } else { 0 }
+    }
+  }
+
+  var by_site = Map<Site, List<Excess>>()
+  for done, violation in violations {
+    invariant every site: Site {
+      every level: Int {
+        occurrences(violations[..done], site, level)
+          == if by_site.get(site) is some(excesses) { pairing.at_least(excesses, level) } else { 0 }
+      }
+    }
+
+    by_site.get_or_insert(violation.site(), []).push(violation.excess)
+  }
+
+  for _, edit excesses in by_site { excesses.sort_by(excess => -excess) }
+  by_site
 }
 
 // Tolerates nothing, which is right for a record that's being created.
-pub fn Baseline.new() -> Baseline { Baseline { grants: Map() } }
+pub fn Baseline.new() -> Baseline {
+  claim every site: Site { result.room(site, 0) == 0 }
+
+  Baseline { grants: Map() }
+}
 
 // Grants an allowance for each violation. Call it with what a stored record breaks when a rule is
 // tightened, and never with the results of an edit, since this is how a baseline grows.
@@ -106,9 +132,30 @@ pub fn Baseline.new() -> Baseline { Baseline { grants: Map() } }
 // These replace any allowances for the same rule and location, so a second call adds nothing. They
 // keep the earlier allowances' term if it's shorter, so a second call can't put off a deadline.
 pub fn Baseline.tolerate(edit self, violations: [Violation], wanted: Term) {
-  for site, group in violations.group_by(violation => violation.site()) {
+  claim every site: Site {
+    every level: Int {
+      @room(site, level)
+        == if occurrences(violations, site, 0) > 0 {
+          occurrences(violations, site, level)
+        } else {
+          (old self).room(site, level)
+        }
+    }
+  }
+
+  by_site = excesses_by_site(violations)
+  for site, excesses in by_site {
+    invariant every other: Site {
+      @grants.get(other)?.excesses
+        == if by_site.has(other) and not _rest.has(other) {
+          by_site.get(other)
+        } else {
+          (old @grants).get(other)?.excesses
+        }
+    }
+
     earlier = @grants.get(site)?.term else :forever
-    @grants[site] = Grant { excesses: worst_first(group), term: term.shorter(earlier, wanted) }
+    @grants[site] = Grant { excesses, term: term.shorter(earlier, wanted) }
   }
 }
 
@@ -137,10 +184,33 @@ pub fn Baseline.allowances(self) -> List<Allowance> {
 // others cut down to the excess that remains. `review` does this for an edit that it accepts, so
 // only call it for a record that has changed whatever the verdict, as an audit finds.
 pub fn Baseline.tightened(self, violations: [Violation]) -> Baseline {
+  claim every site: Site {
+    every level: Int {
+      result.room(site, level) == min(@room(site, level), occurrences(violations, site, level))
+    }
+  }
+
+  claim every site: Site {
+    result.term_at(site) is none or result.term_at(site) == @term_at(site)
+  }
+
   var grants = Map<Site, Grant>()
-  for site, group in violations.group_by(violation => violation.site()) {
+  by_site = excesses_by_site(violations)
+  for site, found in by_site {
+    invariant every other: Site {
+      grants.has(other) == (@grants.has(other) and by_site.has(other) and not _rest.has(other))
+    }
+
+    invariant every other, kept in grants { @term_at(other) == kept.term }
+    invariant every other, kept in grants {
+      every level: Int {
+        pairing.at_least(kept.excesses, level)
+          == min(@room(other, level), occurrences(violations, other, level))
+      }
+    }
+
     grant = @grants.get(site) else continue
-    excesses = pairing.still_needed(worst_first(group), grant.excesses)
+    excesses = pairing.still_needed(found, grant.excesses)
     grants[site] = Grant { excesses, term: grant.term }
   }
 
@@ -209,3 +279,21 @@ pub Finding is Shown {
     "{rule} at {location}, excess {excess}: {outcome}"
   }
 }
+
+// The claims above are written in terms of these definitions, which are never compiled.
+
+// How many of the violations are at this site, with at least this excess.
+pub spec fn occurrences(violations: [Violation], site: Site, level: Int) -> Int {
+  violations.count(
+    each => each.rule == site.rule and each.location == site.location and each.excess >= level
+  )
+}
+
+// How many of the allowances are at this site, and permit at least this excess.
+pub spec fn Baseline.room(self, site: Site, level: Int) -> Int { room_in(@grants, site, level) }
+
+spec fn room_in(grants: Map<Site, Grant>, site: Site, level: Int) -> Int {
+  if grants.get(site) is some(grant) { pairing.at_least(grant.excesses, level) } else { 0 }
+}
+
+pub spec fn Baseline.term_at(self, site: Site) -> Term? { @grants.get(site)?.term }
