@@ -143,8 +143,26 @@ pub fn Baseline.tolerate(edit self, violations: [Violation], wanted: Term) {
     }
   }
 
+  claim every site: Site {
+    @term_at(site)
+      == if occurrences(violations, site, 0) > 0 {
+        term.shorter((old self).term_at(site) else :forever, wanted)
+      } else {
+        (old self).term_at(site)
+      }
+  }
+
   by_site = excesses_by_site(violations)
   for site, excesses in by_site {
+    invariant every other: Site {
+      @grants.get(other)?.term
+        == if by_site.has(other) and not _rest.has(other) {
+          term.shorter((old self).term_at(other) else :forever, wanted)
+        } else {
+          (old self).term_at(other)
+        }
+    }
+
     invariant every other: Site {
       @grants.get(other)?.excesses
         == if by_site.has(other) and not _rest.has(other) {
@@ -404,7 +422,7 @@ pub spec fn Baseline.permits(self, violations: [Violation], site: Site, today: D
     and every level: Int { occurrences(violations, site, level) <= @room(site, level) }
 }
 
-spec fn lasts(lasting: Term, today: Date) -> Bool {
+pub spec fn lasts(lasting: Term, today: Date) -> Bool {
   if lasting is :through(last_day) { today <= last_day } else { true }
 }
 

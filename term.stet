@@ -26,5 +26,7 @@ pub fn Term.covers(self, today: Date) -> Bool {
 }
 
 pub fn shorter(a: Term, b: Term) -> Term {
+  claim every day: Date { result.covers(day) == (a.covers(day) and b.covers(day)) }
+
   if b is :through(last_day) and a.covers(last_day) { b } else { a }
 }
