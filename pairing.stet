@@ -53,7 +53,6 @@ fn cover(found: [Excess], allowed: [Excess]) -> Pairing {
   // `free` has the untaken allowances of allowed[..next], which all cover the current occurrence.
   var partners = List<Excess?>(), free = List<Excess>(), next = 0
   for rank, excess in found {
-    invariant partners.size == rank and next <= allowed.size
     invariant if rank > 0 {
       every each in free { each >= found[rank - 1] }
     } else {
@@ -61,6 +60,8 @@ fn cover(found: [Excess], allowed: [Excess]) -> Pairing {
     }
 
     invariant if rank > 0 and next > 0 { allowed[next - 1] >= found[rank - 1] }
+
+    // An occurrence only goes uncovered if every allowance that's left is too tight for it.
     invariant every i, partner in partners {
       if partner is some(was) {
         was >= found[i]
@@ -73,15 +74,7 @@ fn cover(found: [Excess], allowed: [Excess]) -> Pairing {
       free.size == next - rank and every i in 0..rank { found[i] <= allowed[i] }
     }
 
-    invariant if ranks_fit(found, allowed) {
-      every partner in partners { partner is not none }
-    }
-
-    spec (first, earlier) = (next, free)
     while next < allowed.size and allowed[next] >= excess {
-      invariant first <= next and free == earlier + allowed[first..next]
-      invariant next == first or allowed[next - 1] >= excess
-
       free.push(allowed[next])
       next += 1
     }

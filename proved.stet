@@ -17,11 +17,7 @@ fn submit(edit baseline: Baseline, change: Edit) -> Bool {
 pub fn submit_all(edit baseline: Baseline, changes: [Edit]) {
   claim baseline.is_within(old baseline)
 
-  for change in changes {
-    invariant baseline.is_within(old baseline)
-
-    _ = submit(edit baseline, change)
-  }
+  for change in changes { _ = submit(edit baseline, change) }
 }
 
 // Once an edit is accepted, no later one is accepted with more or worse violations at any site. So

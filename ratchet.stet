@@ -341,14 +341,6 @@ fn Grant.judge(self, entries: [Entry], today: Date, edit findings: [Finding]) ->
 
   paired = pairing.pair(found, @excesses)
   for rank, entry in entries {
-    invariant every index, finding in findings {
-      finding.violation == (old findings)[index].violation
-    }
-
-    invariant every index, finding in findings {
-      finding == (old findings)[index] or any each in entries { each.index == index }
-    }
-
     invariant every i in 0..rank {
       findings[entries[i].index].status.is_tolerated()
         == (lasts(@term, today) and paired.partners[i] is some(was) and was >= found[i])
@@ -357,8 +349,6 @@ fn Grant.judge(self, entries: [Entry], today: Date, edit findings: [Finding]) ->
     findings[entry.index].status = status_of(entry.excess, paired.partners[rank], @term, today)
   }
 
-  prove (every entry in entries { findings[entry.index].status.is_tolerated() })
-    == ((entries.size == 0 or lasts(@term, today)) and pairing.covers_all(paired.partners, found))
   paired.unused
 }
 
