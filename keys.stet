@@ -14,7 +14,8 @@ pub fn Keys.new() -> Keys { Keys { lists: [] } }
 // Declares a keyed list. If several declarations match a list, the first one applies.
 //
 // `list` is a JSON Pointer in which * stands for any item or member, as in /lines/*/taxes. If it
-// begins with /**, the rest can match at any depth, as in /**/children.
+// begins with /**, the rest can match at any depth, as in /**/children. An item of a keyed
+// list is only matched by *, and never by its index.
 //
 // Each of `parts` points from an item to a part of its key, as in ["/sku"] or ["/product/id",
 // "/size"]. For a list of plain values, [""] makes each one its own key.
@@ -28,13 +29,25 @@ pub fn Keys.add(edit self, list: Str, parts: [Str]) fails PointerError {
   @lists.push(KeyedList { pattern, is_at_any_depth, parts: parts.map(pointer.tokens) })
 }
 
-// Finds the location of a JSON Pointer in the version of the record that was validated. It may lead
-// to something that's absent, as it does when a required field is missing, but not to an absent
-// item of a keyed list, which has no key to give.
-pub fn Keys.locate(self, record: Tree, at: Str) -> Location fails PointerError {
-  var location = Location.root(), trail = List<Str?>(), value: read Tree? = record
+// Finds locations in one version of a record.
+pub type Locator {
+  lists: List<KeyedList>,
+  record: Tree,
+
+  // The keyed items that were met so far, by their pointers' tokens. It keeps a long key from being
+  // read again for each of its item's violations.
+  known_items: Map<List<Text>, Location> = Map(),
+}
+
+// `record` has to be the version that was validated.
+pub fn Keys.locator(self, take record: Tree) -> Locator { Locator { lists: @lists, record } }
+
+// The pointer may lead to something that's absent, as it does when a required field is missing, but
+// not to an absent item of a keyed list, which has no key to give.
+pub fn Locator.locate(edit self, at: Str) -> Location fails PointerError {
+  var location = Location.root(), trail = List<Str?>(), value: read Tree? = @record
   tokens = pointer.tokens(at)
-  for token in tokens {
+  for depth, token in tokens {
     if value is not some(:list(items)) {
       location = location.member(token)
       value = value?.get(token)
@@ -44,7 +57,9 @@ pub fn Keys.locate(self, record: Tree, at: Str) -> Location fails PointerError {
 
     index = pointer.index(token) else fail :no_such_item(at)
     if @lists.first_where(list => list.matches(trail)) is some(list) {
-      location = location.item(list.key_of(items.get(index) else fail :no_such_item(at)))
+      item = items.get(index) else fail :no_such_item(at)
+      location =
+        @known_items.get_or_insert_by(tokens[..depth + 1], () => location.item(list.key_of(item)))
       trail.push(none)
     } else {
       location = location.position(index)

@@ -8,7 +8,8 @@ fn located(record: Str, at: Str) -> Text {
   keys.add("/bag", [])
   keys.add("/**/children", ["/id"])
   keys.add("/children", ["/name"])
-  "{keys.locate(json.parse(record).tree(), at)}"
+  var locator = keys.locator(json.parse(record).tree())
+  "{locator.locate(at)}"
 }
 
 test "an item of a keyed list is named by its key" {
@@ -61,4 +62,12 @@ test "a key is the same as one that's given by hand" (sku: Text, number: Int) {
   lines = Location.root().member("lines")
   expect located(order, "/lines/0") == "{lines.item(sku)}"
   expect located(order, "/lines/1") == "{lines.item(number)}"
+}
+
+test "a locator doesn't mix up the items that it has met" {
+  var keys = Keys.new()
+  keys.add("/**", ["/id"])
+  var locator = keys.locator(json.parse(`[{"id":1,"a":[{"id":2}]},{"id":1,"a":[{"id":3}]}]`).tree())
+  expect ["/0/a/0", "/1/a/0", "/0/a/0"].map(at => "{locator.locate(at)}")
+    == ["$[1].a[2]", "$[1].a[3]", "$[1].a[2]"]
 }

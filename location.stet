@@ -1,6 +1,12 @@
 // Says where in a record a violation is, in a way that survives the reordering of keyed lists.
 
+import codec
 import json { Json }
+import sha256
+
+// A longer key is written as its hash. Otherwise whoever writes a record could have one huge key
+// copied into each of that item's violations. Saved baselines depend on this number.
+const max_spelled_key = 256
 
 const plain_name_bytes = ascii_set_where(c => c is 'a'..='z' | 'A'..='Z' | '0'..='9' | '_')
 
@@ -31,10 +37,10 @@ pub fn Location.member(self, name: Str) -> Location {
 // Steps into the list item that has this key, wherever in the list it is. The key is usually a text
 // or a number. For a key of several parts, pass a tuple or a list.
 pub fn Location.item<K: Json>(self, key: K) -> Location {
-  spelling = json.normalize(json.encode(key)) catch _ { panic("a key is JSON of less than 1 GiB") }
-  Location {
-    path: if spelling.starts_with("[") { @path + spelling } else { "{@path}[{spelling}]" },
-  }
+  value = json.normalize(json.encode(key)) catch _ { panic("a key is JSON of less than 1 GiB") }
+  step = if value.starts_with("[") { value } else { "[{value}]" }
+  if step.size <= max_spelled_key { return Location { path: @path + step } }
+  Location { path: "{@path}[sha256:{codec.hex(sha256.sha256(step))}]" }
 }
 
 // Steps into a list whose items have no key. An item that moves gets a different location.

@@ -14,6 +14,19 @@ test "a key is compared by its value and its type" {
   expect root.item(("a", "b")) != root.item(`a","b`)
 }
 
+test "a long key is written as its hash" {
+  root = Location.root()
+  expect "{root.item("x".repeat(252))}" == `$["` + "x".repeat(252) + `"]`
+  expect "{root.item("x".repeat(253))}"
+    == "$[sha256:50484437e3edf75f8afbc43f294b7378d0b75b8db42f4fcb525fd9a9ee9f4570]"
+  expect root.item("x".repeat(999) + "a") != root.item("x".repeat(999) + "b")
+}
+
+test "any float can be a key" (key: F64) {
+  root = Location.root()
+  expect root.item(key) != root and root.item(0.0 / 0.0) != root.item(F64.infinity())
+}
+
 type Step = member(Text) | text_key(Text) | number_key(Int) | position(Size)
 
 fn follow(steps: [Step]) -> Location {

@@ -14,6 +14,7 @@ import ./term
 pub type Excess = pairing.Excess
 pub type Keys = keys.Keys
 pub type Location = location.Location
+pub type Locator = keys.Locator
 pub type PointerError = pointer.PointerError
 pub type Term = term.Term
 

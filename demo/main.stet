@@ -17,14 +17,14 @@ data StoredOrder { order: Order, baseline: Baseline }
 fn validate(order: Order) -> List<Violation> {
   var keys = Keys.new()
   keys.add("/lines", ["/sku"])
-  record = json.parse(json.encode(order)).tree()
+  var locator = keys.locator(json.parse(json.encode(order)).tree())
 
   var violations = List<Violation>()
   for index, line in order.lines {
     if line.quantity <= max_quantity { continue }
     violations.push(Violation {
       rule: "max_quantity",
-      location: keys.locate(record, "/lines/{index}/quantity"),
+      location: locator.locate("/lines/{index}/quantity"),
       excess: line.quantity - max_quantity,
     })
   }

@@ -1,4 +1,4 @@
-// Takes many records, and two very large ones, through every call, and prints how long each took.
+// Takes many records, and some very large ones, through every call, and prints how long each took.
 
 import json { Json }
 import ratchet { Baseline, Keys, Violation }
@@ -9,10 +9,10 @@ data Line is Json { sku: Int, excess: Int }
 fn validate(lines: List<Line>) -> List<Violation> {
   var keys = Keys.new()
   keys.add("", ["/sku"])
-  record = json.parse(json.encode(lines)).tree()
+  var locator = keys.locator(json.parse(json.encode(lines)).tree())
   List.filled_by(lines.size, index => Violation {
     rule: "maximum",
-    location: keys.locate(record, "/{index}/excess"),
+    location: locator.locate("/{index}/excess"),
     excess: lines[index].excess,
   })
 }
@@ -37,7 +37,29 @@ fn measure(title: Str, records: Size, line_count: Size, key_count: Size) {
   Console.print("{title}: {(Clock.monotonic() - start).ms()} ms")
 }
 
+// A record of about a megabyte, whose one key would take 50 GB if each violation had a copy.
+fn measure_long_key() {
+  start = Clock.monotonic()
+  var keys = Keys.new()
+  keys.add("", ["/sku"])
+  record =
+    json.object().put("sku", "x".repeat(500_000)).put("notes", List.filled(100_000, "")).finish()
+  var locator = keys.locator(json.parse("[{record}]").tree())
+  var baseline = Baseline.new()
+  baseline.tolerate(
+    List.filled_by(100_000, index => Violation {
+      rule: "blank",
+      location: locator.locate("/0/notes/{index}"),
+      excess: 1,
+    }),
+    :forever,
+  )
+  if baseline.count() != 100_000 { panic("each note should have an allowance") }
+  Console.print("100,000 violations under one long key: {(Clock.monotonic() - start).ms()} ms")
+}
+
 fn main() {
+  measure_long_key()
   measure("20,000 records of 10 violations", 20_000, 10, 10)
   measure("200,000 violations in one record", 1, 200_000, 200_000)
   measure("200,000 violations at one location", 1, 200_000, 1)

@@ -22,10 +22,10 @@ fn validate(order: Order) -> List<Violation> {
   var keys = Keys.new()
   keys.add("/lines", ["/sku"])
   keys.add("/lines/*/taxes", ["/code"])
-  record = json.parse(json.encode(order)).tree()
+  var locator = keys.locator(json.parse(json.encode(order)).tree())
   amounts.filter(((_, amount)) => amount > 2).map(((at, amount)) => Violation {
     rule: "maximum",
-    location: keys.locate(record, at),
+    location: locator.locate(at),
     excess: amount - 2,
   })
 }
