@@ -1,6 +1,6 @@
 // Runs a record's history through the package and through a slow model of SPEC.md.
 
-import ratchet { Allowance, Baseline, Location, Term, Violation }
+import ratchet { Allowance, Baseline, Finding, Location, Term, Violation }
 import time { Date }
 
 // There are few values of each, so that violations often meet.
@@ -82,9 +82,40 @@ fn changed(model: [Allowance], changes: [Change]) -> List<Violation> {
   violations
 }
 
+// Checks a status against the allowances and the violations at the same rule and location.
+fn check_status(finding: Finding, findings: [Finding], model: [Allowance], today: Date) {
+  violation = finding.violation
+  here = model.filter(allowance => is_about(allowance, violation))
+  found_here = findings.count(
+    other => (other.violation.rule, other.violation.location)
+      == (violation.rule, violation.location)
+  )
+  is_late =
+    here.any(allowance => allowance.term is :through(last_day) and last_day.is_before(today))
+  excesses = here.map(allowance => allowance.excess)
+  expect match finding.status {
+    :inherited => not is_late and excesses.has(violation.excess)
+    :improved(was) => not is_late and excesses.has(was) and was > violation.excess
+    :worsened(was) => not is_late and excesses.has(was) and was < violation.excess
+    :expired(last_day) => is_late and here[0].term == :through(last_day)
+    :new => found_here > here.size
+  }
+
+  // Whatever is unchanged is called inherited.
+  alike = findings.filter(other => other.violation == violation)
+  unchanged = if is_late {
+    0
+  } else {
+    min(alike.size, excesses.count(each => each == violation.excess))
+  }
+
+  expect alike.count(other => other.status is :inherited) == unchanged
+}
+
 fn try_edit(edit baseline: Baseline, edit model: List<Allowance>, found: [Violation], today: Date) {
   review = baseline.review(found, today)
   expect review.findings.map(finding => finding.violation) == found
+  for finding in review.findings { check_status(finding, review.findings, model, today) }
 
   // Each allowance either went to one violation or is reported as fixed.
   expect review.findings.count(finding => finding.status != :new) + review.fixed.size == model.size
