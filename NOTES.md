@@ -13,3 +13,16 @@ SPEC.md leaves these open. Each has the answer that the package gives today.
 3. A violation that was fixed can't return under its old allowance, and one that was improved can't slip back.
 4. One allowance covers only one occurrence.
 5. Reordering keyed list items creates no new violations.
+
+## Other rules
+- The allowances for one rule at one location share a term. A saved baseline that gives them different terms, or leaves a term out, is refused.
+- Tolerating a rule at a location again replaces its allowances there, and keeps the shorter of the two terms, even if that has passed. Only `reschedule` lengthens a term.
+- A violation that's both worse and past its last day is reported as expired.
+- An expired allowance stays until its violation is fixed, so it works again if it's rescheduled, or if a review is given an earlier date.
+- Among occurrences at one location, an unchanged one is inherited, and as many others as possible count as improved. Of two that are equal, the later one is the new one.
+- Keys are compared as JSON values: 1 is 1.0, but isn't "1". Text is compared exactly, with no folding of case or accents.
+- A locator treats a part of a key as null if it's missing, a list or an object, or is inside a list. With no parts, all of a list's items share a location.
+- An item whose key changes is a new item. Changing a list's declared key changes its locations, so their violations have to be tolerated again.
+- A key of more than 256 bytes, counting its brackets and quotes, is written as its SHA-256 hash.
+- If several declarations match a list, the first applies. An item of a keyed list is only matched by `*`, and never by its index.
+- A pointer may lead to something absent, such as a required field, but one to an absent item of a keyed list is refused.
