@@ -212,12 +212,8 @@ pub spec fn Baseline.term_at(self, site: Site) -> Term? { @grants.get(site)?.ter
 // Each of the site's violations can have an allowance of its own that covers it and hasn't expired.
 pub spec fn Baseline.permits(self, violations: [Violation], site: Site, today: Date) -> Bool {
   (occurrences(violations, site, 0) == 0
-      or (@term_at(site) is some(lasting) and lasts(lasting, today)))
+      or (@term_at(site) is some(lasting) and term.lasts(lasting, today)))
     and every level: Int { occurrences(violations, site, level) <= @room(site, level) }
-}
-
-pub spec fn lasts(lasting: Term, today: Date) -> Bool {
-  if lasting is :through(last_day) { today <= last_day } else { true }
 }
 
 // This has no more allowances than the other at any site or level of excess, and no other terms.

@@ -31,7 +31,7 @@ pub data Review {
 pub fn Baseline.review(self, violations: [Violation], today: Date) -> Review {
   claim (result.verdict is :accepted(_)) == every site: Site { @permits(violations, site, today) }
   claim (result.verdict is :accepted(_))
-    == every finding in result.findings { finding.status.is_tolerated() }
+    == every finding in result.findings { finding.status is :inherited | :improved(_) }
   claim result.findings.size == violations.size
   claim every index, finding in result.findings { finding.violation == violations[index] }
   claim if result.verdict is :accepted(next) {
@@ -121,7 +121,7 @@ fn Grant.judge(self, entries: [Entry], today: Date, edit findings: [Finding]) ->
   }
 
   claim (every entry in entries { findings[entry.index].status.is_tolerated() })
-    == ((entries.size == 0 or lasts(@term, today)) and every level: Int {
+    == ((entries.size == 0 or term.lasts(@term, today)) and every level: Int {
       entries.count(entry => entry.excess >= level) <= pairing.at_least(@excesses, level)
     })
 
@@ -134,7 +134,7 @@ fn Grant.judge(self, entries: [Entry], today: Date, edit findings: [Finding]) ->
   for rank, entry in entries {
     invariant every i in 0..rank {
       findings[entries[i].index].status.is_tolerated()
-        == (lasts(@term, today) and paired.partners[i] is some(was) and was >= found[i])
+        == (term.lasts(@term, today) and paired.partners[i] is some(was) and was >= found[i])
     }
 
     findings[entry.index].status = status_of(entry.excess, paired.partners[rank], @term, today)

@@ -19,6 +19,8 @@ pub Term is Shown, FromText {
 }
 
 pub fn Term.covers(self, today: Date) -> Bool {
+  claim result == lasts(self, today)
+
   match self {
     :forever => true
     :through(last_day) => today <= last_day
@@ -29,4 +31,9 @@ pub fn shorter(a: Term, b: Term) -> Term {
   claim every day: Date { result.covers(day) == (a.covers(day) and b.covers(day)) }
 
   if b is :through(last_day) and a.covers(last_day) { b } else { a }
+}
+
+// What the claims mean by a term that hasn't expired.
+pub spec fn lasts(lasting: Term, today: Date) -> Bool {
+  if lasting is :through(last_day) { today <= last_day } else { true }
 }
