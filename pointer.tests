@@ -22,3 +22,9 @@ test index {
   "-1"                      => none
   "99999999999999999999999" => none
 }
+
+test "an error names its pointer" {
+  expect "{PointerError.malformed("sku")}" == `"sku" should be empty or a path such as /lines/0/sku`
+  expect "{PointerError.no_such_item("/a/9")}"
+    == `"/a/9" names a list item that the record doesn't have`
+}
