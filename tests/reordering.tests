@@ -2,7 +2,7 @@
 
 import json { Json }
 import random
-import ratchet { Baseline, Keys, Violation }
+import ratchet { Baseline, Keys, Status, Violation }
 import ../helpers { day }
 
 type Code = a | b | c
@@ -62,4 +62,55 @@ test "an item can't use the allowance of the one whose place it takes" {
   expect review.findings.map(each => "{each}")
     == [`maximum at $.lines["b"].quantity, excess 3: new`]
   expect review.fixed == baseline.allowances()
+}
+
+// Tolerates a violation at one pointer, and reviews it at another in the edited record.
+fn status_after(before: Str, was_at: Str, after: Str, now_at: Str) -> Status {
+  var keys = Keys.new()
+  keys.add("/taxes", ["/region/code", "/year"])
+  keys.add("/tags", [""])
+  keys.add("/**/children", ["/id"])
+  keys.add("/pages/*/lines", ["/sku"])
+
+  var earlier = keys.locator(json.parse(before).tree())
+  var later = keys.locator(json.parse(after).tree())
+  var baseline = Baseline.new()
+  baseline.tolerate(
+    [Violation { rule: "bad", location: earlier.locate(was_at), excess: 1 }],
+    :forever,
+  )
+  moved = Violation { rule: "bad", location: later.locate(now_at), excess: 1 }
+  baseline.review([moved], day("2027-01-07")).findings[0].status
+}
+
+test "an item is followed by all the parts of its key" {
+  before = `{"taxes":[{"region":{"code":"eu"},"year":1},{"region":{"code":"eu"},"year":2},`
+    + `{"region":{"code":"uk"},"year":1}]}`
+  after = `{"taxes":[{"region":{"code":"eu"},"year":2},{"region":{"code":"uk"},"year":1},`
+    + `{"year":1.0,"region":{"code":"eu"}}]}`
+  expect status_after(before, "/taxes/0/rate", after, "/taxes/2/rate") == :inherited
+  expect status_after(before, "/taxes/0/rate", after, "/taxes/{each(0, 1)}/rate") == :new
+}
+
+test "a value that's its own key is followed" {
+  (before, after) = (`{"tags":["1",1,true]}`, `{"tags":[1,true,"1"]}`)
+  expect status_after(before, "/tags/0", after, "/tags/2") == :inherited
+  expect status_after(before, "/tags/0", after, "/tags/0") == :new
+}
+
+test "an item is followed at any depth, but not to another parent" {
+  before =
+    `{"a":{"children":[{"id":1,"children":[{"id":3},{"id":4}]},{"id":2,"children":[{"id":3}]}]}}`
+  after =
+    `{"a":{"children":[{"id":2,"children":[{"id":3}]},{"id":1,"children":[{"id":4},{"id":3}]}]}}`
+  was_at = "/a/children/0/children/0"
+  expect status_after(before, was_at, after, "/a/children/1/children/1") == :inherited
+  expect status_after(before, was_at, after, was_at) == :new
+}
+
+test "a keyed list inside an unkeyed one can be reordered, and the unkeyed one can't" {
+  (first, second) = (`{"lines":[{"sku":"a"},{"sku":"b"}]}`, `{"lines":[{"sku":"b"},{"sku":"a"}]}`)
+  (before, after) = ("\{\"pages\":[{first},{second}]}", "\{\"pages\":[{second},{first}]}")
+  expect status_after(before, "/pages/0/lines/0", after, "/pages/0/lines/1") == :inherited
+  expect status_after(before, "/pages/0/lines/0", after, "/pages/1/lines/0") == :new
 }

@@ -1,0 +1,170 @@
+// Reorders records of any shape, under any declarations. Each value in a record has a violation
+// whose excess is that value's serial number, so no value can pass on another's allowance.
+
+import json
+import random { Rng }
+import ratchet { Baseline, Keys, Location, Violation }
+import ../helpers { day }
+
+data Value { serial: Size, shape: Shape }
+type Shape = plain(Text) | list(List<Value>) | object(Map<Text, Value>)
+
+// A keyed list, with the tokens of its pointers.
+data Declaration { list: List<Text>, parts: List<List<Text>> }
+
+// There are few of each, so that patterns match, and keys are repeated or missing.
+const names: List<Text> = ["id", "a/b", "0"]
+const plain_values: List<Text> = ["1", "1.0", "2", `"1"`, `"tea"`, "true", "null"]
+
+fn any_of(choices: [Text], edit rng: Rng) -> Text { choices[rng.below(choices.size)] }
+
+fn any_tokens(choices: [Text], most: Size, edit rng: Rng) -> List<Text> {
+  List.filled_by(rng.below(most + 1), _ => any_of(choices, edit rng))
+}
+
+fn any_value(levels: Int, edit serial: Size, edit rng: Rng) -> Value {
+  shape: Shape = match if levels == 0 { 0 } else { rng.below(5) } {
+    0 => :plain(any_of(plain_values, edit rng))
+    1 | 2 => :list(List.filled_by(rng.below(4), _ => any_value(levels - 1, edit serial, edit rng)))
+    else => :object(
+      Map.of(
+        any_tokens(names, 5, edit rng),
+        name => (name, any_value(levels - 1, edit serial, edit rng)),
+      )
+    )
+  }
+
+  serial += 1
+  Value { serial, shape }
+}
+
+fn any_declaration(edit rng: Rng) -> Declaration {
+  var list = any_tokens(names + ["*", "*", "1"], 2, edit rng)
+  if rng.below(2) == 0 { list.insert(0, "**") }
+  Declaration { list, parts: List.filled_by(rng.below(3), _ => any_tokens(names, 2, edit rng)) }
+}
+
+fn Value.text(self) -> Text {
+  match @shape {
+    :plain(text) => text
+    :list(items) => "[" + items.map(item => item.text()).join(",") + "]"
+    :object(members) =>
+      "\{" + members.map((name, member) => "\"{name}\":{member.text()}").join(",") + "}"
+  }
+}
+
+fn pointer_to(tokens: [Text]) -> Text {
+  tokens.map(token => "/" + token.replace("/", "~1")).join("")
+}
+
+// What README.md says of a pattern. In `path`, a keyed item is "?", which only a wildcard matches.
+fn matches(pattern: [Text], path: [Text]) -> Bool {
+  first = pattern.first() else return path.is_empty()
+  if first == "**" {
+    return any skipped in 0..=path.size { matches(pattern[1..], path[skipped..]) }
+  }
+
+  not path.is_empty() and (first == "*" or first == path[0]) and matches(pattern[1..], path[1..])
+}
+
+fn Value.key_part(self, part: [Text]) -> Text {
+  match @shape {
+    :plain(text) if part.is_empty() => text
+    :object(members) if not part.is_empty() => members.get(part[0])?.key_part(part[1..]) else "null"
+    else => "null"
+  }
+}
+
+// Where a value is, by its pointer, by the path that patterns see, and by a location made by hand.
+data Place { tokens: List<Text>, path: List<Text>, location: Location }
+
+fn Place.step(self, token: Text, seen_as: Text, location: Location) -> Place {
+  Place { tokens: @tokens + [token], path: @path + [seen_as], location }
+}
+
+// Lists a value and all that's inside it, with their places.
+fn Value.places(self, here: Place, declarations: [Declaration]) -> List<(Size, Place)> {
+  var places: List<(Size, Place)> = [(@serial, here)]
+  match @shape {
+    :plain(_) => {}
+    :object(members) => for name, member in members {
+      places += member.places(here.step(name, name, here.location.member(name)), declarations)
+    }
+    :list(items) => for index, item in items {
+      inner = if declarations.first_where(each => matches(each.list, here.path)) is some(keyed) {
+        key = keyed.parts.map(part => json.parse(item.key_part(part)).tree())
+        here.step("{index}", "?", here.location.item(key))
+      } else {
+        here.step("{index}", "{index}", here.location.position(index))
+      }
+
+      places += item.places(inner, declarations)
+    }
+  }
+
+  places
+}
+
+fn Value.shuffle(edit self, path: List<Text>, declarations: [Declaration], edit rng: Rng) {
+  match edit @shape {
+    :plain(_) => {}
+    :object(members) => for name, edit member in members {
+      member.shuffle(path + [name], declarations, edit rng)
+    }
+    :list(items) => {
+      is_keyed = declarations.any(each => matches(each.list, path))
+      if is_keyed { rng.shuffle(edit items) }
+      for index, edit item in items {
+        item.shuffle(path + [if is_keyed { "?" } else { "{index}" }], declarations, edit rng)
+      }
+    }
+  }
+}
+
+// Asks one locator for every value, in no order, and checks it against the locations made by hand.
+fn validate(record: Value, declarations: [Declaration], edit rng: Rng) -> List<Violation> {
+  var keys = Keys.new()
+  for each in declarations {
+    parts = each.parts.map(pointer_to)
+    keys.add(pointer_to(each.list), parts.map(part => part[..]))
+  }
+
+  var locator = keys.locator(json.parse(record.text()).tree())
+  var places =
+    record.places(Place { tokens: [], path: [], location: Location.root() }, declarations)
+  rng.shuffle(edit places)
+  places.map(((serial, place)) => {
+    location = locator.locate(pointer_to(place.tokens))
+    expect location == place.location
+    Violation { rule: "serial", location, excess: serial }
+  })
+}
+
+// Returns whether any item moved.
+fn try_shuffling(edit rng: Rng) -> Bool {
+  var serial: Size = 0
+  record = any_value(4, edit serial, edit rng)
+  declarations = List.filled_by(1 + rng.below(4), _ => any_declaration(edit rng))
+  var baseline = Baseline.new(), shuffled = copy record
+  baseline.tolerate(validate(record, declarations, edit rng), :forever)
+  shuffled.shuffle([], declarations, edit rng)
+
+  review = baseline.review(validate(shuffled, declarations, edit rng), day("2027-01-07"))
+  expect review.verdict == :accepted(baseline)
+  expect review.findings.all(finding => finding.status is :inherited) and review.fixed.is_empty()
+  shuffled != record
+}
+
+test "shuffling the keyed lists of any record changes nothing" (seed: Int) {
+  var rng = random.new(seed)
+  _ = try_shuffling(edit rng)
+}
+
+test "a good share of the generated records have items that move" {
+  var rng = random.new(1), moved = 0
+  for _ in 0..300 {
+    if try_shuffling(edit rng) { moved += 1 }
+  }
+
+  expect moved >= 60
+}
