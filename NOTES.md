@@ -26,3 +26,4 @@ SPEC.md leaves these open. Each has the answer that the package gives today.
 - A key of more than 256 bytes, counting its brackets and quotes, is written as its SHA-256 hash.
 - If several declarations match a list, the first applies. An item of a keyed list is only matched by `*`, and never by its index.
 - A pointer may lead to something absent, such as a required field, but one to an absent item of a keyed list is refused.
+- A pointer that writes a list's index with a leading zero, as in /lines/01, is refused, as RFC 6901 says.

@@ -49,6 +49,11 @@ test "a pointer to a keyed item that isn't there is refused" {
   expect located(`{"lines":[{"sku":"A"}]}`, at) fails PointerError.no_such_item(_)
 }
 
+test "a position that's spelled another way can't get past a pattern" {
+  expect located(`{"pair":[["a"],["b"]]}`, "/pair/01/0") fails PointerError.no_such_item(_)
+  expect located(`{"pair":{"01":1}}`, "/pair/01") == "$.pair.01"
+}
+
 test "a declaration that could never match is refused" {
   var keys = Keys.new()
   expect keys.add("lines", ["/sku"]) fails :malformed("lines")

@@ -21,4 +21,9 @@ pub fn tokens(pointer: Str) -> List<Text> fails PointerError {
   rest.split('/').map(token => token.replace("~1", "/").replace("~0", "~"))
 }
 
-pub fn index(token: Str) -> Size? { Size.of(try token.parse_digits(10)) }
+// An index has no leading zeros. If 01 were item 1, a pattern that names item 1 would miss it, and
+// the keyed lists inside that item would silently be followed by position.
+pub fn index(token: Str) -> Size? {
+  if token.size > 1 and token.starts_with("0") { return none }
+  Size.of(try token.parse_digits(10))
+}

@@ -17,6 +17,9 @@ test "any name can be escaped" (name: Text) {
 test index {
   "0"                       => 0
   "12"                      => 12
+  "10"                      => 10
+  "01"                      => none
+  "00"                      => none
   ""                        => none
   "-"                       => none
   "-1"                      => none
