@@ -1,6 +1,7 @@
 // Runs a record's history through the package and through a slow model of SPEC.md.
 
-import ratchet { Allowance, Baseline, Finding, Location, Term, Violation }
+import json
+import ratchet { Allowance, Baseline, Finding, Location, Review, Term, Violation }
 import time { Date }
 
 // There are few values of each, so that violations often meet.
@@ -11,8 +12,19 @@ data Sample { rule: Rule, field: Field, excess: Small }
 type Samples = List<Sample> where it.size <= 5
 
 // `keep` is an edit that leaves some of the current violations, each changed by -1, 0 or 1.
+// `audit` tightens the baseline to such changes and some other violations, and `undo` is an edit
+// that goes back to the violations of an earlier step.
 type Change = fix | improve | leave | worsen
-type Step = tolerate(Samples, Small?) | rewrite(Samples) | keep(List<Change>) | wait
+
+type Step =
+  | tolerate(Samples, Small?)
+  | rewrite(Samples)
+  | keep(List<Change>)
+  | undo(Small)
+  | audit(List<Change>, Samples)
+  | reschedule(Rule, Small?)
+  | save_and_read
+  | wait
 
 fn violations_of(samples: [Sample]) -> List<Violation> {
   samples.map(sample => Violation {
@@ -25,6 +37,8 @@ fn violations_of(samples: [Sample]) -> List<Violation> {
 fn date(days: Int) -> Date {
   Date.of(2027, 12, 30)?.plus_days(days) else panic("that's a date")
 }
+
+fn term_of(last_day: Small?) -> Term { last_day.map(day => Term.through(date(day))) else :forever }
 
 fn is_about(allowance: Allowance, violation: Violation) -> Bool {
   allowance.rule == violation.rule and allowance.location == violation.location
@@ -64,6 +78,15 @@ fn grant(edit model: List<Allowance>, violations: [Violation], term: Term) {
 
   model.retain(allowance => not violations.any(violation => is_about(allowance, violation)))
   model.append(granted)
+}
+
+// From the worst down, each violation takes the loosest allowance that's left, and cuts it to size.
+fn tighten(edit model: List<Allowance>, violations: [Violation]) {
+  var left = replace(edit model, []).sorted_by(allowance => -allowance.excess)
+  for violation in violations.sorted_by(each => -each.excess) {
+    allowance = left.remove(left.find_where(each => is_about(each, violation)) else continue)
+    model.push(Allowance { ..allowance, excess: min(allowance.excess, violation.excess) })
+  }
 }
 
 fn changed(model: [Allowance], changes: [Change]) -> List<Violation> {
@@ -112,14 +135,53 @@ fn check_status(finding: Finding, findings: [Finding], model: [Allowance], today
   expect alike.count(other => other.status is :inherited) == unchanged
 }
 
+// The allowance that a finding says its violation had, unless that has expired.
+fn named_allowance(finding: Finding) -> Violation? {
+  match finding.status {
+    :inherited => finding.violation
+    :improved(was) | :worsened(was) => Violation { ..finding.violation, excess: was }
+    :expired(_) | :new => none
+  }
+}
+
+// Each allowance either went to one violation or is reported as fixed.
+fn check_fixed(review: Review, model: [Allowance], today: Date) {
+  expect review.findings.count(finding => finding.status != :new) + review.fixed.size == model.size
+  expect review.fixed.all(allowance => model.has(allowance))
+  expect review.fixed == in_order(review.fixed)
+  for allowance in model {
+    found_here = review.findings.count(finding => is_about(allowance, finding.violation))
+    violation = Violation {
+      rule: allowance.rule,
+      location: allowance.location,
+      excess: allowance.excess,
+    }
+
+    expect review.fixed.count(each => is_about(each, violation))
+      == max(model.count(each => is_about(each, violation)) - found_here, 0)
+
+    unfixed = model.count(each => each == allowance) - review.fixed.count(each => each == allowance)
+    expect unfixed >= 0
+    if allowance.term is :through(last_day) and last_day.is_before(today) { continue }
+    expect review.findings.count(finding => named_allowance(finding) == violation) == unfixed
+  }
+}
+
+fn in_order(allowances: [Allowance]) -> List<Allowance> {
+  allowances.sorted_by(each => (each.rule[..], each.location, -each.excess))
+}
+
 fn try_edit(edit baseline: Baseline, edit model: List<Allowance>, found: [Violation], today: Date) {
   review = baseline.review(found, today)
   expect review.findings.map(finding => finding.violation) == found
   for finding in review.findings { check_status(finding, review.findings, model, today) }
+  check_fixed(review, model, today)
 
-  // Each allowance either went to one violation or is reported as fixed.
-  expect review.findings.count(finding => finding.status != :new) + review.fixed.size == model.size
-  expect review.fixed.all(allowance => model.has(allowance))
+  // Of two equal violations, the later one is the new one.
+  for index, finding in review.findings {
+    later = review.findings[index..].filter(other => other.violation == finding.violation)
+    if finding.status is :new { expect later.all(other => other.status is :new) }
+  }
 
   expected = cover(found, model, today)
   expect (review.verdict is :refused) == (expected is none)
@@ -130,19 +192,33 @@ fn try_edit(edit baseline: Baseline, edit model: List<Allowance>, found: [Violat
 
 test "a record's history agrees with the model" (first: Samples, steps: List<Step>) {
   var baseline = Baseline.new(), model = List<Allowance>(), days = 0
+  var earlier = List<List<Violation>>()
   for step in [Step.tolerate(first, 2)] + steps {
     match step {
       :tolerate(samples, last_day) => {
-        term = last_day.map(day => Term.through(date(day))) else :forever
-        baseline.tolerate(violations_of(samples), term)
-        grant(edit model, violations_of(samples), term)
+        baseline.tolerate(violations_of(samples), term_of(last_day))
+        grant(edit model, violations_of(samples), term_of(last_day))
       }
       :rewrite(samples) => try_edit(edit baseline, edit model, violations_of(samples), date(days))
       :keep(changes) => try_edit(edit baseline, edit model, changed(model, changes), date(days))
+      :undo(back) =>
+        try_edit(edit baseline, edit model, earlier[max(earlier.size - 2 - back, 0)], date(days))
+      :audit(changes, samples) => {
+        found = changed(model, changes) + violations_of(samples)
+        baseline = baseline.tightened(found)
+        tighten(edit model, found)
+      }
+      :reschedule(rule, last_day) => {
+        baseline.reschedule(rule.name, term_of(last_day))
+        for edit allowance in model {
+          if allowance.rule == rule.name { allowance.term = term_of(last_day) }
+        }
+      }
+      :save_and_read => baseline = json.decode<Baseline>(json.encode(baseline))
       :wait => days += 1
     }
 
-    expect baseline.allowances()
-      == model.sorted_by(each => (each.rule[..], each.location, -each.excess))
+    expect baseline.allowances() == in_order(model) and baseline.count() == model.size
+    earlier.push(changed(model, []))
   }
 }
