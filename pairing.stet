@@ -90,7 +90,7 @@ fn cover(found: [Excess], allowed: [Excess]) -> Pairing {
 // found. All three lists have the worst first.
 pub fn still_needed(found: [Excess], allowed: [Excess]) -> List<Excess> {
   proved require is_worst_first(found), is_worst_first(allowed)
-  claim is_worst_first(result)
+  claim is_worst_first(result) and result.size == min(found.size, allowed.size)
   claim every level: Int {
     at_least(result, level) == min(at_least(found, level), at_least(allowed, level))
   }

@@ -37,7 +37,7 @@ pub Site is Ordered
 // The allowances at one site, with the worst first. They share a term, since nothing could say
 // which of the site's occurrences had which last day.
 type Grant { excesses: List<Excess>, term: Term }
-  claim pairing.is_worst_first(@excesses)
+  claim @excesses.size > 0 and pairing.is_worst_first(@excesses)
 
 Grant is Equal
 
@@ -77,7 +77,7 @@ fn excesses_by_site(violations: [Violation]) -> Map<Site, List<Excess>> {
 
 // Tolerates nothing, which is right for a record that's being created.
 pub fn Baseline.new() -> Baseline {
-  claim every site: Site { result.room(site, 0) == 0 }
+  claim every site: Site { result.room(site, 0) == 0 and result.term_at(site) is none }
 
   Baseline { grants: Map() }
 }
@@ -135,6 +135,19 @@ pub fn Baseline.tolerate(edit self, violations: [Violation], wanted: Term) {
 
 // Gives all of a rule's allowances a new term, which may be longer, even if they've expired.
 pub fn Baseline.reschedule(edit self, rule: Str, wanted: Term) {
+  claim every site: Site {
+    every level: Int { @room(site, level) == (old self).room(site, level) }
+  }
+
+  claim every site: Site {
+    @term_at(site)
+      == if site.rule == rule and (old self).room(site, 0) > 0 {
+        wanted
+      } else {
+        (old self).term_at(site)
+      }
+  }
+
   for site, edit grant in @grants {
     if site.rule == rule { grant.term = wanted }
   }
