@@ -13,6 +13,7 @@ const plain_name_bytes = ascii_set_where(c => c is 'a'..='z' | 'A'..='Z' | '0'..
 // A path from the top of a record, which prints as $.lines["A-1"].notes[#0]. Each step has just one
 // spelling and shows where it ends, so two paths have the same text only if they're the same path.
 pub type Location { path: Text }
+  claim @path.starts_with("$")
 
 pub Location is Equal, Ordered
 

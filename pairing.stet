@@ -153,3 +153,14 @@ proof fn fits_by_rank(found: [Excess], allowed: [Excess]) {
     }
   }
 }
+
+// There's only one way to put the worst first.
+pub proof fn has_one_order(a: [Excess], b: [Excess]) {
+  require is_worst_first(a), is_worst_first(b), is_permutation(a, b)
+  claim a == b
+
+  prove every level: Int { at_least(a, level) == at_least(b, level) }
+
+  fits_by_rank(a, b)
+  fits_by_rank(b, a)
+}

@@ -1,6 +1,7 @@
 // Laws about several calls, each as a function that makes them. This file is only here for its
 // proofs, and the package's users can't import it.
 
+import json
 import time { Date }
 import ./ratchet { Baseline, Site, Term, Violation, occurrences }
 
@@ -59,4 +60,14 @@ pub fn accepts_clean(baseline: Baseline, today: Date) -> Bool {
   claim result
 
   baseline.review([], today).verdict is :accepted(_)
+}
+
+// Every baseline that's saved as JSON can be read, and is then as it was.
+pub proof fn reads_back(baseline: Baseline) {
+  claim json.try_decode<Baseline>(json.encode(baseline)) == baseline
+}
+
+// The same goes for `decode`, which says why it fails.
+pub proof fn decodes(baseline: Baseline) {
+  claim json.decode<Baseline>(json.encode(baseline)) == baseline
 }

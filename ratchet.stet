@@ -41,9 +41,17 @@ type Grant { excesses: List<Excess>, term: Term }
 
 Grant is Equal
 
-fn Violation.site(self) -> Site { Site { rule: @rule, location: @location } }
+fn Violation.site(self) -> Site {
+  claim result.rule == @rule and result.location == @location
 
-fn Allowance.site(self) -> Site { Site { rule: @rule, location: @location } }
+  Site { rule: @rule, location: @location }
+}
+
+fn Allowance.site(self) -> Site {
+  claim result.rule == @rule and result.location == @location
+
+  Site { rule: @rule, location: @location }
+}
 
 fn Site.allowance(self, excess: Excess, term: Term) -> Allowance {
   Allowance { rule: @rule, location: @location, excess, term }
@@ -158,10 +166,28 @@ pub fn Baseline.count(self) -> Int { @grants.map((_, grant) => grant.excesses.si
 
 // Lists the allowances by rule, then by location, and then with the worst first.
 pub fn Baseline.allowances(self) -> List<Allowance> {
+  claim @is_listed_by(result)
+
   var allowances = List<Allowance>()
-  for site in @grants.keys().sorted() {
+  sites = @grants.keys().sorted()
+  for done, site in sites {
+    invariant every each in allowances { @term_at(each.site()) == each.term }
+    invariant every other: Site {
+      excesses_at(allowances, other) == if sites[..done].has(other) { @allowed(other) } else { [] }
+    }
+
     grant = @grants[site]
-    for excess in grant.excesses { allowances.push(site.allowance(excess, grant.term)) }
+    prove not sites[..done].has(site)
+    spec earlier = allowances
+    for rank, excess in grant.excesses {
+      invariant every each in allowances { @term_at(each.site()) == each.term }
+      invariant every other: Site {
+        excesses_at(allowances, other)
+          == if other == site { grant.excesses[..rank] } else { excesses_at(earlier, other) }
+      }
+
+      allowances.push(site.allowance(excess, grant.term))
+    }
   }
 
   allowances
@@ -218,6 +244,19 @@ pub spec fn Baseline.room(self, site: Site, level: Int) -> Int { room_in(@grants
 
 spec fn room_in(grants: Map<Site, Grant>, site: Site, level: Int) -> Int {
   if grants.get(site) is some(grant) { pairing.at_least(grant.excesses, level) } else { 0 }
+}
+
+// The excesses that are permitted at this site, with the worst first.
+pub spec fn Baseline.allowed(self, site: Site) -> [Excess] { @grants.get(site)?.excesses else [] }
+
+pub spec fn excesses_at(allowances: [Allowance], site: Site) -> [Excess] {
+  allowances.filter(each => each.site() == site).map(each => each.excess)
+}
+
+// The list has just this baseline's allowances, each with its term.
+pub spec fn Baseline.is_listed_by(self, allowances: [Allowance]) -> Bool {
+  (every site: Site { excesses_at(allowances, site) == @allowed(site) })
+    and every each in allowances { @term_at(each.site()) == each.term }
 }
 
 pub spec fn Baseline.term_at(self, site: Site) -> Term? { @grants.get(site)?.term }

@@ -8,20 +8,70 @@ pub Allowance is Json
 
 // It's saved as its sorted list of allowances, so equal baselines are saved as the same text.
 pub Baseline is StandIn {
-  fn stand_in(self) -> List<Allowance> { @allowances() }
+  // Two baselines with the same list are equal, and no call shows the order of their sites.
+  is_lossless = true
+
+  fn stand_in(self) -> List<Allowance> {
+    claim if Baseline.from_stand_in(result) returns read_back { read_back == self } by {
+      list_reads_back(self, result)
+    }
+
+    @allowances()
+  }
 
   // To choose one of two terms would either put off a deadline or bring one forward.
   rejection = "must have one term for each rule and location"
 
   fn from_stand_in(take allowances: List<Allowance>) -> Baseline? {
+    claim (result is not none) == every a in allowances {
+      every b in allowances { a.site() != b.site() or a.term == b.term }
+    }
+
+    // Whatever the list's order, no allowance is added, lost or changed.
+    claim if result is some(baseline) {
+      (every site: Site {
+        is_permutation(baseline.allowed(site), excesses_at(allowances, site))
+      }) and every each in allowances { baseline.term_at(each.site()) == each.term }
+    }
+
     var grants = Map<Site, Grant>()
-    for site, group in allowances.group_by(allowance => allowance.site()) {
+    groups = allowances.group_by(allowance => allowance.site())
+    for site, group in groups {
+      invariant every other: Site {
+        grants.has(other) == (groups.has(other) and not _rest.has(other))
+      }
+
+      invariant every other, grant in grants {
+        is_permutation(grant.excesses, excesses_at(allowances, other))
+      }
+
+      invariant every each in allowances {
+        if grants.get(each.site()) is some(grant) { grant.term == each.term }
+      }
+
       lasting = group[0].term
       if group.any(allowance => allowance.term != lasting) { return none }
       excesses = group.map(allowance => allowance.excess).sorted_by(excess => -excess)
+      prove group == allowances.filter(each => each.site() == site)
+      prove group.map(allowance => allowance.excess) == excesses_at(allowances, site)
+      prove is_permutation(excesses, excesses_at(allowances, site))
       grants[site] = Grant { excesses, term: lasting }
     }
 
     Baseline { grants }
+  }
+}
+
+proof fn list_reads_back(baseline: Baseline, allowances: List<Allowance>) {
+  require baseline.is_listed_by(allowances)
+  claim if Baseline.from_stand_in(allowances) returns read_back { read_back == baseline }
+
+  if Baseline.from_stand_in(allowances) returns some(read_back) {
+    prove every site: Site { read_back.allowed(site) == baseline.allowed(site) } by {
+      pairing.has_one_order(read_back.allowed(site), baseline.allowed(site))
+    }
+
+    prove every site: Site { read_back.term_at(site) == baseline.term_at(site) }
+    prove every site: Site { read_back.grants.get(site) == baseline.grants.get(site) }
   }
 }
