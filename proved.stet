@@ -21,20 +21,113 @@ pub fn submit_all(edit baseline: Baseline, changes: [Edit]) {
   for change in changes { _ = submit(edit baseline, change) }
 }
 
-// Once an edit is accepted, no later one is accepted with more or worse violations at any site. So
-// what it fixed can't return, and what it improved can't slip back.
-pub fn accepts_both(take start: Baseline, first: Edit, between: [Edit], last: Edit) -> Bool {
-  claim if result {
-    every site: Site {
+// Every call that makes a record's next baseline from its last.
+pub type Step =
+  | submit(Edit)
+  | audit(List<Violation>)
+  | tolerate(List<Violation>, Term)
+  | reschedule(rule: Text, wanted: Term)
+  | save_and_read
+
+spec fn tolerates(step: Step, site: Site) -> Bool {
+  step is :tolerate(violations, _) and occurrences(violations, site, 0) > 0
+}
+
+spec fn reschedules(step: Step, site: Site) -> Bool {
+  step is :reschedule(rule, _) and rule == site.rule
+}
+
+// Whatever else happens to a baseline, only tolerating a site's violations gives it more room or a
+// new allowance, and only that or rescheduling its rule changes its term.
+pub fn take_steps(edit baseline: Baseline, steps: [Step]) {
+  claim succeeds
+  claim every site: Site {
+    if not steps.any(step => tolerates(step, site)) {
       every level: Int {
-        occurrences(last.violations, site, level) <= occurrences(first.violations, site, level)
+        baseline.room(site, level) <= (old baseline).room(site, level)
       }
     }
   }
 
+  claim every site: Site {
+    if not steps.any(step => tolerates(step, site) or reschedules(step, site)) {
+      baseline.term_at(site) is none or baseline.term_at(site) == (old baseline).term_at(site)
+    }
+  }
+
+  for done, step in steps {
+    invariant every site: Site {
+      if not steps[..done].any(each => tolerates(each, site)) {
+        every level: Int {
+          baseline.room(site, level) <= (old baseline).room(site, level)
+        }
+      }
+    }
+
+    invariant every site: Site {
+      if not steps[..done].any(each => tolerates(each, site) or reschedules(each, site)) {
+        baseline.term_at(site) is none or baseline.term_at(site) == (old baseline).term_at(site)
+      }
+    }
+
+    match step {
+      :submit(change) => _ = submit(edit baseline, change)
+      :audit(violations) => baseline = baseline.tightened(violations)
+      :tolerate(violations, wanted) => baseline.tolerate(violations, wanted)
+      :reschedule(rule, wanted) => baseline.reschedule(rule, wanted)
+      :save_and_read => baseline = json.decode<Baseline>(json.encode(baseline))
+    }
+  }
+}
+
+// At each site that the steps don't tolerate again, the later violations are no more and no worse.
+spec fn stays_fixed(earlier: [Violation], between: [Step], later: [Violation]) -> Bool {
+  every site: Site {
+    if not between.any(step => tolerates(step, site)) {
+      every level: Int {
+        occurrences(later, site, level) <= occurrences(earlier, site, level)
+      }
+    }
+  }
+}
+
+// What an accepted edit fixed can't return, and what it improved can't slip back.
+pub fn accepts_both(take start: Baseline, first: Edit, between: [Step], last: Edit) -> Bool {
+  claim if succeeds and result { stays_fixed(first.violations, between, last.violations) }
+
   var baseline = start
   if not submit(edit baseline, first) { return false }
-  submit_all(edit baseline, between)
+  take_steps(edit baseline, between)
+  submit(edit baseline, last)
+}
+
+// Nor can what an audit found to be fixed or improved.
+pub fn accepts_after_audit(
+  start: Baseline,
+  found: [Violation],
+  between: [Step],
+  last: Edit,
+) -> Bool {
+  claim if succeeds and result { stays_fixed(found, between, last.violations) }
+
+  var baseline = start.tightened(found)
+  take_steps(edit baseline, between)
+  submit(edit baseline, last)
+}
+
+// Once a site's last day has passed, its violations are refused until its rule is rescheduled, or
+// they're tolerated again.
+pub fn accepts_late(take start: Baseline, between: [Step], last: Edit, site: Site) -> Bool {
+  claim if succeeds
+      and result
+      and (old start).term_at(site) is some(:through(last_day))
+      and last_day < last.day {
+    occurrences(last.violations, site, 0) == 0
+      or between.any(step => tolerates(step, site) or reschedules(step, site))
+  }
+
+  var baseline = start
+  take_steps(edit baseline, between)
   submit(edit baseline, last)
 }
 
