@@ -21,12 +21,32 @@ pub fn pair(found: [Excess], allowed: [Excess]) -> Pairing {
     fits_by_rank(found, allowed)
   }
 
+  claim uses_each_once(result.partners, result.unused, allowed) and is_worst_first(result.unused)
+  claim result.partners.count(partner => partner is none) == max(found.size - allowed.size, 0)
+  claim result.unused.size == max(allowed.size - found.size, 0)
+  claim keeps_unchanged(result.partners, result.unused, found)
+
   covered = cover(found, allowed)
   var partners = List<Excess?>(), outgrown = 0
   for rank, partner in covered.partners {
     invariant partners.size == rank
     invariant every i in 0..rank {
       (partners[i] is some(was) and was >= found[i]) == (covered.partners[i] is not none)
+    }
+
+    invariant outgrown <= covered.unused.size
+    invariant every excess: Excess {
+      partners.count(each => each == excess)
+        == covered.partners[..rank].count(each => each == excess)
+          + covered.unused[..outgrown].count_of(excess)
+    }
+
+    invariant partners.count(each => each is none) + outgrown
+      == covered.partners[..rank].count(each => each is none)
+    invariant outgrown == covered.unused.size or partners.count(each => each is none) == 0
+    invariant every i in 0..rank {
+      partners[i] == covered.partners[i]
+        or (covered.partners[i] is none and partners[i] is some(was) and covered.unused.has(was))
     }
 
     if partner is none and outgrown < covered.unused.size {
@@ -49,6 +69,11 @@ fn cover(found: [Excess], allowed: [Excess]) -> Pairing {
   claim every rank, partner in result.partners {
     if partner is some(was) { was >= found[rank] } else { all_below(result.unused, found[rank]) }
   }
+
+  claim uses_each_once(result.partners, result.unused, allowed) and is_worst_first(result.unused)
+  claim result.partners.count(partner => partner is none)
+    == found.size - allowed.size + result.unused.size
+  claim keeps_unchanged(result.partners, result.unused, found)
 
   // `free` has the untaken allowances of allowed[..next], which all cover the current occurrence.
   var partners = List<Excess?>(), free = List<Excess>(), next = 0
@@ -74,7 +99,28 @@ fn cover(found: [Excess], allowed: [Excess]) -> Pairing {
       free.size == next - rank and every i in 0..rank { found[i] <= allowed[i] }
     }
 
+    invariant partners.size == rank and next <= allowed.size
+    invariant uses_each_once(partners, free, allowed[..next])
+    invariant is_worst_first(free)
+      and if next > 0 {
+        every each in free { each >= allowed[next - 1] }
+      }
+
+    invariant partners.count(partner => partner is none) == rank - next + free.size
+    invariant rank == 0 or next == allowed.size or allowed[next] < found[rank - 1]
+    invariant keeps_unchanged(partners, free, found)
+
     while next < allowed.size and allowed[next] >= excess {
+      invariant uses_each_once(partners, free, allowed[..next])
+      invariant is_worst_first(free)
+        and if next > 0 {
+          every each in free { each >= allowed[next - 1] }
+        }
+
+      invariant partners.count(partner => partner is none) == rank - next + free.size
+      invariant rank == 0 or next == allowed.size or allowed[next] < found[rank - 1]
+      invariant keeps_unchanged(partners, free, found)
+
       free.push(allowed[next])
       next += 1
     }
@@ -118,6 +164,23 @@ pub spec fn fits(found: [Excess], allowed: [Excess]) -> Bool {
 pub spec fn covers_all(partners: [Excess?], found: [Excess]) -> Bool {
   partners.size == found.size
     and every rank, partner in partners { partner is some(was) and was >= found[rank] }
+}
+
+// Each allowance is either one occurrence's partner or unused.
+pub spec fn uses_each_once(partners: [Excess?], unused: [Excess], allowed: [Excess]) -> Bool {
+  every excess: Excess {
+    partners.count(partner => partner == excess) + unused.count_of(excess)
+      == allowed.count_of(excess)
+  }
+}
+
+// An occurrence only goes without an allowance of just its excess if those all went to its equals.
+pub spec fn keeps_unchanged(partners: [Excess?], unused: [Excess], found: [Excess]) -> Bool {
+  partners.size <= found.size and every i in 0..partners.size {
+    partners[i] == found[i]
+      or (not unused.has(found[i])
+        and every j in 0..partners.size { partners[j] != found[i] or found[j] == found[i] })
+  }
 }
 
 spec fn all_below(excesses: [Excess], level: Int) -> Bool {
