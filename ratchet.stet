@@ -2,7 +2,7 @@
 
 pub module
 
-part review, saving
+part review, saving, proofs/review
 
 import time { Date }
 import ./keys
@@ -251,6 +251,20 @@ pub spec fn Baseline.allowed(self, site: Site) -> [Excess] { @grants.get(site)?.
 
 pub spec fn excesses_at(allowances: [Allowance], site: Site) -> [Excess] {
   allowances.filter(each => each.site() == site).map(each => each.excess)
+}
+
+// By rule, then by location, and then with the worst first.
+pub spec fn is_in_order(allowances: [Allowance]) -> Bool {
+  has_worst_first(allowances)
+    and every i in 1..allowances.size { allowances[i - 1].site() <= allowances[i].site() }
+}
+
+spec fn has_worst_first(allowances: [Allowance]) -> Bool {
+  every j in 0..allowances.size {
+    every i in 0..j {
+      allowances[i].site() != allowances[j].site() or allowances[i].excess >= allowances[j].excess
+    }
+  }
 }
 
 // The list has just this baseline's allowances, each with its term.

@@ -38,6 +38,12 @@ pub fn Baseline.review(self, violations: [Violation], today: Date) -> Review {
     next.is_within(self) and next.holds_just(violations)
   }
 
+  // What a user is shown is true: each status, and the list of what's fixed.
+  claim every site: Site { @is_explained_by(result.findings, result.fixed, site, today) }
+
+  claim every each in result.fixed { @term_at(each.site()) == each.term }
+  claim is_in_order(result.fixed)
+
   var findings = violations.map(violation => Finding { violation, status: :new })
   var fixed = List<Allowance>()
   by_site = entries_by_site(violations)
@@ -45,12 +51,27 @@ pub fn Baseline.review(self, violations: [Violation], today: Date) -> Review {
     invariant findings.size == violations.size
     invariant every index, finding in findings { finding.violation == violations[index] }
     invariant every index, finding in findings {
-      if not @grants.has(violations[index].site()) { finding.status is :new }
+      if not @grants.has(violations[index].site()) or _rest.has(violations[index].site()) {
+        finding.status is :new
+      }
     }
 
     invariant every other: Site {
       if @grants.has(other) and not _rest.has(other) {
         all_tolerated(findings, other) == @permits(violations, other, today)
+      }
+    }
+
+    invariant every each in fixed {
+      @term_at(each.site()) == each.term and not _rest.has(each.site())
+    }
+
+    invariant has_worst_first(fixed)
+    invariant every other: Site {
+      if @grants.has(other) and not _rest.has(other) {
+        @is_explained_by(findings, fixed, other, today)
+      } else {
+        excesses_at(fixed, other).size == 0
       }
     }
 
@@ -69,14 +90,63 @@ pub fn Baseline.review(self, violations: [Violation], today: Date) -> Review {
     prove all_tolerated(findings, site)
       == every entry in entries { findings[entry.index].status.is_tolerated() }
     prove all_tolerated(findings, site) == @permits(violations, site, today)
-    for excess in unused { fixed.push(site.allowance(excess, grant.term)) }
+    proof entries_find_site(entries, violations, findings, site)
+    proof explains_in_any_order(
+      findings_of(entries, findings),
+      findings_at(findings, site),
+      unused,
+      unused,
+      grant.excesses,
+      grant.term,
+      today,
+    )
+    prove every other: Site {
+      other == site or findings_at(findings, other) == findings_at(earlier, other)
+    } by {
+      if other != site { same_at_site(findings, earlier, other) }
+    }
+
+    spec fixed_earlier = fixed
+    for rank, excess in unused {
+      invariant every each in fixed { @term_at(each.site()) == each.term }
+      invariant fixed.size == fixed_earlier.size + rank
+        and fixed[..fixed_earlier.size] == fixed_earlier
+      invariant every i in fixed_earlier.size..fixed.size {
+        fixed[i].site() == site and fixed[i].excess == unused[i - fixed_earlier.size]
+      }
+
+      invariant every other: Site {
+        excesses_at(fixed, other)
+          == if other == site { unused[..rank] } else { excesses_at(fixed_earlier, other) }
+      }
+
+      fixed.push(site.allowance(excess, grant.term))
+    }
   }
 
   prove every site: Site {
     all_tolerated(findings, site) == @permits(violations, site, today)
   }
 
+  prove every site: Site { @is_explained_by(findings, fixed, site, today) } by {
+    if not @grants.has(site) { explains_new(findings_at(findings, site), today) }
+  }
+
+  spec unsorted = fixed
   fixed.sort_by(allowance => allowance.site())
+  prove every site: Site { @is_explained_by(findings, fixed, site, today) } by {
+    sorting_keeps_excesses(unsorted, fixed, site)
+    explains_in_any_order(
+      findings_at(findings, site),
+      findings_at(findings, site),
+      excesses_at(unsorted, site),
+      excesses_at(fixed, site),
+      @allowed(site),
+      @term_at(site) else :forever,
+      today,
+    )
+  }
+
   is_accepted = findings.all(finding => finding.status.is_tolerated())
   prove if not is_accepted {
     any finding in findings { not all_tolerated(findings, finding.violation.site()) }
@@ -125,6 +195,11 @@ fn Grant.judge(self, entries: [Entry], today: Date, edit findings: [Finding]) ->
       entries.count(entry => entry.excess >= level) <= pairing.at_least(@excesses, level)
     })
 
+  claim pairing.is_worst_first(result)
+  claim if every entry in entries { (old findings)[entry.index].violation.excess == entry.excess } {
+    explains(findings_of(entries, findings), result, @excesses, @term, today)
+  }
+
   found = entries.map(entry => entry.excess)
   prove every level: Int {
     pairing.at_least(found, level) == entries.count(entry => entry.excess >= level)
@@ -137,7 +212,25 @@ fn Grant.judge(self, entries: [Entry], today: Date, edit findings: [Finding]) ->
         == (term.lasts(@term, today) and paired.partners[i] is some(was) and was >= found[i])
     }
 
+    invariant every i in 0..rank {
+      findings[entries[i].index].status == status_of(found[i], paired.partners[i], @term, today)
+    }
+
     findings[entry.index].status = status_of(entry.excess, paired.partners[rank], @term, today)
+  }
+
+  prove if every entry in entries { (old findings)[entry.index].violation.excess == entry.excess } {
+    explains(findings_of(entries, findings), paired.unused, @excesses, @term, today)
+  } by {
+    pairing_explains(
+      findings_of(entries, findings),
+      found,
+      paired.partners,
+      paired.unused,
+      @excesses,
+      @term,
+      today,
+    )
   }
 
   paired.unused
@@ -160,6 +253,8 @@ pub fn Status.is_tolerated(self) -> Bool {
 
 // The findings that stand in the edit's way. There are none if it was accepted.
 pub fn Review.objections(self) -> List<Finding> {
+  claim result == @findings.filter(finding => finding.status is :worsened(_) | :expired(_) | :new)
+
   @findings.filter(finding => not finding.status.is_tolerated())
 }
 
@@ -178,32 +273,73 @@ pub Finding is Shown {
   }
 }
 
-// These definitions only serve the proof of `review`.
+// The claims of `review` say what a user is shown in terms of these definitions.
 
-spec fn all_tolerated(findings: [Finding], site: Site) -> Bool {
-  every finding in findings {
-    if finding.violation.site() == site { finding.status.is_tolerated() }
+pub spec fn Baseline.is_explained_by(
+  self,
+  findings: [Finding],
+  fixed: [Allowance],
+  site: Site,
+  today: Date,
+) -> Bool {
+  explains(
+    findings_at(findings, site),
+    excesses_at(fixed, site),
+    @allowed(site),
+    @term_at(site) else :forever,
+    today,
+  )
+}
+
+pub spec fn findings_at(findings: [Finding], site: Site) -> [Finding] {
+  findings.filter(finding => finding.violation.site() == site)
+}
+
+// The excess of the allowance that a finding says its violation had, unless that has expired.
+pub spec fn Finding.allowed(self) -> Excess? {
+  match @status {
+    :inherited => @violation.excess
+    :improved(was) | :worsened(was) => was
+    :expired(_) | :new => none
   }
 }
 
-spec fn has_no_repeats(entries: [Entry]) -> Bool {
-  every j in 0..entries.size {
-    every i in 0..j { entries[i].index != entries[j].index }
+pub spec fn Finding.is_true(self, lasting: Term, today: Date) -> Bool {
+  match @status {
+    :inherited => term.lasts(lasting, today)
+    :improved(was) => term.lasts(lasting, today) and @violation.excess < was
+    :worsened(was) => term.lasts(lasting, today) and @violation.excess > was
+    :expired(last_day) => lasting == :through(last_day) and last_day < today
+    :new => true
   }
 }
 
-// There's one entry for each of the site's violations, and no other.
-spec fn lists_site(entries: [Entry], violations: [Violation], site: Site) -> Bool {
-  has_no_repeats(entries)
-    and (every entry in entries {
-      entry.index < violations.size and violations[entry.index].site() == site
+// One site's findings, and its allowances that are reported as fixed, are a true account of what
+// became of the allowances that it had.
+pub spec fn explains(
+  findings: [Finding],
+  fixed: [Excess],
+  allowed: [Excess],
+  lasting: Term,
+  today: Date,
+) -> Bool {
+  opaque
+
+  (every finding in findings { finding.is_true(lasting, today) })
+    // Violations are new, or allowances fixed, just as far as they outnumber the others.
+    and findings.count(finding => finding.status is :new) == max(findings.size - allowed.size, 0)
+    and fixed.size == max(allowed.size - findings.size, 0)
+    and (every excess: Excess { fixed.count_of(excess) <= allowed.count_of(excess) })
+    // Until they expire, each allowance is either named by one finding or fixed.
+    and (not term.lasts(lasting, today) or every excess: Excess {
+      findings.count(finding => finding.allowed() == excess) + fixed.count_of(excess)
+        == allowed.count_of(excess)
     })
-    and (every index, violation in violations {
-      if violation.site() == site {
-        any entry in entries { entry.index == index }
-      }
+    // A violation is inherited unless the allowances of just its excess all went to its equals.
+    and (not term.lasts(lasting, today) or every finding in findings {
+      finding.status is :inherited
+        or (not fixed.has(finding.violation.excess) and every other in findings {
+          other.status is :inherited or other.allowed() != finding.violation.excess
+        })
     })
-    and every level: Int {
-      entries.count(entry => entry.excess >= level) == occurrences(violations, site, level)
-    }
 }
