@@ -164,3 +164,16 @@ pub proof fn reads_back(baseline: Baseline) {
 pub proof fn decodes(baseline: Baseline) {
   claim json.decode<Baseline>(json.encode(baseline)) == baseline
 }
+
+// A record that's unchanged is shown as unchanged, in whatever order its violations are reported.
+pub proof fn unchanged_is_inherited(baseline: Baseline, violations: [Violation], today: Date) {
+  require baseline.holds_just(violations)
+  claim if baseline.review(violations, today) returns review {
+    review.fixed.size == 0
+      and every finding in review.findings { finding.status is :inherited | :expired(_) }
+  }
+
+  if baseline.review(violations, today) returns review {
+    ratchet.nothing_changed(baseline, violations, review, today)
+  }
+}

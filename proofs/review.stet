@@ -1,4 +1,4 @@
-// The definitions and lemmas that only serve the proof of `review`.
+// The definitions and lemmas that only serve the proofs about `review`.
 
 part of ratchet
 
@@ -172,5 +172,130 @@ proof fn pairing_explains(
       findings.count(finding => finding.allowed() == excess)
         == partners.count(partner => partner == excess)
     }
+  }
+}
+
+internal proof fn nothing_changed(
+  baseline: Baseline,
+  violations: [Violation],
+  review: Review,
+  today: Date,
+) {
+  require baseline.holds_just(violations),
+    review.findings.map(finding => finding.violation) == violations
+  require every site: Site {
+    baseline.is_explained_by(review.findings, review.fixed, site, today)
+  }
+
+  claim review.fixed.size == 0
+  claim every finding in review.findings { finding.status is :inherited | :expired(_) }
+
+  prove every site: Site {
+    shows_no_change(findings_at(review.findings, site), excesses_at(review.fixed, site))
+  } by {
+    site_is_unchanged(baseline, violations, review, site, today)
+  }
+
+  prove every each in review.fixed { excesses_at(review.fixed, each.site()).size > 0 }
+  prove every finding in review.findings {
+    findings_at(review.findings, finding.violation.site()).has(finding)
+  }
+}
+
+spec fn shows_no_change(findings: [Finding], fixed: [Excess]) -> Bool {
+  fixed.size == 0 and every finding in findings { finding.status is :inherited | :expired(_) }
+}
+
+proof fn site_is_unchanged(
+  baseline: Baseline,
+  violations: [Violation],
+  review: Review,
+  site: Site,
+  today: Date,
+) {
+  require baseline.holds_just(violations),
+    review.findings.map(finding => finding.violation) == violations
+  require baseline.is_explained_by(review.findings, review.fixed, site, today)
+  claim shows_no_change(findings_at(review.findings, site), excesses_at(review.fixed, site))
+
+  findings = findings_at(review.findings, site)
+  allowed = baseline.allowed(site)
+  found = findings.map(finding => finding.violation.excess)
+  prove every level: Int {
+    pairing.at_least(found, level) == occurrences(violations, site, level)
+  } by {
+    found_at_site(review.findings, site, level)
+  }
+
+  prove every level: Int {
+    pairing.at_least(found, level) == pairing.at_least(allowed, level)
+  }
+
+  prove found.size == pairing.at_least(found, 0) and allowed.size == pairing.at_least(allowed, 0)
+  prove every excess: Excess { found.count_of(excess) == allowed.count_of(excess) } by {
+    count_between_levels(found, excess)
+    count_between_levels(allowed, excess)
+  }
+
+  explains_no_change(
+    findings,
+    excesses_at(review.fixed, site),
+    allowed,
+    baseline.term_at(site) else :forever,
+    today,
+  )
+}
+
+proof fn found_at_site(findings: [Finding], site: Site, level: Int) {
+  claim pairing.at_least(
+    findings_at(findings, site).map(finding => finding.violation.excess),
+    level,
+  ) == occurrences(findings.map(finding => finding.violation), site, level)
+}
+
+proof fn count_between_levels(excesses: [Excess], excess: Excess) {
+  claim excesses.count_of(excess)
+    == pairing.at_least(excesses, excess) - pairing.at_least(excesses, excess + 1)
+  claim excess < Int.max_value() or pairing.at_least(excesses, excess + 1) == 0
+}
+
+// If one weren't inherited, too few findings would be left to name the allowances of its excess.
+proof fn explains_no_change(
+  findings: [Finding],
+  fixed: [Excess],
+  allowed: [Excess],
+  lasting: Term,
+  today: Date,
+) {
+  require explains(findings, fixed, allowed, lasting, today), findings.size == allowed.size
+  require every excess: Excess {
+    findings.map(finding => finding.violation.excess).count_of(excess) == allowed.count_of(excess)
+  }
+
+  claim shows_no_change(findings, fixed)
+
+  prove fixed.size == 0 and findings.count(finding => finding.status is :new) == 0
+
+  if term.lasts(lasting, today) {
+    prove every finding in findings { finding.status is :inherited } by {
+      excess = finding.violation.excess
+      prove findings.count(other => other.allowed() == excess)
+        == findings.count(other => other.violation.excess == excess)
+      if finding.status is not :inherited {
+        fewer_pass(
+          findings,
+          other => other.allowed() == excess,
+          other => other.violation.excess == excess,
+        )
+      }
+    }
+  }
+}
+
+proof fn fewer_pass(findings: [Finding], narrow: fn(Finding) -> Bool, wide: fn(Finding) -> Bool) {
+  require every finding in findings { wide(finding) or not narrow(finding) }
+  claim findings.count(narrow) <= findings.count(wide)
+  claim if any finding in findings { wide(finding) and not narrow(finding) } {
+    findings.count(narrow) < findings.count(wide)
   }
 }
