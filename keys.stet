@@ -1,5 +1,7 @@
 // Turns a validator's /lines/2/quantity into $.lines["A-1"].quantity, by looking at the record.
 
+part proofs/keys
+
 import json { Tree }
 import ./location { Location }
 import ./pointer { PointerError }
@@ -38,16 +40,37 @@ pub type Locator {
   // read again for each of its item's violations.
   known_items: Map<List<Text>, Location> = Map(),
 }
+  claim every tokens, known in @known_items { location_at(@lists, @record, tokens) == known }
 
 // `record` has to be the version that was validated.
-pub fn Keys.locator(self, take record: Tree) -> Locator { Locator { lists: @lists, record } }
+pub fn Keys.locator(self, take record: Tree) -> Locator {
+  claim result.is_for(self, record)
+
+  Locator { lists: @lists, record }
+}
 
 // The pointer may lead to something that's absent, as it does when a required field is missing, but
 // not to an absent item of a keyed list, which has no key to give.
 pub fn Locator.locate(edit self, at: Str) -> Location fails PointerError {
+  // The answer doesn't depend on what the locator was asked before.
+  claim identical(@lists, old @lists) and identical(@record, old @record)
+  claim if succeeds {
+    find(@lists, @record, at) == result
+  } else {
+    find(@lists, @record, at) is none
+  }
+
   var location = Location.root(), trail = List<Str?>(), value: read Tree? = @record
   tokens = pointer.tokens(at)
   for depth, token in tokens {
+    invariant identical(@lists, old @lists) and identical(@record, old @record)
+    invariant every path, known in @known_items { location_at(@lists, @record, path) == known }
+    invariant identical(value, value_at(@record, tokens[..depth]))
+    invariant trail == trail_to(@lists, @record, tokens[..depth])
+    invariant location_at(@lists, @record, tokens[..depth]) == location
+
+    prove tokens[..depth + 1][..depth] == tokens[..depth]
+    proof stays_refused(@lists, @record, tokens, depth + 1)
     if value is not some(:list(items)) {
       location = location.member(token)
       value = value?.get(token)
@@ -75,18 +98,31 @@ pub fn Locator.locate(edit self, at: Str) -> Location fails PointerError {
 // `trail` has the tokens that lead to a list. It has none for each keyed item, which only *
 // matches, so that where that item stands can't change how the lists inside it are keyed.
 fn KeyedList.matches(self, trail: [Str?]) -> Bool {
+  claim result == @applies(trail)
+
   skipped = trail.size - @pattern.size
   if skipped < 0 or (skipped > 0 and not @is_at_any_depth) { return false }
   every i, token in @pattern { token == "*" or trail[skipped + i] == token }
 }
 
-fn KeyedList.key_of(self, item: Tree) -> List<Tree> { @parts.map(part => key_part(item, part)) }
+fn KeyedList.key_of(self, item: Tree) -> List<Tree> {
+  claim identical(result, @key(item))
+
+  @parts.map(part => key_part(item, part))
+}
 
 // A bad key may be the very violation that's being tolerated, so it counts as null and isn't
 // refused. Lists and objects are never part of a key, since reordering a list inside one would
 // change it.
 fn key_part(item: Tree, part: [Text]) -> Tree {
+  claim identical(result, plain_or_null(member_at(item, part)))
+
   var value: read Tree = item
-  for name in part { value = value.get(name) else return :null }
+  for done, name in part {
+    invariant identical(member_at(item, part), member_at(value, part[done..]))
+
+    value = value.get(name) else return :null
+  }
+
   if value is :list(_) | :object(_) { :null } else { value }
 }

@@ -1,0 +1,92 @@
+// Says what a locator's answer is, with no cache, for the claims about it.
+
+part of keys
+
+pub spec fn Locator.is_for(self, keys: Keys, record: Tree) -> Bool {
+  identical(@lists, keys.lists) and identical(@record, record)
+}
+
+// What a pointer's tokens lead to, if anything.
+spec fn value_at(record: Tree, tokens: [Text]) -> Tree? {
+  token = tokens.last() else return record
+  parent = try value_at(record, tokens[..tokens.size - 1])
+  if parent is :list(items) { items.get(try pointer.index(token)) } else { parent.get(token) }
+}
+
+// The same, through objects alone.
+spec fn member_at(value: Tree, names: [Text]) -> Tree? {
+  name = names.first() else return value
+  member_at(try value.get(name), names[1..])
+}
+
+spec fn plain_or_null(value: Tree?) -> Tree {
+  if value is some(plain) and plain is not :list(_) | :object(_) { plain } else { :null }
+}
+
+spec fn KeyedList.key(self, item: Tree) -> [Tree] {
+  @parts.map(part => plain_or_null(member_at(item, part)))
+}
+
+spec fn KeyedList.applies(self, trail: [Str?]) -> Bool {
+  (trail.size == @pattern.size or (@is_at_any_depth and trail.size > @pattern.size))
+    and every i, token in @pattern {
+      token == "*" or trail[trail.size - @pattern.size + i] == token
+    }
+}
+
+// The first declaration that applies to a value, if it's a list.
+spec fn declaration(lists: [KeyedList], value: Tree?, trail: [Str?]) -> KeyedList? {
+  if value is not some(:list(_)) { return none }
+  lists[try lists.find_where(list => list.applies(trail))]
+}
+
+// The tokens, with none in place of each keyed item's index.
+spec fn trail_to(lists: [KeyedList], record: Tree, tokens: [Text]) -> [Str?] {
+  token = tokens.last() else return []
+  parent = tokens[..tokens.size - 1]
+  trail = trail_to(lists, record, parent)
+  if declaration(lists, value_at(record, parent), trail) is none {
+    trail + [token]
+  } else {
+    trail + [none]
+  }
+}
+
+// This is none if the pointer is refused.
+spec fn location_at(lists: [KeyedList], record: Tree, tokens: [Text]) -> Location? {
+  token = tokens.last() else return Location.root()
+  parent = tokens[..tokens.size - 1]
+  location = try location_at(lists, record, parent)
+  if value_at(record, parent) is not some(:list(_)) { return known_member(location, token) }
+  if declaration(lists, value_at(record, parent), trail_to(lists, record, parent)) is some(list) {
+    known_item(location, list.key(try value_at(record, tokens)))
+  } else {
+    known_position(location, try pointer.index(token))
+  }
+}
+
+spec fn find(lists: [KeyedList], record: Tree, at: Str) -> Location? {
+  location_at(lists, record, try known_tokens(at))
+}
+
+// A spec can only call code that allocates through a function whose result is optional. To a proof,
+// that's none if the call doesn't return.
+fn known_member(location: Location, name: Str) -> Location? { location.member(name) }
+fn known_item(location: Location, key: List<Tree>) -> Location? { location.item(key) }
+fn known_position(location: Location, index: Size) -> Location? { location.position(index) }
+
+fn known_tokens(at: Str) -> List<Text>? {
+  pointer.tokens(at) catch _ { return none }
+}
+
+proof fn stays_refused(lists: [KeyedList], record: Tree, tokens: [Text], depth: Int) {
+  require 0 <= depth <= tokens.size
+  claim location_at(lists, record, tokens[..depth]) is not none
+    or location_at(lists, record, tokens) is none
+  decreases tokens.size - depth
+
+  if depth < tokens.size {
+    prove tokens[..depth + 1][..depth] == tokens[..depth]
+    stays_refused(lists, record, tokens, depth + 1)
+  }
+}
