@@ -126,3 +126,84 @@ fn key_part(item: Tree, part: [Text]) -> Tree {
 
   if value is :list(_) | :object(_) { :null } else { value }
 }
+
+// The claims about reordering are written in terms of these definitions, which are never compiled.
+
+// The location that a locator gives for this pointer, or none if it refuses the pointer.
+pub spec fn Keys.location_of(self, record: Tree, at: Str) -> Location? { find(@lists, record, at) }
+
+// The second pointer follows the first into another version of the record. In a keyed list it may
+// go to any index whose item has the same key, and everywhere else it takes the same step.
+pub spec fn Keys.follows(self, before: Tree, was_at: Str, after: Tree, now_at: Str) -> Bool {
+  known_tokens(was_at) is some(was)
+    and known_tokens(now_at) is some(now)
+    and tokens_follow(@lists, before, was, after, now)
+}
+
+spec fn tokens_follow(
+  lists: [KeyedList],
+  before: Tree,
+  was: [Text],
+  after: Tree,
+  now: [Text],
+) -> Bool {
+  was.size == now.size and every depth in 1..=was.size {
+    step_follows(lists, before, was[..depth], after, now[..depth])
+  }
+}
+
+spec fn step_follows(
+  lists: [KeyedList],
+  before: Tree,
+  was: [Text],
+  after: Tree,
+  now: [Text],
+) -> Bool {
+  if was.size == 0 or now.size == 0 { return false }
+  (was_in, now_in) = (was[..was.size - 1], now[..now.size - 1])
+  if (value_at(before, was_in) is some(:list(_))) != (value_at(after, now_in) is some(:list(_))) {
+    return false
+  }
+
+  if declaration(lists, value_at(before, was_in), trail_to(lists, before, was_in)) is some(list) {
+    value_at(before, was) is some(item)
+      and value_at(after, now) is some(moved)
+      and identical(list.key(item), list.key(moved))
+  } else {
+    was.last() == now.last()
+  }
+}
+
+// Reordering a list inside an item can't change that item's key, however the key is declared. Nor
+// can any other change that stays inside its lists.
+pub proof fn inner_lists_keep_key(list: KeyedList, item: Tree, changed: Tree) {
+  require every names: List<Text> {
+    is_same_outside_lists(member_at(item, names), member_at(changed, names))
+  }
+
+  claim identical(list.key(item), list.key(changed))
+}
+
+spec fn is_same_outside_lists(a: Tree?, b: Tree?) -> Bool {
+  match (a, b) {
+    (some(:list(_)), some(:list(_))) | (some(:object(_)), some(:object(_))) => true
+    else => identical(a, b)
+  }
+}
+
+// An item keeps its location wherever it moves, and so does everything inside it.
+pub proof fn moving_keeps_location(
+  keys: Keys,
+  before: Tree,
+  was_at: Str,
+  after: Tree,
+  now_at: Str,
+) {
+  require keys.follows(before, was_at, after, now_at)
+  claim keys.location_of(before, was_at) == keys.location_of(after, now_at)
+
+  if known_tokens(was_at) is some(was) and known_tokens(now_at) is some(now) {
+    prove was[..was.size] == was and now[..was.size] == now
+    same_up_to(keys.lists, before, was, after, now, was.size)
+  }
+}

@@ -90,3 +90,24 @@ proof fn stays_refused(lists: [KeyedList], record: Tree, tokens: [Text], depth: 
     stays_refused(lists, record, tokens, depth + 1)
   }
 }
+
+proof fn same_up_to(
+  lists: [KeyedList],
+  before: Tree,
+  was: [Text],
+  after: Tree,
+  now: [Text],
+  depth: Int,
+) {
+  require tokens_follow(lists, before, was, after, now), 0 <= depth <= was.size
+  claim trail_to(lists, before, was[..depth]) == trail_to(lists, after, now[..depth])
+  claim location_at(lists, before, was[..depth]) == location_at(lists, after, now[..depth])
+  decreases depth
+
+  if depth > 0 {
+    same_up_to(lists, before, was, after, now, depth - 1)
+    prove was[..depth][..depth - 1] == was[..depth - 1]
+      and now[..depth][..depth - 1] == now[..depth - 1]
+    prove step_follows(lists, before, was[..depth], after, now[..depth])
+  }
+}
