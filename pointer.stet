@@ -24,6 +24,8 @@ pub fn tokens(pointer: Str) -> List<Text> fails PointerError {
 // An index has no leading zeros. If 01 were item 1, a pattern that names item 1 would miss it, and
 // the keyed lists inside that item would silently be followed by position.
 pub fn index(token: Str) -> Size? {
+  claim every n: Size { (result == n) == (token == "{n}") } by { one_decimal(token) }
+
   if token.size > 1 and token.starts_with("0") { return none }
   Size.of(try token.parse_digits(10))
 }

@@ -166,7 +166,7 @@ pub fn Baseline.count(self) -> Int { @grants.map((_, grant) => grant.excesses.si
 
 // Lists the allowances by rule, then by location, and then with the worst first.
 pub fn Baseline.allowances(self) -> List<Allowance> {
-  claim @is_listed_by(result)
+  claim @is_listed_by(result) and is_in_order(result)
 
   var allowances = List<Allowance>()
   sites = @grants.keys().sorted()
@@ -176,10 +176,21 @@ pub fn Baseline.allowances(self) -> List<Allowance> {
       excesses_at(allowances, other) == if sites[..done].has(other) { @allowed(other) } else { [] }
     }
 
+    invariant is_in_order(allowances)
+      and every each in allowances { sites[..done].has(each.site()) }
+
     grant = @grants[site]
+    prove every each in allowances { each.site() < site }
     prove not sites[..done].has(site)
     spec earlier = allowances
     for rank, excess in grant.excesses {
+      invariant is_in_order(allowances)
+      invariant every each in allowances { sites[..done + 1].has(each.site()) }
+      invariant every each in allowances {
+        each.site() < site
+          or (each.site() == site and rank > 0 and each.excess >= grant.excesses[rank - 1])
+      }
+
       invariant every each in allowances { @term_at(each.site()) == each.term }
       invariant every other: Site {
         excesses_at(allowances, other)
