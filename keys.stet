@@ -203,7 +203,6 @@ pub proof fn moving_keeps_location(
   claim keys.location_of(before, was_at) == keys.location_of(after, now_at)
 
   if known_tokens(was_at) is some(was) and known_tokens(now_at) is some(now) {
-    prove was[..was.size] == was and now[..was.size] == now
     same_up_to(keys.lists, before, was, after, now, was.size)
   }
 }

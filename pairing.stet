@@ -30,11 +30,7 @@ pub fn pair(found: [Excess], allowed: [Excess]) -> Pairing {
   var partners = List<Excess?>(), outgrown = 0
   for rank, partner in covered.partners {
     invariant partners.size == rank
-    invariant every i in 0..rank {
-      (partners[i] is some(was) and was >= found[i]) == (covered.partners[i] is not none)
-    }
 
-    invariant outgrown <= covered.unused.size
     invariant every excess: Excess {
       partners.count(each => each == excess)
         == covered.partners[..rank].count(each => each == excess)
@@ -100,27 +96,12 @@ fn cover(found: [Excess], allowed: [Excess]) -> Pairing {
     }
 
     invariant partners.size == rank and next <= allowed.size
-    invariant uses_each_once(partners, free, allowed[..next])
-    invariant is_worst_first(free)
-      and if next > 0 {
-        every each in free { each >= allowed[next - 1] }
-      }
-
-    invariant partners.count(partner => partner is none) == rank - next + free.size
     invariant rank == 0 or next == allowed.size or allowed[next] < found[rank - 1]
-    invariant keeps_unchanged(partners, free, found)
+
+    // Each allowance that has been reached is taken or free, and the last free one is the tightest.
+    invariant uses_each_once(partners, free, allowed[..next]) and is_worst_first(free)
 
     while next < allowed.size and allowed[next] >= excess {
-      invariant uses_each_once(partners, free, allowed[..next])
-      invariant is_worst_first(free)
-        and if next > 0 {
-          every each in free { each >= allowed[next - 1] }
-        }
-
-      invariant partners.count(partner => partner is none) == rank - next + free.size
-      invariant rank == 0 or next == allowed.size or allowed[next] < found[rank - 1]
-      invariant keeps_unchanged(partners, free, found)
-
       free.push(allowed[next])
       next += 1
     }
@@ -221,8 +202,6 @@ proof fn fits_by_rank(found: [Excess], allowed: [Excess]) {
 pub proof fn has_one_order(a: [Excess], b: [Excess]) {
   require is_worst_first(a), is_worst_first(b), is_permutation(a, b)
   claim a == b
-
-  prove every level: Int { at_least(a, level) == at_least(b, level) }
 
   fits_by_rank(a, b)
   fits_by_rank(b, a)

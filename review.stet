@@ -212,10 +212,6 @@ fn Grant.judge(self, entries: [Entry], today: Date, edit findings: [Finding]) ->
         == (term.lasts(@term, today) and paired.partners[i] is some(was) and was >= found[i])
     }
 
-    invariant every i in 0..rank {
-      findings[entries[i].index].status == status_of(found[i], paired.partners[i], @term, today)
-    }
-
     findings[entry.index].status = status_of(entry.excess, paired.partners[rank], @term, today)
   }
 

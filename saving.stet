@@ -72,6 +72,5 @@ proof fn list_reads_back(baseline: Baseline, allowances: List<Allowance>) {
     }
 
     prove every site: Site { read_back.term_at(site) == baseline.term_at(site) }
-    prove every site: Site { read_back.grants.get(site) == baseline.grants.get(site) }
   }
 }

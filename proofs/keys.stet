@@ -85,10 +85,7 @@ proof fn stays_refused(lists: [KeyedList], record: Tree, tokens: [Text], depth: 
     or location_at(lists, record, tokens) is none
   decreases tokens.size - depth
 
-  if depth < tokens.size {
-    prove tokens[..depth + 1][..depth] == tokens[..depth]
-    stays_refused(lists, record, tokens, depth + 1)
-  }
+  if depth < tokens.size { stays_refused(lists, record, tokens, depth + 1) }
 }
 
 proof fn same_up_to(
@@ -104,10 +101,5 @@ proof fn same_up_to(
   claim location_at(lists, before, was[..depth]) == location_at(lists, after, now[..depth])
   decreases depth
 
-  if depth > 0 {
-    same_up_to(lists, before, was, after, now, depth - 1)
-    prove was[..depth][..depth - 1] == was[..depth - 1]
-      and now[..depth][..depth - 1] == now[..depth - 1]
-    prove step_follows(lists, before, was[..depth], after, now[..depth])
-  }
+  if depth > 0 { same_up_to(lists, before, was, after, now, depth - 1) }
 }

@@ -61,13 +61,6 @@ proof fn explains_in_any_order(
 proof fn sorting_keeps_excesses(a: [Allowance], b: [Allowance], site: Site) {
   require is_permutation(a, b)
   claim is_permutation(excesses_at(a, site), excesses_at(b, site))
-
-  permutation_filter(a, b, each => each.site() == site)
-  permutation_map(
-    a.filter(each => each.site() == site),
-    b.filter(each => each.site() == site),
-    each => each.excess,
-  )
 }
 
 // Judging one site leaves the findings of another alone.
@@ -130,12 +123,6 @@ proof fn count_by_entries(
         entry => entry.index < done and findings[entry.index] == wanted,
         entry => entry.index < done - 1 and findings[entry.index] == wanted,
       )
-    } else {
-      count_same(
-        entries,
-        entry => entry.index < done and findings[entry.index] == wanted,
-        entry => entry.index < done - 1 and findings[entry.index] == wanted,
-      )
     }
   }
 }
@@ -162,12 +149,7 @@ proof fn pairing_explains(
     pairing.keeps_unchanged(partners, unused, found)
   claim explains(findings, unused, allowed, lasting, today)
 
-  prove findings.map(finding => finding.status is :new) == partners.map(partner => partner is none)
-  prove findings.count(finding => finding.status is :new)
-    == partners.count(partner => partner is none)
-
   if term.lasts(lasting, today) {
-    prove findings.map(finding => finding.allowed()) == partners
     prove every excess: Excess {
       findings.count(finding => finding.allowed() == excess)
         == partners.count(partner => partner == excess)
@@ -197,9 +179,6 @@ internal proof fn nothing_changed(
   }
 
   prove every each in review.fixed { excesses_at(review.fixed, each.site()).size > 0 }
-  prove every finding in review.findings {
-    findings_at(review.findings, finding.violation.site()).has(finding)
-  }
 }
 
 spec fn shows_no_change(findings: [Finding], fixed: [Excess]) -> Bool {
@@ -223,15 +202,12 @@ proof fn site_is_unchanged(
   found = findings.map(finding => finding.violation.excess)
   prove every level: Int {
     pairing.at_least(found, level) == occurrences(violations, site, level)
-  } by {
-    found_at_site(review.findings, site, level)
   }
 
   prove every level: Int {
     pairing.at_least(found, level) == pairing.at_least(allowed, level)
   }
 
-  prove found.size == pairing.at_least(found, 0) and allowed.size == pairing.at_least(allowed, 0)
   prove every excess: Excess { found.count_of(excess) == allowed.count_of(excess) } by {
     count_between_levels(found, excess)
     count_between_levels(allowed, excess)
@@ -244,13 +220,6 @@ proof fn site_is_unchanged(
     baseline.term_at(site) else :forever,
     today,
   )
-}
-
-proof fn found_at_site(findings: [Finding], site: Site, level: Int) {
-  claim pairing.at_least(
-    findings_at(findings, site).map(finding => finding.violation.excess),
-    level,
-  ) == occurrences(findings.map(finding => finding.violation), site, level)
 }
 
 proof fn count_between_levels(excesses: [Excess], excess: Excess) {
@@ -281,21 +250,6 @@ proof fn explains_no_change(
       excess = finding.violation.excess
       prove findings.count(other => other.allowed() == excess)
         == findings.count(other => other.violation.excess == excess)
-      if finding.status is not :inherited {
-        fewer_pass(
-          findings,
-          other => other.allowed() == excess,
-          other => other.violation.excess == excess,
-        )
-      }
     }
-  }
-}
-
-proof fn fewer_pass(findings: [Finding], narrow: fn(Finding) -> Bool, wide: fn(Finding) -> Bool) {
-  require every finding in findings { wide(finding) or not narrow(finding) }
-  claim findings.count(narrow) <= findings.count(wide)
-  claim if any finding in findings { wide(finding) and not narrow(finding) } {
-    findings.count(narrow) < findings.count(wide)
   }
 }
