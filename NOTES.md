@@ -13,6 +13,8 @@ SPEC.md leaves these open. Each has the answer that the package gives today.
 3. A violation that was fixed can't return under its old allowance, and one that was improved can't slip back.
 4. One allowance covers only one occurrence.
 5. Reordering keyed list items creates no new violations.
+6. A baseline that's saved reads back as it was.
+7. Each status is true of its violation, and each allowance either goes to one violation or is reported as fixed.
 
 ## Other rules
 - The allowances for one rule at one location share a term. A saved baseline that gives them different terms, or leaves a term out, is refused.

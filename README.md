@@ -88,19 +88,39 @@ Items with the same key, or with none, share a location. Each of their violation
 
 ## What's proved
 
-The proofs start from the violations that you pass in, with their locations already worked out.
+The proofs cover calls that return, and trust your validator to report every violation. The laws about several calls are in [proved.stet](proved.stet).
 
-- An edit is accepted exactly when, for each rule and location, there are enough unexpired allowances at every level of excess for each violation to have its own.
-- There's one finding for each violation, in order, and the edit is accepted exactly when all of them are inherited or improved.
+**Verdicts**
+- An edit is accepted exactly when, for each rule and location, there are enough unexpired allowances at every level of excess for each violation to have its own. The order of the violations doesn't matter, and a record with none is always accepted.
 - The baseline that an accepted edit returns has one allowance for each remaining violation, of just its excess. No series of edits adds an allowance, raises one or changes its term, and nor does `tightened`.
-- After an edit is accepted, no later edit is accepted with more or worse violations of any rule at any location, unless you call `tolerate` again.
-- `tolerate` grants just the violations that it's given, and puts off no deadline. A new baseline accepts those violations while their term lasts. A record with no violations is always accepted.
-- The order of the violations doesn't change the verdict.
+- `tolerate` grants just the violations that it's given, and puts off no deadline. A new baseline accepts those violations while their term lasts.
+- `reschedule` gives all of one rule's allowances the new term, and changes nothing else.
+
+**Histories,** made of edits, `tightened`, `tolerate`, `reschedule`, and saving and reading JSON, in any order
+- What an accepted edit or `tightened` found to be fixed can't return, and what it found improved can't slip back, unless you `tolerate` that rule at that location again.
+- A violation that's past its last day is refused, unless you `reschedule` its rule or `tolerate` it again.
+
+**What a user is shown**
+- There's one finding for each violation, in order. The edit is accepted exactly when all of them are inherited or improved, and `objections` lists the others.
+- Each status is true. An inherited, improved or worsened violation has an unexpired allowance of its own, whose excess is the one that's shown. An expired one shows its allowance's last day, which has passed.
+- At each rule and location, as many violations are new as there are more violations than allowances, and as many allowances are fixed as there are fewer. The fixed ones are the baseline's own, in order, and no finding names them as its allowance.
+- Until it expires, an allowance is inherited by a violation of just its excess if there's one that needs it. So an unchanged record shows nothing new, improved, worsened or fixed.
+
+**Reordering**
+- A locator gives a value the same location wherever its keyed items move, as long as they keep their keys. That holds for any record and any declarations, whatever the locator was asked before. Reordering a list inside an item never changes that item's key.
+- So if you tolerate a record's violations, reorder its keyed lists, and your validator reports the same violations at the items' new places, the edit is accepted while the term lasts. Everything is inherited, and nothing is fixed.
+- This proof starts from the tokens of each pointer and declaration. It doesn't reach locations that you build by hand, where it's for you to use `item` and not `position`.
+
+**Saving**
+- Every baseline that `json.encode` writes is read back as an equal one by `json.decode` and `json.try_decode`.
+- `allowances` lists just the baseline's allowances, sorted. Reading such a list, in any order, adds, loses and changes none, and a list with two terms for one rule and location is refused.
 
 ## What's only tested
 
-- That a keyed item keeps its location when its list is reordered, and that different paths get different locations. Tests shuffle nested lists with repeated and missing keys.
-- Which status a finding gets, beyond whether it may pass, and the list of what's fixed. Tests compare generated histories with a slow model.
-- `reschedule`, `allowances`, `count`, `objections`, and saving and reading JSON.
+- Splitting a pointer into its tokens, and what `Keys.add` makes of a declaration. Tests shuffle generated records of any shape under generated declarations, and compare each location with one made by hand.
+- How a location is spelled: that different paths get different locations, that 1 and 1.0 are one key, and that a long key is hashed.
+- Which allowance each violation gets, where several that have changed or expired share a rule and a location: that as many as possible count as improved, and that the later of two equal ones is the new one. Tests also compare generated histories of every call with a slow model.
+- The exact text of a saved baseline, and that other kinds of damage to it are refused.
+- `count`, and the wording of findings and errors.
 - That calls don't panic. One known case does: a key of 1 GiB or more.
 - Speed. test/large.stet locates, tolerates, saves, reads and twice reviews 200,000 violations in one or two seconds, whether they're in 20,000 records or in one.
