@@ -76,3 +76,13 @@ test "a locator doesn't mix up the items that it has met" {
   expect ["/0/a/0", "/1/a/0", "/0/a/0"].map(at => "{locator.locate(at)}")
     == ["$[1].a[2]", "$[1].a[3]", "$[1].a[2]"]
 }
+
+test "a long path isn't copied into each violation that's under it" {
+  name = "x".repeat(25_000)
+  parent = `{"id":"` + "x".repeat(250) + `","children":[`
+  (record, at) = each(
+    ("\{\"{name}\":[0]}", "/{name}/0"),
+    (parent.repeat(47) + "0" + "]}".repeat(47), "/children/0".repeat(47)),
+  )
+  expect located(record, at).size < 2_000
+}
