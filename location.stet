@@ -8,12 +8,16 @@ import sha256
 // copied into each of that item's violations. Saved baselines depend on this number.
 const max_spelled_key = 256
 
+// Each violation holds its whole location, so with no limit, whoever writes a record could make it
+// cost the square of its size.
+const max_path = 1024
+
 const plain_name_bytes = ascii_set_where(c => c is 'a'..='z' | 'A'..='Z' | '0'..='9' | '_')
 
 // A path from the top of a record, which prints as $.lines["A-1"].notes[#0]. Each step has just one
 // spelling and shows where it ends, so two paths have the same text only if they're the same path.
 pub type Location { path: Text }
-  claim @path.starts_with("$")
+  claim @path.starts_with("$") and @path.size <= max_path
 
 pub Location is Equal, Ordered
 
