@@ -25,7 +25,7 @@ SPEC.md leaves these open. Each has the answer that the package gives today.
 - Keys are compared as JSON values: 1 is 1.0, but isn't "1". Text is compared exactly, with no folding of case or accents.
 - A locator treats a part of a key as null if it's missing, a list or an object, or is inside a list. With no parts, all of a list's items share a location.
 - An item whose key changes is a new item. Changing a list's declared key changes its locations, so their violations have to be tolerated again.
-- A key of more than 256 bytes, counting its brackets and quotes, is written as its SHA-256 hash.
+- A key of more than 256 bytes, counting its brackets and quotes, is written as its SHA-256 hash. So is the start of a location of more than 1,024 bytes, and one that was saved in full is shortened as it's read.
 - If several declarations match a list, the first applies. An item of a keyed list is only matched by `*`, and never by its index.
 - A pointer may lead to something absent, such as a required field, but one to an absent item of a keyed list is refused.
 - A pointer that writes a list's index with a leading zero, as in /lines/01, is refused, as RFC 6901 says.

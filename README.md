@@ -115,10 +115,13 @@ The proofs cover calls that return, and trust your validator to report every vio
 - Every baseline that `json.encode` writes is read back as an equal one by `json.decode` and `json.try_decode`.
 - `allowances` lists just the baseline's allowances, sorted. Reading such a list, in any order, adds, loses and changes none, and a list with two terms for one rule and location is refused.
 
+**Size**
+- No location is longer than 1,024 bytes, however long a record's names and keys are, or however deep it's nested.
+
 ## What's only tested
 
 - Splitting a pointer into its tokens, and what `Keys.add` makes of a declaration. Tests shuffle generated records of any shape under generated declarations, and compare each location with one made by hand.
-- How a location is spelled: that different paths get different locations, that 1 and 1.0 are one key, and that a long key is hashed.
+- How a location is spelled: that different paths get different locations, that 1 and 1.0 are one key, and how a long key or path is hashed.
 - Which allowance each violation gets, where several that have changed or expired share a rule and a location: that as many as possible count as improved, and that the later of two equal ones is the new one. Tests also compare generated histories of every call with a slow model.
 - The exact text of a saved baseline, and that other kinds of damage to it are refused.
 - `count`, and the wording of findings and errors.

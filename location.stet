@@ -4,13 +4,12 @@ import codec
 import json { Json }
 import sha256
 
-// A longer key is written as its hash. Otherwise whoever writes a record could have one huge key
-// copied into each of that item's violations. Saved baselines depend on this number.
-const max_spelled_key = 256
-
 // Each violation holds its whole location, so with no limit, whoever writes a record could make it
-// cost the square of its size.
+// cost the square of its size. A longer key is written as its hash, and so is the start of a longer
+// path. Saved baselines depend on these numbers.
+const max_spelled_key = 256
 const max_path = 1024
+const hashed_start = 512
 
 const plain_name_bytes = ascii_set_where(c => c is 'a'..='z' | 'A'..='Z' | '0'..='9' | '_')
 
@@ -26,7 +25,7 @@ pub Location is Equal, Ordered
 pub Location is Shown, FromText {
   fn text(self) -> Text { @path }
   fn read(text: Str) -> Location? {
-    if text.starts_with("$") { Location { path: text } } else { none }
+    if text.starts_with("$") { shortened(text) } else { none }
   }
 }
 
@@ -36,7 +35,7 @@ pub fn Location.root() -> Location { Location { path: "$" } }
 // Steps into a field of an object.
 pub fn Location.member(self, name: Str) -> Location {
   is_plain = not name.is_empty() and name.bytes.all(byte => plain_name_bytes.has(byte))
-  Location { path: if is_plain { "{@path}.{name}" } else { "{@path}.{json.quote(name)}" } }
+  shortened(if is_plain { "{@path}.{name}" } else { "{@path}.{json.quote(name)}" })
 }
 
 // Steps into the list item that has this key, wherever in the list it is. The key is usually a text
@@ -44,9 +43,28 @@ pub fn Location.member(self, name: Str) -> Location {
 pub fn Location.item<K: Json>(self, key: K) -> Location {
   value = json.normalize(json.encode(key)) catch _ { panic("a key is JSON of less than 1 GiB") }
   step = if value.starts_with("[") { value } else { "[{value}]" }
-  if step.size <= max_spelled_key { return Location { path: @path + step } }
-  Location { path: "{@path}[sha256:{codec.hex(sha256.sha256(step))}]" }
+  if step.size <= max_spelled_key { return shortened(@path + step) }
+  shortened("{@path}[{hash(step)}]")
 }
 
 // Steps into a list whose items have no key. An item that moves gets a different location.
-pub fn Location.position(self, index: Size) -> Location { Location { path: "{@path}[#{index}]" } }
+pub fn Location.position(self, index: Size) -> Location { shortened("{@path}[#{index}]") }
+
+// Replaces the path's start with its hash until it fits. Where the cuts fall doesn't depend on the
+// steps, so a path that was saved in full becomes the same location as one that's built.
+fn shortened(take path: Text) -> Location {
+  proved require path.starts_with("$")
+  claim if (old path).size <= max_path { result.path == old path }
+
+  if path.size <= max_path { return Location { path } }
+  var start = "", rest: Str = path
+  while start.size + rest.size > max_path {
+    cut = rest.first_bytes(hashed_start - start.size)
+    start = "$({hash(start + cut)})"
+    rest = rest[cut.size..]
+  }
+
+  Location { path: start + rest }
+}
+
+fn hash(text: Str) -> Text { "sha256:{codec.hex(sha256.sha256(text))}" }

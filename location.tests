@@ -22,6 +22,24 @@ test "a long key is written as its hash" {
   expect root.item("x".repeat(999) + "a") != root.item("x".repeat(999) + "b")
 }
 
+test "the start of a long path is written as its hash" {
+  root = Location.root()
+  expect "{root.member("x".repeat(1022))}" == "$." + "x".repeat(1022)
+  expect "{root.member("x".repeat(1023))}"
+    == "$(sha256:3abf3206ba02a842c6a22585e8aed0bb0d1e71e780c7c68de0259300f38e0d44)"
+      + "x".repeat(513)
+}
+
+test "every character of a long path counts" {
+  (usual, odd) = each(("x", "y"), ("é", "è"), ("🍵", "🍯"))
+  var seen = Set<Location>()
+  for at in 0..1500 {
+    seen.add(Location.root().member(usual.repeat(at) + odd + usual.repeat(1499 - at)))
+  }
+
+  expect seen.size == 1500
+}
+
 test "any float can be a key" (key: F64) {
   root = Location.root()
   expect root.item(key) != root and root.item(0.0 / 0.0) != root.item(F64.infinity())
@@ -61,4 +79,15 @@ test "a name or a key can't pose as several steps" {
   }
 
   expect seen.size == steps.size + steps.size * steps.size
+}
+
+test "a long path that was saved in full is read as the same location" (sizes: List<u16>) {
+  var built = Location.root(), full = "$"
+  for index, size in sizes {
+    name = "é" + "x🍵".repeat(size % 500)
+    built = built.member(name).item(size).position(index)
+    full.add(".\"{name}\"[{size}][#{index}]")
+  }
+
+  expect Location.read(full) == built and Location.read("{built}") == built
 }

@@ -1,7 +1,7 @@
 // Takes many records, and some very large ones, through every call, and prints how long each took.
 
 import json { Json }
-import ratchet { Baseline, Keys, Violation }
+import ratchet { Baseline, Keys, Location, Violation }
 import time { Date }
 
 data Line is Json { sku: Int, excess: Int }
@@ -58,8 +58,27 @@ fn measure_long_key() {
   Console.print("100,000 violations under one long key: {(Clock.monotonic() - start).ms()} ms")
 }
 
+// The same goes for one long name, in an edit that's refused.
+fn measure_long_name() {
+  start = Clock.monotonic()
+  today = Date.of(2027, 1, 7) else panic("that's a date")
+  notes = Location.root().member("x".repeat(500_000))
+  blanks = List.filled_by(100_000, index => Violation {
+    rule: "blank",
+    location: notes.position(index),
+    excess: 1,
+  })
+
+  if Baseline.new().review(blanks, today).objections().size != 100_000 {
+    panic("each should be new")
+  }
+
+  Console.print("100,000 violations under one long name: {(Clock.monotonic() - start).ms()} ms")
+}
+
 fn main() {
   measure_long_key()
+  measure_long_name()
   measure("20,000 records of 10 violations", 20_000, 10, 10)
   measure("200,000 violations in one record", 1, 200_000, 200_000)
   measure("200,000 violations at one location", 1, 200_000, 1)
