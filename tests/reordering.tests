@@ -71,6 +71,7 @@ fn status_after(before: Str, was_at: Str, after: Str, now_at: Str) -> Status {
   keys.add("/tags", [""])
   keys.add("/**/children", ["/id"])
   keys.add("/pages/*/lines", ["/sku"])
+  keys.add("/titles", ["/0"])
 
   var earlier = keys.locator(json.parse(before).tree())
   var later = keys.locator(json.parse(after).tree())
@@ -113,4 +114,14 @@ test "a keyed list inside an unkeyed one can be reordered, and the unkeyed one c
   (before, after) = ("\{\"pages\":[{first},{second}]}", "\{\"pages\":[{second},{first}]}")
   expect status_after(before, "/pages/0/lines/0", after, "/pages/0/lines/1") == :inherited
   expect status_after(before, "/pages/0/lines/0", after, "/pages/1/lines/0") == :new
+}
+
+test "a violation can't pass to another item, if the key is an object or a list, or is in one" {
+  (record, was_at, now_at) = each(
+    (`{"children":[{"id":{"$oid":"a"}},{"id":{"$oid":"b"}}]}`, "/children/0", "/children/1"),
+    (`{"tags":[[1,2],[2,1]]}`, "/tags/0", "/tags/1"),
+    (`{"titles":[["en","Tea"],["fr","Thé"]]}`, "/titles/0/1", "/titles/1/1"),
+  )
+  expect status_after(record, was_at, record, was_at) == :inherited
+  expect status_after(record, was_at, record, now_at) == :new
 }
