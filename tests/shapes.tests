@@ -168,3 +168,31 @@ test "a good share of the generated records have items that move" {
 
   expect moved >= 60
 }
+
+// No list inside these items is keyed, so nothing in a key is free to move.
+test "items share a location only if their keys are equal, whatever a key is" (seed: Int) {
+  var rng = random.new(seed), serial: Size = 0
+  values = List.filled_by(20, _ => any_value(rng.below(4), edit serial, edit rng).text())
+  var items = copy values, part = ""
+  for _ in 0..rng.below(3) {
+    (token, before, after) = [
+      ("id", `{"id":`, "}"),
+      ("0", `{"0":`, "}"),
+      ("0", "[", ",0]"),
+      ("1", "[0,", "]"),
+    ][rng.below(4)]
+    items = items.map(item => "{before}{item}{after}")
+    part = "/{token}{part}"
+  }
+
+  var keys = Keys.new()
+  keys.add("", [part])
+  var locator = keys.locator(json.parse("[{items.join(",")}]").tree())
+  locations = List.filled_by(items.size, index => locator.locate("/{index}"))
+
+  // As keys, 1 and 1.0 are equal, but json.equals tells them apart.
+  plain = values.map(value => value.replace("1.0", "1"))
+  for i, a in plain {
+    for j, b in plain { expect (locations[i] == locations[j]) == json.equals(a, b) }
+  }
+}
