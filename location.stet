@@ -59,6 +59,8 @@ fn shortened(take path: Text) -> Location {
   if path.size <= max_path { return Location { path } }
   var start = "", rest: Str = path
   while start.size + rest.size > max_path {
+    decreases rest.size
+
     cut = rest.first_bytes(hashed_start - start.size)
     start = "$({hash(start + cut)})"
     rest = rest[cut.size..]
