@@ -23,7 +23,7 @@ SPEC.md leaves these open. Each has the answer that the package gives today.
 - An expired allowance stays until its violation is fixed, so it works again if it's rescheduled, or if a review is given an earlier date.
 - Among occurrences at one location, an unchanged one is inherited, and as many others as possible count as improved. Of two that are equal, the later one is the new one.
 - Keys are compared as JSON values: 1 is 1.0, but isn't "1". Text is compared exactly, with no folding of case or accents.
-- A locator treats a part of a key as null if it's missing, a list or an object, or is inside a list. With no parts, all of a list's items share a location.
+- A locator treats a part of a key as null if it's missing, holds a keyed list or is inside one. The order of any other list in a key matters, and that of an object's members doesn't. With no parts, all of a list's items share a location.
 - An item whose key changes is a new item. Changing a list's declared key changes its locations, so their violations have to be tolerated again.
 - A key of more than 256 bytes, counting its brackets and quotes, is written as its SHA-256 hash. So is the start of a location of more than 1,024 bytes, and one that was saved in full is shortened as it's read.
 - If several declarations match a list, the first applies. An item of a keyed list is only matched by `*`, and never by its index.

@@ -84,6 +84,8 @@ var locator = keys.locator(json.parse(`{"lines":[{"sku":"A-1","quantity":25}]}`)
 Console.print("{locator.locate("/lines/0/quantity")}")  // $.lines["A-1"].quantity
 ```
 
+A key can be any JSON value. A part of one counts as null if it's missing, holds a keyed list or is inside one.
+
 Items with the same key, or with none, share a location. Each of their violations still needs an allowance of its own.
 
 ## What's proved
@@ -107,7 +109,7 @@ The proofs cover calls that return, and trust your validator to report every vio
 - Until it expires, an allowance is inherited by a violation of just its excess if there's one that needs it. So an unchanged record shows nothing new, improved, worsened or fixed.
 
 **Reordering**
-- A locator gives a value the same location wherever its keyed items move, as long as they keep their keys. That holds for any record and any declarations, whatever the locator was asked before. Reordering a list inside an item never changes that item's key.
+- A locator gives a value the same location wherever its keyed items move, as long as they keep their keys. That holds for any record and any declarations, whatever the locator was asked before. Reordering a keyed list inside an item never changes that item's key.
 - So if you tolerate a record's violations, reorder its keyed lists, and your validator reports the same violations at the items' new places, the edit is accepted while the term lasts. Everything is inherited, and nothing is fixed.
 - This proof starts from the tokens of each pointer and declaration. It doesn't reach locations that you build by hand, where it's for you to use `item` and not `position`.
 
@@ -121,7 +123,7 @@ The proofs cover calls that return, and trust your validator to report every vio
 ## What's only tested
 
 - Splitting a pointer into its tokens, and what `Keys.add` makes of a declaration. Tests shuffle generated records of any shape under generated declarations, and compare each location with one made by hand.
-- How a location is spelled: that different paths get different locations, that 1 and 1.0 are one key, and how a long key or path is hashed.
+- How a location is spelled: that different paths and different keys get different locations, that 1 and 1.0 are one key, and how a long key or path is hashed.
 - Which allowance each violation gets, where several that have changed or expired share a rule and a location: that as many as possible count as improved, and that the later of two equal ones is the new one. Tests also compare generated histories of every call with a slow model.
 - The exact text of a saved baseline, and that other kinds of damage to it are refused.
 - `count`, and the wording of findings and errors.

@@ -20,7 +20,8 @@ pub fn Keys.new() -> Keys { Keys { lists: [] } }
 // list is only matched by *, and never by its index.
 //
 // Each of `parts` points from an item to a part of its key, as in ["/sku"] or ["/product/id",
-// "/size"]. For a list of plain values, [""] makes each one its own key.
+// "/size"]. [""] makes each item its own key. A part can be any JSON value, but it counts as null
+// if it's missing, holds a keyed list or is inside one.
 pub fn Keys.add(edit self, list: Str, parts: [Str]) fails PointerError {
   var pattern = pointer.tokens(list)
   is_at_any_depth = pattern.first() == "**"
@@ -60,7 +61,7 @@ pub fn Locator.locate(edit self, at: Str) -> Location fails PointerError {
     find(@lists, @record, at) is none
   }
 
-  var location = Location.root(), trail = List<Str?>(), value: read Tree? = @record
+  var location = Location.root(), trail = List<Text?>(), value: read Tree? = @record
   tokens = pointer.tokens(at)
   for depth, token in tokens {
     invariant identical(@lists, old @lists) and identical(@record, old @record)
@@ -81,9 +82,11 @@ pub fn Locator.locate(edit self, at: Str) -> Location fails PointerError {
     index = pointer.index(token) else fail :no_such_item(at)
     if @lists.first_where(list => list.matches(trail)) is some(list) {
       item = items.get(index) else fail :no_such_item(at)
-      location =
-        @known_items.get_or_insert_by(tokens[..depth + 1], () => location.item(list.key_of(item)))
       trail.push(none)
+      location = @known_items.get_or_insert_by(
+        tokens[..depth + 1],
+        () => location.item(list.key_of(@lists, item, trail)),
+      )
     } else {
       location = location.position(index)
       trail.push(token)
@@ -97,7 +100,7 @@ pub fn Locator.locate(edit self, at: Str) -> Location fails PointerError {
 
 // `trail` has the tokens that lead to a list. It has none for each keyed item, which only *
 // matches, so that where that item stands can't change how the lists inside it are keyed.
-fn KeyedList.matches(self, trail: [Str?]) -> Bool {
+fn KeyedList.matches(self, trail: [Text?]) -> Bool {
   claim result == @applies(trail)
 
   skipped = trail.size - @pattern.size
@@ -105,26 +108,82 @@ fn KeyedList.matches(self, trail: [Str?]) -> Bool {
   every i, token in @pattern { token == "*" or trail[skipped + i] == token }
 }
 
-fn KeyedList.key_of(self, item: Tree) -> List<Tree> {
-  claim identical(result, @key(item))
+fn is_keyed(lists: [KeyedList], value: Tree, trail: [Text?]) -> Bool {
+  claim result == (declaration(lists, value, trail) is not none)
 
-  @parts.map(part => key_part(item, part))
+  value is :list(_) and lists.any(list => list.matches(trail))
 }
 
-// A bad key may be the very violation that's being tolerated, so it counts as null and isn't
-// refused. Lists and objects are never part of a key, since reordering a list inside one would
-// change it.
-fn key_part(item: Tree, part: [Text]) -> Tree {
-  claim identical(result, plain_or_null(member_at(item, part)))
+// Here and below, `trail` leads to the item or the value that comes with it.
+fn KeyedList.key_of(self, lists: [KeyedList], item: Tree, trail: [Text?]) -> List<Tree> {
+  claim identical(result, @key(lists, item, trail))
 
-  var value: read Tree = item
-  for done, name in part {
-    invariant identical(member_at(item, part), member_at(value, part[done..]))
+  @parts.map(part => key_part(lists, item, trail, part))
+}
 
-    value = value.get(name) else return :null
+// A missing key may be the very violation that's being tolerated, so it counts as null and isn't
+// refused. So does one that's inside a keyed list or holds one, since reordering would change it.
+fn key_part(lists: [KeyedList], item: Tree, trail: [Text?], part: [Text]) -> Tree {
+  claim identical(result, part_at(lists, item, trail, part))
+
+  var value: read Tree = item, inner_trail = copy trail
+  for done, token in part {
+    invariant identical(
+      part_at(lists, item, trail, part),
+      part_at(lists, value, inner_trail, part[done..]),
+    )
+
+    if is_keyed(lists, value, inner_trail) { return :null }
+    value = child(value, token) else return :null
+    inner_trail.push(token)
   }
 
-  if value is :list(_) | :object(_) { :null } else { value }
+  if holds_keyed_list(lists, value, edit inner_trail) { :null } else { value }
+}
+
+fn child(value: Tree, token: Str) -> read Tree? {
+  claim identical(result, child_at(value, token))
+
+  if value is :list(items) { items.get(try pointer.index(token)) } else { value.get(token) }
+}
+
+fn holds_keyed_list(lists: [KeyedList], value: Tree, edit trail: List<Text?>) -> Bool {
+  claim trail == old trail and result == has_keyed_list(lists, value, trail)
+  claim terminates
+  decreases value.weight()
+
+  if is_keyed(lists, value, trail) { return true }
+  tokens = child_tokens(value)
+  for done, token in tokens {
+    invariant trail == old trail
+    invariant every each in tokens[..done] {
+      if child_at(value, each) is some(seen) { not has_keyed_list(lists, seen, trail + [each]) }
+    }
+
+    inner = child(value, token) else panic("each token names a child")
+    trail.push(token)
+
+    // allow(deep-input): It goes no deeper than the record, which JSON's reader limits.
+    is_found = holds_keyed_list(lists, inner, edit trail)
+    _ = trail.pop()
+    if is_found { return true }
+  }
+
+  prove every token: Text {
+    if child_at(value, token) is some(inner) { not has_keyed_list(lists, inner, trail + [token]) }
+  }
+
+  false
+}
+
+fn child_tokens(value: Tree) -> List<Text> {
+  claim every token: Text { child_at(value, token) is none or result.has(token) }
+
+  match value {
+    :list(items) => List.filled_by(items.size, index => "{index}")
+    :object(fields) => fields.names
+    else => []
+  }
 }
 
 // The claims about reordering are written in terms of these definitions, which are never compiled.
@@ -168,27 +227,52 @@ spec fn step_follows(
   if declaration(lists, value_at(before, was_in), trail_to(lists, before, was_in)) is some(list) {
     value_at(before, was) is some(item)
       and value_at(after, now) is some(moved)
-      and identical(list.key(item), list.key(moved))
+      and identical(
+        list.key(lists, item, trail_to(lists, before, was)),
+        list.key(lists, moved, trail_to(lists, after, now)),
+      )
   } else {
     was.last() == now.last()
   }
 }
 
-// Reordering a list inside an item can't change that item's key, however the key is declared. Nor
-// can any other change that stays inside its lists.
-pub proof fn inner_lists_keep_key(list: KeyedList, item: Tree, changed: Tree) {
-  require every names: List<Text> {
-    is_same_outside_lists(member_at(item, names), member_at(changed, names))
-  }
+// Reordering a keyed list inside an item can't change that item's key, however the key is declared.
+// Nor can any other change that stays inside that list.
+pub proof fn inner_lists_keep_key(
+  lists: [KeyedList],
+  list: KeyedList,
+  item: Tree,
+  changed: Tree,
+  trail: [Text?],
+  inner: [Text],
+) {
+  require differs_only_in(lists, item, changed, trail, inner)
+  claim identical(list.key(lists, item, trail), list.key(lists, changed, trail))
 
-  claim identical(list.key(item), list.key(changed))
+  prove every part in list.parts {
+    identical(part_at(lists, item, trail, part), part_at(lists, changed, trail, part))
+  } by {
+    inner_lists_keep_part(lists, item, changed, trail, inner, part)
+  }
 }
 
-spec fn is_same_outside_lists(a: Tree?, b: Tree?) -> Bool {
-  match (a, b) {
-    (some(:list(_)), some(:list(_))) | (some(:object(_)), some(:object(_))) => true
-    else => identical(a, b)
-  }
+// In both values `inner` leads to a keyed list, and they're the same everywhere else.
+spec fn differs_only_in(
+  lists: [KeyedList],
+  a: Tree,
+  b: Tree,
+  trail: [Text?],
+  inner: [Text],
+) -> Bool {
+  if declaration(lists, a, trail) is not none { return b is :list(_) }
+  token = inner.first() else return false
+  (a is :list(_)) == (b is :list(_))
+    and (every other: Text {
+      other == token or identical(child_at(a, other), child_at(b, other))
+    })
+    and child_at(a, token) is some(was)
+    and child_at(b, token) is some(now)
+    and differs_only_in(lists, was, now, trail + [token], inner[1..])
 }
 
 // An item keeps its location wherever it moves, and so does everything inside it.

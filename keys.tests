@@ -40,8 +40,14 @@ test "a pattern can match at any depth, and the first match applies" {
 }
 
 test "items with no usable key share a location, wherever they stand" {
-  order = `{"lines":[{},{"sku":null},{"sku":[1,2]},{"sku":{"a":1}},7]}`
-  expect located(order, "/lines/{each(0..5)}/sku") == "$.lines[null].sku"
+  order = `{"lines":[{},{"sku":null},{"sku":{"children":[1,2]}},7]}`
+  expect located(order, "/lines/{each(0..4)}/sku") == "$.lines[null].sku"
+}
+
+test "a key may be a list, or an object whose members are in any order" {
+  order = `{"lines":[{"sku":[1,2]},{"sku":{"a":1,"b":[]}},{"sku":{"b":[],"a":1.0}}]}`
+  expect located(order, "/lines/0/sku") == "$.lines[[1,2]].sku"
+  expect located(order, "/lines/{each(1, 2)}/sku") == `$.lines[{"a":1,"b":[]}].sku`
 }
 
 test "a pointer to a keyed item that isn't there is refused" {

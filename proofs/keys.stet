@@ -9,25 +9,36 @@ pub spec fn Locator.is_for(self, keys: Keys, record: Tree) -> Bool {
 // What a pointer's tokens lead to, if anything.
 spec fn value_at(record: Tree, tokens: [Text]) -> Tree? {
   token = tokens.last() else return record
-  parent = try value_at(record, tokens[..tokens.size - 1])
+  child_at(try value_at(record, tokens[..tokens.size - 1]), token)
+}
+
+spec fn child_at(parent: Tree, token: Str) -> Tree? {
   if parent is :list(items) { items.get(try pointer.index(token)) } else { parent.get(token) }
 }
 
-// The same, through objects alone.
-spec fn member_at(value: Tree, names: [Text]) -> Tree? {
-  name = names.first() else return value
-  member_at(try value.get(name), names[1..])
+spec fn KeyedList.key(self, lists: [KeyedList], item: Tree, trail: [Text?]) -> [Tree] {
+  @parts.map(part => part_at(lists, item, trail, part))
 }
 
-spec fn plain_or_null(value: Tree?) -> Tree {
-  if value is some(plain) and plain is not :list(_) | :object(_) { plain } else { :null }
+spec fn part_at(lists: [KeyedList], value: Tree, trail: [Text?], part: [Text]) -> Tree {
+  token = part.first() else return if has_keyed_list(lists, value, trail) { :null } else { value }
+  if declaration(lists, value, trail) is none and child_at(value, token) is some(inner) {
+    part_at(lists, inner, trail + [token], part[1..])
+  } else {
+    :null
+  }
 }
 
-spec fn KeyedList.key(self, item: Tree) -> [Tree] {
-  @parts.map(part => plain_or_null(member_at(item, part)))
+// The value is a keyed list, or has one somewhere inside it.
+spec fn has_keyed_list(lists: [KeyedList], value: Tree, trail: [Text?]) -> Bool {
+  decreases value.weight()
+
+  declaration(lists, value, trail) is not none or any token: Text {
+    child_at(value, token) is some(inner) and has_keyed_list(lists, inner, trail + [token])
+  }
 }
 
-spec fn KeyedList.applies(self, trail: [Str?]) -> Bool {
+spec fn KeyedList.applies(self, trail: [Text?]) -> Bool {
   (trail.size == @pattern.size or (@is_at_any_depth and trail.size > @pattern.size))
     and every i, token in @pattern {
       token == "*" or trail[trail.size - @pattern.size + i] == token
@@ -35,13 +46,13 @@ spec fn KeyedList.applies(self, trail: [Str?]) -> Bool {
 }
 
 // The first declaration that applies to a value, if it's a list.
-spec fn declaration(lists: [KeyedList], value: Tree?, trail: [Str?]) -> KeyedList? {
+spec fn declaration(lists: [KeyedList], value: Tree?, trail: [Text?]) -> KeyedList? {
   if value is not some(:list(_)) { return none }
   lists[try lists.find_where(list => list.applies(trail))]
 }
 
 // The tokens, with none in place of each keyed item's index.
-spec fn trail_to(lists: [KeyedList], record: Tree, tokens: [Text]) -> [Str?] {
+spec fn trail_to(lists: [KeyedList], record: Tree, tokens: [Text]) -> [Text?] {
   token = tokens.last() else return []
   parent = tokens[..tokens.size - 1]
   trail = trail_to(lists, record, parent)
@@ -59,7 +70,10 @@ spec fn location_at(lists: [KeyedList], record: Tree, tokens: [Text]) -> Locatio
   location = try location_at(lists, record, parent)
   if value_at(record, parent) is not some(:list(_)) { return known_member(location, token) }
   if declaration(lists, value_at(record, parent), trail_to(lists, record, parent)) is some(list) {
-    known_item(location, list.key(try value_at(record, tokens)))
+    known_item(
+      location,
+      list.key(lists, try value_at(record, tokens), trail_to(lists, record, tokens)),
+    )
   } else {
     known_position(location, try pointer.index(token))
   }
@@ -102,4 +116,25 @@ proof fn same_up_to(
   decreases depth
 
   if depth > 0 { same_up_to(lists, before, was, after, now, depth - 1) }
+}
+
+proof fn inner_lists_keep_part(
+  lists: [KeyedList],
+  a: Tree,
+  b: Tree,
+  trail: [Text?],
+  inner: [Text],
+  part: [Text],
+) {
+  require differs_only_in(lists, a, b, trail, inner)
+  claim has_keyed_list(lists, a, trail) and has_keyed_list(lists, b, trail)
+  claim identical(part_at(lists, a, trail, part), part_at(lists, b, trail, part))
+  decreases inner.size
+
+  if declaration(lists, a, trail) is none
+      and inner.first() is some(token)
+      and child_at(a, token) is some(was)
+      and child_at(b, token) is some(now) {
+    inner_lists_keep_part(lists, was, now, trail + [token], inner[1..], part[min(1, part.size)..])
+  }
 }

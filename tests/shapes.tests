@@ -67,12 +67,36 @@ fn matches(pattern: [Text], path: [Text]) -> Bool {
   not path.is_empty() and (first == "*" or first == path[0]) and matches(pattern[1..], path[1..])
 }
 
-fn Value.key_part(self, part: [Text]) -> Text {
+// Lists a value and all that's inside it, with their paths. The items of a keyed list are left out.
+fn Value.contents(
+  self,
+  path: List<Text>,
+  declarations: [Declaration],
+) -> List<(List<Text>, Value)> {
+  var contents: List<(List<Text>, Value)> = [(path, self)]
   match @shape {
-    :plain(text) if part.is_empty() => text
-    :object(members) if not part.is_empty() => members.get(part[0])?.key_part(part[1..]) else "null"
-    else => "null"
+    :object(members) => for name, member in members {
+      contents += member.contents(path + [name], declarations)
+    }
+    :list(items) if not @is_keyed(path, declarations) => for index, item in items {
+      contents += item.contents(path + ["{index}"], declarations)
+    }
+    else => {}
   }
+
+  contents
+}
+
+fn Value.is_keyed(self, path: [Text], declarations: [Declaration]) -> Bool {
+  @shape is :list(_) and declarations.any(each => matches(each.list, path))
+}
+
+fn Value.key_part(self, path: List<Text>, part: List<Text>, declarations: [Declaration]) -> Text {
+  under = @contents(path, declarations)
+    .filter(((at, _)) => at.first_items(path.size + part.size) == path + part)
+  is_usable =
+    not under.is_empty() and not under.any(((at, value)) => value.is_keyed(at, declarations))
+  if is_usable { under[0].1.text() } else { "null" }
 }
 
 // Where a value is, by its pointer, by the path that patterns see, and by a location made by hand.
@@ -92,7 +116,9 @@ fn Value.places(self, here: Place, declarations: [Declaration]) -> List<(Size, P
     }
     :list(items) => for index, item in items {
       inner = if declarations.first_where(each => matches(each.list, here.path)) is some(keyed) {
-        key = keyed.parts.map(part => json.parse(item.key_part(part)).tree())
+        key = keyed.parts.map(
+          part => json.parse(item.key_part(here.path + ["?"], part, declarations)).tree()
+        )
         here.step("{index}", "?", here.location.item(key))
       } else {
         here.step("{index}", "{index}", here.location.position(index))
