@@ -6,6 +6,9 @@ SPEC.md leaves these open. Each has the answer that the package gives today.
 - **Does a refused edit shrink the baseline, if it also fixes something?** No. The edit isn't stored, so the record still has that violation and still needs its allowance. For data that has changed whatever the verdict, as in an audit, `tightened` gives the smaller baseline.
 - **Does an expired violation block an edit that doesn't touch it, or that improves it?** Yes. After its last day, only an edit that removes it is accepted.
 - **What if occurrences can't be told apart,** as when two items have the same key? They're counted, and compared by excess. So an edit that fixes one and adds another that's no worse, for the same rule at the same location, is accepted.
+- **Should a locator refuse an item that has no usable key?** It doesn't, since a missing key may be the violation that's tolerated. But then a misspelled declaration, such as /skew for /sku, silently gives all of a list's items one location, where a violation can pass from one to another.
+- **Can an edit mend an item's key, and keep its other violations?** No. An item whose key changes is a new item, so a line that's given its missing key has to be rid of its other violations in the same edit.
+- **Should tolerating a second rule leave the first one's deadline alone?** It only does if the first rule's violations are left out. If `tolerate` is given all of a record's violations, they all get the new term where that's shorter, even in place of `:forever`.
 
 ## Rules that must always hold
 1. An edit that adds a violation, makes one worse or keeps one past its last day is refused. Any other edit is accepted.
@@ -24,8 +27,9 @@ SPEC.md leaves these open. Each has the answer that the package gives today.
 - Among occurrences at one location, an unchanged one is inherited, and as many others as possible count as improved. Of two that are equal, the later one is the new one.
 - Keys are compared as JSON values: 1 is 1.0, but isn't "1". Text is compared exactly, with no folding of case or accents.
 - A locator treats a part of a key as null if it's missing, holds a keyed list or is inside one. The order of any other list in a key matters, and that of an object's members doesn't. With no parts, all of a list's items share a location.
-- An item whose key changes is a new item. Changing a list's declared key changes its locations, so their violations have to be tolerated again.
+- Changing a list's declared key changes its locations, so their violations have to be tolerated again.
+- `Location.item` takes a tuple, a list or a set as a key's parts, in its order. So `["a"]` is the same key as `"a"`, and a set has to be sorted first.
 - A key of more than 256 bytes, counting its brackets and quotes, is written as its SHA-256 hash. So is the start of a location of more than 1,024 bytes, and one that was saved in full is shortened as it's read.
 - If several declarations match a list, the first applies. An item of a keyed list is only matched by `*`, and never by its index.
-- A pointer may lead to something absent, such as a required field, but one to an absent item of a keyed list is refused.
+- A pointer may lead to something absent, such as a required field, but one to an absent item of a keyed list is refused. If the list itself is absent, the index is taken for a member's name.
 - A pointer that writes a list's index with a leading zero, as in /lines/01, is refused, as RFC 6901 says.

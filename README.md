@@ -52,7 +52,7 @@ The first edit is accepted, and the second can't undo it:
 |-|-|
 | `Baseline.new()` | Tolerates nothing. |
 | `review(violations, today)` | Returns the `verdict`, `findings` with a status for each violation, and the allowances that are `fixed`. |
-| `tolerate(violations, term)` | Grants allowances, `:through(date)` or `:forever`. This is how a baseline grows, so never call it for an edit. |
+| `tolerate(violations, term)` | Grants allowances, `:through(date)` or `:forever`. This is how a baseline grows, so never call it for an edit. Give it only the tightened rule's violations, or it may bring other rules' deadlines forward. |
 | `reschedule(rule, term)` | Moves the deadline of a rule's allowances. |
 | `tightened(violations)` | Drops what's fixed and lowers what's improved, with no verdict. It's for an audit of data that has already changed. |
 | `allowances()`, `count()` | List and count the allowances. |
@@ -86,11 +86,11 @@ Console.print("{locator.locate("/lines/0/quantity")}")  // $.lines["A-1"].quanti
 
 A key can be any JSON value. A part of one counts as null if it's missing, holds a keyed list or is inside one.
 
-Items with the same key, or with none, share a location. Each of their violations still needs an allowance of its own.
+Items with the same key, or with none, share a location. Each of their violations still needs an allowance of its own, but an edit may fix one of those items and break another. So check that your declarations are spelled right: a location with `[null]` in it had no key.
 
 ## What's proved
 
-The proofs cover calls that return, and trust your validator to report every violation. The laws about several calls are in [proved.stet](proved.stet).
+The proofs cover calls that return, and trust your validator to report every violation. They tell violations apart only by rule and location, so items that share a location can trade them. The laws about several calls are in [proved.stet](proved.stet).
 
 **Verdicts**
 - An edit is accepted exactly when, for each rule and location, there are enough unexpired allowances at every level of excess for each violation to have its own. The order of the violations doesn't matter, and a record with none is always accepted.
@@ -127,5 +127,5 @@ The proofs cover calls that return, and trust your validator to report every vio
 - Which allowance each violation gets, where several that have changed or expired share a rule and a location: that as many as possible count as improved, and that the later of two equal ones is the new one. Tests also compare generated histories of every call with a slow model.
 - The exact text of a saved baseline, and that other kinds of damage to it are refused.
 - `count`, and the wording of findings and errors.
-- That calls don't panic. One known case does: a key of 1 GiB or more.
+- That calls don't panic. One known case does: a key whose JSON takes 1 GiB or more.
 - Speed. test/large.stet locates, tolerates, saves, reads and twice reviews 200,000 violations in one or two seconds, whether they're in 20,000 records or in one.

@@ -51,7 +51,7 @@ pub fn Keys.locator(self, take record: Tree) -> Locator {
 }
 
 // The pointer may lead to something that's absent, as it does when a required field is missing, but
-// not to an absent item of a keyed list, which has no key to give.
+// not to an absent item of a keyed list that's there, since that has no key to give.
 pub fn Locator.locate(edit self, at: Str) -> Location fails PointerError {
   // The answer doesn't depend on what the locator was asked before.
   claim identical(@lists, old @lists) and identical(@record, old @record)

@@ -25,6 +25,7 @@ test "other lists are followed by position, and a number may be a member's name"
   expect located(`{"steps":["a"]}`, "/steps/3") == "$.steps[#3]"
   expect located(`{"old":{"tags":["a"]}}`, "/old/tags/0") == "$.old.tags[#0]"
   expect located(`{"lines":{"0":1}}`, "/lines/0") == "$.lines.0"
+  expect located("\{}", "/lines/0") == "$.lines.0"
 }
 
 test "a pattern can name a position, but not in a keyed list" {
