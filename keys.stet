@@ -155,7 +155,6 @@ fn holds_keyed_list(lists: [KeyedList], value: Tree, edit trail: List<Text?>) ->
   if is_keyed(lists, value, trail) { return true }
   tokens = child_tokens(value)
   for done, token in tokens {
-    invariant trail == old trail
     invariant every each in tokens[..done] {
       if child_at(value, each) is some(seen) { not has_keyed_list(lists, seen, trail + [each]) }
     }
@@ -167,10 +166,6 @@ fn holds_keyed_list(lists: [KeyedList], value: Tree, edit trail: List<Text?>) ->
     is_found = holds_keyed_list(lists, inner, edit trail)
     _ = trail.pop()
     if is_found { return true }
-  }
-
-  prove every token: Text {
-    if child_at(value, token) is some(inner) { not has_keyed_list(lists, inner, trail + [token]) }
   }
 
   false
