@@ -9,7 +9,10 @@ import ./pointer { PointerError }
 // Says which of a record's lists are keyed, and by what. Any other list is followed by position.
 pub type Keys { lists: List<KeyedList> }
 
-data KeyedList { pattern: List<Text>, is_at_any_depth: Bool, parts: List<List<Text>> }
+data KeyedList { pattern: List<Text>, is_at_any_depth: Bool, parts: List<KeyPart> }
+
+// `text` is the pointer as it was declared, for error messages.
+data KeyPart { text: Text, tokens: List<Text>, is_optional: Bool }
 
 pub fn Keys.new() -> Keys { Keys { lists: [] } }
 
@@ -22,14 +25,23 @@ pub fn Keys.new() -> Keys { Keys { lists: [] } }
 // Each of `parts` points from an item to a part of its key, as in ["/sku"] or ["/product/id",
 // "/size"]. [""] makes each item its own key. A part can be any JSON value, but it counts as null
 // if it's missing, holds a keyed list or is inside one.
-pub fn Keys.add(edit self, list: Str, parts: [Str]) fails PointerError {
+//
+// `optional` repeats those of the parts that an item may lack.
+pub fn Keys.add(edit self, list: Str, parts: [Str], optional: [Str] = []) fails PointerError {
   var pattern = pointer.tokens(list)
   is_at_any_depth = pattern.first() == "**"
   if is_at_any_depth { pattern.remove(0) }
 
   // Anywhere else it would be taken for a name, and the list would silently go unkeyed.
   if pattern.has("**") { fail :malformed(list) }
-  @lists.push(KeyedList { pattern, is_at_any_depth, parts: parts.map(pointer.tokens) })
+  if optional.first_where(text => not parts.has(text)) is some(text) { fail :no_such_part(text) }
+  key_parts = parts.map(text => KeyPart {
+    text,
+    tokens: pointer.tokens(text),
+    is_optional: optional.has(text),
+  })
+
+  @lists.push(KeyedList { pattern, is_at_any_depth, parts: key_parts })
 }
 
 // Finds locations in one version of a record.
@@ -118,7 +130,7 @@ fn is_keyed(lists: [KeyedList], value: Tree, trail: [Text?]) -> Bool {
 fn KeyedList.key_of(self, lists: [KeyedList], item: Tree, trail: [Text?]) -> List<Tree> {
   claim identical(result, @key(lists, item, trail))
 
-  @parts.map(part => key_part(lists, item, trail, part))
+  @parts.map(part => key_part(lists, item, trail, part.tokens))
 }
 
 // A missing key may be the very violation that's being tolerated, so it counts as null and isn't
@@ -245,9 +257,9 @@ pub proof fn inner_lists_keep_key(
   claim identical(list.key(lists, item, trail), list.key(lists, changed, trail))
 
   prove every part in list.parts {
-    identical(part_at(lists, item, trail, part), part_at(lists, changed, trail, part))
+    identical(part_at(lists, item, trail, part.tokens), part_at(lists, changed, trail, part.tokens))
   } by {
-    inner_lists_keep_part(lists, item, changed, trail, inner, part)
+    inner_lists_keep_part(lists, item, changed, trail, inner, part.tokens)
   }
 }
 

@@ -69,6 +69,13 @@ test "a declaration that could never match is refused" {
   expect keys.lists.is_empty()
 }
 
+test "only a part of the key can be optional" {
+  var keys = Keys.new()
+  expect keys.add("/lines", ["/sku", "/size"], optional: ["/sise"]) fails :no_such_part("/sise")
+  expect keys.add("/lines", [], optional: [""]) fails :no_such_part("")
+  expect keys.lists.is_empty()
+}
+
 test "a key is the same as one that's given by hand" (sku: Text, number: Int) {
   order = "\{\"lines\":[\{\"sku\":{json.quote(sku)}},\{\"sku\":{number}}]}"
   lines = Location.root().member("lines")

@@ -1,12 +1,13 @@
 // Reads JSON Pointers (RFC 6901), such as /lines/0/sku, which is how most validators say where.
 
-pub type PointerError = malformed(Text) | no_such_item(Text)
+pub type PointerError = malformed(Text) | no_such_item(Text) | no_such_part(Text)
 
 pub PointerError is Shown {
   fn text(self) -> Text {
     match self {
       :malformed(pointer) => "\"{pointer}\" should be empty or a path such as /lines/0/sku"
       :no_such_item(pointer) => "\"{pointer}\" names a list item that the record doesn't have"
+      :no_such_part(part) => "\"{part}\" is marked as optional, but isn't one of the key's parts"
     }
   }
 }

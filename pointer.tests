@@ -30,4 +30,6 @@ test "an error names its pointer" {
   expect "{PointerError.malformed("sku")}" == `"sku" should be empty or a path such as /lines/0/sku`
   expect "{PointerError.no_such_item("/a/9")}"
     == `"/a/9" names a list item that the record doesn't have`
+  expect "{PointerError.no_such_part("/sise")}"
+    == `"/sise" is marked as optional, but isn't one of the key's parts`
 }

@@ -17,7 +17,7 @@ spec fn child_at(parent: Tree, token: Str) -> Tree? {
 }
 
 spec fn KeyedList.key(self, lists: [KeyedList], item: Tree, trail: [Text?]) -> [Tree] {
-  @parts.map(part => part_at(lists, item, trail, part))
+  @parts.map(part => part_at(lists, item, trail, part.tokens))
 }
 
 spec fn part_at(lists: [KeyedList], value: Tree, trail: [Text?], part: [Text]) -> Tree {

@@ -1,0 +1,27 @@
+// What a locator does with an item whose key can't be read.
+
+import json
+import ratchet { Baseline, Keys, Locator, Violation }
+import ../helpers { day }
+
+const odd_lines: Text =
+  `{"lines":[{"quantity":25},{"sku":null,"quantity":12},{"sku":"jam","quantity":11},7]}`
+
+fn lines_locator(order: Str, parts: [Str], optional: [Str] = []) -> Locator {
+  var keys = Keys.new()
+  keys.add("/lines", parts, optional)
+  keys.locator(json.parse(order).tree())
+}
+
+test "an optional part that's missing counts as null, as it does in saved baselines" {
+  var locator = lines_locator(odd_lines, ["/sku"], optional: ["/sku"])
+  expect "{locator.locate("/lines/0/sku")}" == "$.lines[null].sku"
+
+  baseline = json.decode<Baseline>(
+    `[{"rule":"max_quantity","location":"$.lines[null].quantity","excess":15,"term":"forever"}]`
+  )
+  location = locator.locate("/lines/0/quantity")
+  review =
+    baseline.review([Violation { rule: "max_quantity", location, excess: 15 }], day("2027-01-07"))
+  expect review.verdict == :accepted(baseline) and review.findings[0].status is :inherited
+}
