@@ -25,3 +25,25 @@ test "an optional part that's missing counts as null, as it does in saved baseli
     baseline.review([Violation { rule: "max_quantity", location, excess: 15 }], day("2027-01-07"))
   expect review.verdict == :accepted(baseline) and review.findings[0].status is :inherited
 }
+
+fn groups_locator(record: Str, parts: [Str], optional: [Str] = []) -> Locator {
+  var keys = Keys.new()
+  keys.add("/groups", parts, optional)
+  keys.add("/groups/*/members", [""])
+  keys.locator(json.parse(record).tree())
+}
+
+const groups: Text =
+  `{"groups":[{"name":"red","size":25,"members":["ann"]},{"name":"blue","size":3,"members":[]}]}`
+
+test "a part that holds a keyed list or is inside one is refused, even if it's optional" {
+  part = each("/members", "/members/0", "")
+  at = each("/groups/0/size", "/groups/1/size")
+  var locator = groups_locator(groups, [part], optional: each([], [part]))
+  expect locator.locate(at) fails _
+}
+
+test "an item may hold a keyed list outside its key" {
+  var locator = groups_locator(groups, ["/name"])
+  expect "{locator.locate("/groups/0/members/0")}" == `$.groups["red"].members["ann"]`
+}
