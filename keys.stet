@@ -243,6 +243,14 @@ spec fn step_follows(
   }
 }
 
+// A key is made of the item's own values, so a part that's there is never taken for null.
+pub proof fn key_has_own_values(lists: [KeyedList], list: KeyedList, item: Tree, trail: [Text?]) {
+  claim identical(
+    list.key(lists, item, trail),
+    list.parts.map(part => value_at(item, part.tokens) else :null),
+  )
+}
+
 // Reordering a keyed list inside an item can't change that item's key, however the key is declared.
 // Nor can any other change that stays inside that list.
 pub proof fn inner_lists_keep_key(
