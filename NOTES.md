@@ -26,7 +26,7 @@ SPEC.md leaves these open. Each has the answer that the package gives today.
 - An expired allowance stays until its violation is fixed, so it works again if it's rescheduled, or if a review is given an earlier date.
 - Among occurrences at one location, an unchanged one is inherited, and as many others as possible count as improved. Of two that are equal, the later one is the new one.
 - Keys are compared as JSON values: 1 is 1.0, but isn't "1". Text is compared exactly, with no folding of case or accents.
-- A locator treats a part of a key as null if it's missing, holds a keyed list or is inside one. The order of any other list in a key matters, and that of an object's members doesn't. With no parts, all of a list's items share a location.
+- A locator treats a part of a key as null if it's missing. The order of an unkeyed list in a key matters, and that of an object's members doesn't. With no parts, all of a list's items share a location.
 - Changing a list's declared key changes its locations, so their violations have to be tolerated again.
 - `Location.item` takes a tuple, a list or a set as a key's parts, in its order. So `["a"]` is the same key as `"a"`, and a set has to be sorted first.
 - A key of more than 256 bytes, counting its brackets and quotes, is written as its SHA-256 hash. So is the start of a location of more than 1,024 bytes, and one that was saved in full is shortened as it's read.

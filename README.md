@@ -84,7 +84,7 @@ var locator = keys.locator(json.parse(`{"lines":[{"sku":"A-1","quantity":25}]}`)
 Console.print("{locator.locate("/lines/0/quantity")}")  // $.lines["A-1"].quantity
 ```
 
-A key can be any JSON value. A part of one counts as null if it's missing, holds a keyed list or is inside one.
+A key can be any JSON value. A part of one counts as null if it's missing. If a part holds a keyed list or is inside one, `locate` fails with `:keyed_list_in_key` for any pointer to or into that item, since reordering that list would change the key.
 
 Items with the same key, or with none, share a location. Each of their violations still needs an allowance of its own, but an edit may fix one of those items and break another. So check that your declarations are spelled right: a location with `[null]` in it had no key.
 

@@ -23,8 +23,8 @@ pub fn Keys.new() -> Keys { Keys { lists: [] } }
 // list is only matched by *, and never by its index.
 //
 // Each of `parts` points from an item to a part of its key, as in ["/sku"] or ["/product/id",
-// "/size"]. [""] makes each item its own key. A part can be any JSON value, but it counts as null
-// if it's missing, holds a keyed list or is inside one.
+// "/size"]. [""] makes each item its own key. A part can be any JSON value, and counts as null if
+// it's missing. A locator refuses one that holds a keyed list or is inside one.
 //
 // `optional` repeats those of the parts that an item may lack.
 pub fn Keys.add(edit self, list: Str, parts: [Str], optional: [Str] = []) fails PointerError {
@@ -51,9 +51,14 @@ pub type Locator {
 
   // The keyed items that were met so far, by their pointers' tokens. It keeps a long key from being
   // read again for each of its item's violations.
-  known_items: Map<List<Text>, Location> = Map(),
+  known_items: Map<List<Text>, KnownItem> = Map(),
 }
-  claim every tokens, known in @known_items { location_at(@lists, @record, tokens) == known }
+  claim every tokens, known in @known_items {
+    location_at(@lists, @record, tokens) == known.location()
+  }
+
+// A keyed item's location, or the part that keeps it from having one.
+type KnownItem = located(Location) | meets_keyed_list(part: Text)
 
 // `record` has to be the version that was validated.
 pub fn Keys.locator(self, take record: Tree) -> Locator {
@@ -63,7 +68,8 @@ pub fn Keys.locator(self, take record: Tree) -> Locator {
 }
 
 // The pointer may lead to something that's absent, as it does when a required field is missing, but
-// not to an absent item of a keyed list that's there, since that has no key to give.
+// not to an absent item of a keyed list that's there, since that has no key to give. Nor may it
+// lead to or into an item whose key can't be read.
 pub fn Locator.locate(edit self, at: Str) -> Location fails PointerError {
   // The answer doesn't depend on what the locator was asked before.
   claim identical(@lists, old @lists) and identical(@record, old @record)
@@ -77,7 +83,10 @@ pub fn Locator.locate(edit self, at: Str) -> Location fails PointerError {
   tokens = pointer.tokens(at)
   for depth, token in tokens {
     invariant identical(@lists, old @lists) and identical(@record, old @record)
-    invariant every path, known in @known_items { location_at(@lists, @record, path) == known }
+    invariant every path, known in @known_items {
+      location_at(@lists, @record, path) == known.location()
+    }
+
     invariant identical(value, value_at(@record, tokens[..depth]))
     invariant trail == trail_to(@lists, @record, tokens[..depth])
     invariant location_at(@lists, @record, tokens[..depth]) == location
@@ -95,10 +104,14 @@ pub fn Locator.locate(edit self, at: Str) -> Location fails PointerError {
     if @lists.first_where(list => list.matches(trail)) is some(list) {
       item = items.get(index) else fail :no_such_item(at)
       trail.push(none)
-      location = @known_items.get_or_insert_by(
+      known = @known_items.get_or_insert_by(
         tokens[..depth + 1],
-        () => location.item(list.key_of(@lists, item, trail)),
+        () => list.locate_item(location, @lists, item, trail),
       )
+      location = match known {
+        :located(found) => found
+        :meets_keyed_list(part) => fail :keyed_list_in_key(at, part)
+      }
     } else {
       location = location.position(index)
       trail.push(token)
@@ -127,15 +140,32 @@ fn is_keyed(lists: [KeyedList], value: Tree, trail: [Text?]) -> Bool {
 }
 
 // Here and below, `trail` leads to the item or the value that comes with it.
-fn KeyedList.key_of(self, lists: [KeyedList], item: Tree, trail: [Text?]) -> List<Tree> {
-  claim identical(result, @key(lists, item, trail))
+fn KeyedList.locate_item(
+  self,
+  list_location: Location,
+  lists: [KeyedList],
+  item: Tree,
+  trail: [Text?],
+) -> KnownItem {
+  claim result.location()
+    == if @key(lists, item, trail) is some(key) { known_item(list_location, key) } else { none }
 
-  @parts.map(part => key_part(lists, item, trail, part.tokens))
+  var values = List<Tree>()
+  for part in @parts {
+    values.push(match key_part(lists, item, trail, part.tokens) {
+      :found(value) => value
+      :missing => :null
+      :meets_keyed_list => return :meets_keyed_list(part.text)
+    })
+  }
+
+  :located(list_location.item(values))
 }
 
-// A missing key may be the very violation that's being tolerated, so it counts as null and isn't
-// refused. So does one that's inside a keyed list or holds one, since reordering would change it.
-fn key_part(lists: [KeyedList], item: Tree, trail: [Text?], part: [Text]) -> Tree {
+// A part that holds a keyed list or is inside one has no value, since reordering would change it.
+type PartValue = found(Tree) | missing | meets_keyed_list
+
+fn key_part(lists: [KeyedList], item: Tree, trail: [Text?], part: [Text]) -> PartValue {
   claim identical(result, part_at(lists, item, trail, part))
 
   var value: read Tree = item, inner_trail = copy trail
@@ -145,12 +175,12 @@ fn key_part(lists: [KeyedList], item: Tree, trail: [Text?], part: [Text]) -> Tre
       part_at(lists, value, inner_trail, part[done..]),
     )
 
-    if is_keyed(lists, value, inner_trail) { return :null }
-    value = child(value, token) else return :null
+    if is_keyed(lists, value, inner_trail) { return :meets_keyed_list }
+    value = child(value, token) else return :missing
     inner_trail.push(token)
   }
 
-  if holds_keyed_list(lists, value, edit inner_trail) { :null } else { value }
+  if holds_keyed_list(lists, value, edit inner_trail) { :meets_keyed_list } else { :found(value) }
 }
 
 fn child(value: Tree, token: Str) -> read Tree? {
@@ -199,7 +229,8 @@ fn child_tokens(value: Tree) -> List<Text> {
 pub spec fn Keys.location_of(self, record: Tree, at: Str) -> Location? { find(@lists, record, at) }
 
 // The second pointer follows the first into another version of the record. In a keyed list it may
-// go to any index whose item has the same key, and everywhere else it takes the same step.
+// go to any index whose item has the same key, or from one unreadable key to another. Everywhere
+// else it takes the same step.
 pub spec fn Keys.follows(self, before: Tree, was_at: Str, after: Tree, now_at: Str) -> Bool {
   known_tokens(was_at) is some(was)
     and known_tokens(now_at) is some(now)
@@ -245,14 +276,19 @@ spec fn step_follows(
 
 // A key is made of the item's own values, so a part that's there is never taken for null.
 pub proof fn key_has_own_values(lists: [KeyedList], list: KeyedList, item: Tree, trail: [Text?]) {
-  claim identical(
-    list.key(lists, item, trail),
-    list.parts.map(part => value_at(item, part.tokens) else :null),
-  )
+  claim if list.key(lists, item, trail) is some(key) {
+    identical(key, list.parts.map(part => value_at(item, part.tokens) else :null))
+  }
+
+  prove every part in list.parts {
+    is_true_of(part_at(lists, item, trail, part.tokens), item, part.tokens)
+  } by {
+    part_is_true(lists, item, trail, part.tokens)
+  }
 }
 
-// Reordering a keyed list inside an item can't change that item's key, however the key is declared.
-// Nor can any other change that stays inside that list.
+// Reordering a keyed list inside an item can't change that item's key, or whether it has one,
+// however the key is declared. Nor can any other change that stays inside that list.
 pub proof fn inner_lists_keep_key(
   lists: [KeyedList],
   list: KeyedList,
@@ -290,7 +326,8 @@ spec fn differs_only_in(
     and differs_only_in(lists, was, now, trail + [token], inner[1..])
 }
 
-// An item keeps its location wherever it moves, and so does everything inside it.
+// An item keeps its location wherever it moves, and so does everything inside it. A pointer that's
+// refused stays refused.
 pub proof fn moving_keeps_location(
   keys: Keys,
   before: Tree,

@@ -40,9 +40,14 @@ test "a pattern can match at any depth, and the first match applies" {
   expect located(tree, "/children/0/children/0") == "$.children[1].children[2]"
 }
 
-test "items with no usable key share a location, wherever they stand" {
-  order = `{"lines":[{},{"sku":null},{"sku":{"children":[1,2]}},7]}`
-  expect located(order, "/lines/{each(0..4)}/sku") == "$.lines[null].sku"
+test "items with no key share a location, wherever they stand" {
+  order = `{"lines":[{},{"sku":null},7]}`
+  expect located(order, "/lines/{each(0..3)}/sku") == "$.lines[null].sku"
+}
+
+test "a keyed list is noticed however deep in a key it is" {
+  order = `{"lines":[{"sku":{"children":[1,2]}},{"sku":[0,{"a":{"children":[]}}]}]}`
+  expect located(order, "/lines/{each(0, 1)}/sku") fails PointerError.keyed_list_in_key(_, "/sku")
 }
 
 test "a key may be a list, or an object whose members are in any order" {

@@ -1,6 +1,10 @@
 // Reads JSON Pointers (RFC 6901), such as /lines/0/sku, which is how most validators say where.
 
-pub type PointerError = malformed(Text) | no_such_item(Text) | no_such_part(Text)
+pub type PointerError =
+  | malformed(Text)
+  | no_such_item(Text)
+  | no_such_part(Text)
+  | keyed_list_in_key(pointer: Text, part: Text)
 
 pub PointerError is Shown {
   fn text(self) -> Text {
@@ -8,6 +12,9 @@ pub PointerError is Shown {
       :malformed(pointer) => "\"{pointer}\" should be empty or a path such as /lines/0/sku"
       :no_such_item(pointer) => "\"{pointer}\" names a list item that the record doesn't have"
       :no_such_part(part) => "\"{part}\" is marked as optional, but isn't one of the key's parts"
+      :keyed_list_in_key(pointer, part) =>
+        "\"{pointer}\" reaches an item whose key's part \"{part}\" "
+          + "holds a keyed list or is inside one"
     }
   }
 }

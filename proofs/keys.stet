@@ -16,17 +16,33 @@ spec fn child_at(parent: Tree, token: Str) -> Tree? {
   if parent is :list(items) { items.get(try pointer.index(token)) } else { parent.get(token) }
 }
 
-spec fn KeyedList.key(self, lists: [KeyedList], item: Tree, trail: [Text?]) -> [Tree] {
-  @parts.map(part => part_at(lists, item, trail, part.tokens))
+// This is none if the key can't be read.
+spec fn KeyedList.key(self, lists: [KeyedList], item: Tree, trail: [Text?]) -> [Tree]? {
+  if any part in @parts {
+    part_at(lists, item, trail, part.tokens) is :meets_keyed_list
+  } {
+    return none
+  }
+
+  @parts.map(part => part_at(lists, item, trail, part.tokens).or_null())
 }
 
-spec fn part_at(lists: [KeyedList], value: Tree, trail: [Text?], part: [Text]) -> Tree {
-  token = part.first() else return if has_keyed_list(lists, value, trail) { :null } else { value }
-  if declaration(lists, value, trail) is none and child_at(value, token) is some(inner) {
-    part_at(lists, inner, trail + [token], part[1..])
-  } else {
-    :null
+spec fn part_at(lists: [KeyedList], value: Tree, trail: [Text?], part: [Text]) -> PartValue {
+  token = part.first() else {
+    return if has_keyed_list(lists, value, trail) { :meets_keyed_list } else { :found(value) }
   }
+
+  if declaration(lists, value, trail) is not none { return :meets_keyed_list }
+  inner = child_at(value, token) else return :missing
+  part_at(lists, inner, trail + [token], part[1..])
+}
+
+spec fn PartValue.or_null(self) -> Tree {
+  if self is :found(value) { value } else { :null }
+}
+
+spec fn KnownItem.location(self) -> Location? {
+  if self is :located(location) { location } else { none }
 }
 
 // The value is a keyed list, or has one somewhere inside it.
@@ -72,7 +88,7 @@ spec fn location_at(lists: [KeyedList], record: Tree, tokens: [Text]) -> Locatio
   if declaration(lists, value_at(record, parent), trail_to(lists, record, parent)) is some(list) {
     known_item(
       location,
-      list.key(lists, try value_at(record, tokens), trail_to(lists, record, tokens)),
+      try list.key(lists, try value_at(record, tokens), trail_to(lists, record, tokens)),
     )
   } else {
     known_position(location, try pointer.index(token))
@@ -100,6 +116,40 @@ proof fn stays_refused(lists: [KeyedList], record: Tree, tokens: [Text], depth: 
   decreases tokens.size - depth
 
   if depth < tokens.size { stays_refused(lists, record, tokens, depth + 1) }
+}
+
+// What was read for a part agrees with what its pointer leads to.
+spec fn is_true_of(reading: PartValue, item: Tree, part: [Text]) -> Bool {
+  match reading {
+    :found(value) => value_at(item, part) is some(own) and identical(own, value)
+    :missing => value_at(item, part) is none
+    :meets_keyed_list => true
+  }
+}
+
+proof fn part_is_true(lists: [KeyedList], value: Tree, trail: [Text?], part: [Text]) {
+  claim is_true_of(part_at(lists, value, trail, part), value, part)
+  decreases part.size
+
+  if part.first() is some(token) {
+    first_step(value, part)
+    if child_at(value, token) is some(inner) {
+      part_is_true(lists, inner, trail + [token], part[1..])
+    }
+  }
+}
+
+proof fn first_step(value: Tree, tokens: [Text]) {
+  require tokens.size > 0
+  claim if child_at(value, tokens[0]) is some(inner) {
+    identical(value_at(value, tokens), value_at(inner, tokens[1..]))
+  } else {
+    value_at(value, tokens) is none
+  }
+
+  decreases tokens.size
+
+  if tokens.size > 1 { first_step(value, tokens[..tokens.size - 1]) }
 }
 
 proof fn same_up_to(

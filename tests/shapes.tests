@@ -3,7 +3,7 @@
 
 import json
 import random { Rng }
-import ratchet { Baseline, Keys, Location, Violation }
+import ratchet { Baseline, Keys, Location, PointerError, Violation }
 import ../helpers { day }
 
 data Value { serial: Size, shape: Shape }
@@ -91,19 +91,47 @@ fn Value.is_keyed(self, path: [Text], declarations: [Declaration]) -> Bool {
   @shape is :list(_) and declarations.any(each => matches(each.list, path))
 }
 
-fn Value.key_part(self, path: List<Text>, part: List<Text>, declarations: [Declaration]) -> Text {
-  under = @contents(path, declarations)
-    .filter(((at, _)) => at.first_items(path.size + part.size) == path + part)
-  is_usable =
-    not under.is_empty() and not under.any(((at, value)) => value.is_keyed(at, declarations))
-  if is_usable { under[0].1.text() } else { "null" }
+// A part's value, or the reason that it has none.
+type Part = value(Text) | refused(Refusal)
+type Refusal = keyed_list(part: Text)
+
+fn Value.key_part(self, path: List<Text>, part: List<Text>, declarations: [Declaration]) -> Part {
+  (target, contents) = (path + part, @contents(path, declarations))
+  for (at, value) in contents {
+    is_related = at.first_items(target.size) == target or target.first_items(at.size) == at
+    if is_related and value.is_keyed(at, declarations) {
+      return :refused(:keyed_list(pointer_to(part)))
+    }
+  }
+
+  found = contents.first_where(((at, _)) => at == target) else return :value("null")
+  :value(found.1.text())
 }
 
 // Where a value is, by its pointer, by the path that patterns see, and by a location made by hand.
-data Place { tokens: List<Text>, path: List<Text>, location: Location }
+// If a key on the way can't be read, the first such has the `refusal`, and the location is unused.
+data Place { tokens: List<Text>, path: List<Text>, location: Location, refusal: Refusal? = none }
 
 fn Place.step(self, token: Text, seen_as: Text, location: Location) -> Place {
-  Place { tokens: @tokens + [token], path: @path + [seen_as], location }
+  Place { ..self, tokens: @tokens + [token], path: @path + [seen_as], location }
+}
+
+fn Place.item(self, index: Size, parts: [Part]) -> Place {
+  var key = List<json.Tree>(), refusal = @refusal
+  for part in parts {
+    match part {
+      :value(text) => key.push(json.parse(text).tree())
+      :refused(reason) => refusal = refusal else reason
+    }
+  }
+
+  Place { ..@step("{index}", "?", @location.item(key)), refusal }
+}
+
+fn Refusal.error(self, at: Str) -> PointerError {
+  match self {
+    :keyed_list(part) => :keyed_list_in_key(at, part)
+  }
 }
 
 // Lists a value and all that's inside it, with their places.
@@ -116,10 +144,10 @@ fn Value.places(self, here: Place, declarations: [Declaration]) -> List<(Size, P
     }
     :list(items) => for index, item in items {
       inner = if declarations.first_where(each => matches(each.list, here.path)) is some(keyed) {
-        key = keyed.parts.map(
-          part => json.parse(item.key_part(here.path + ["?"], part, declarations)).tree()
+        here.item(
+          index,
+          keyed.parts.map(part => item.key_part(here.path + ["?"], part, declarations)),
         )
-        here.step("{index}", "?", here.location.item(key))
       } else {
         here.step("{index}", "{index}", here.location.position(index))
       }
@@ -148,6 +176,7 @@ fn Value.shuffle(edit self, path: List<Text>, declarations: [Declaration], edit 
 }
 
 // Asks one locator for every value, in no order, and checks it against the locations made by hand.
+// A value whose pointer is refused has no violation.
 fn validate(record: Value, declarations: [Declaration], edit rng: Rng) -> List<Violation> {
   var keys = Keys.new()
   for each in declarations {
@@ -159,9 +188,14 @@ fn validate(record: Value, declarations: [Declaration], edit rng: Rng) -> List<V
   var places =
     record.places(Place { tokens: [], path: [], location: Location.root() }, declarations)
   rng.shuffle(edit places)
-  places.map(((serial, place)) => {
-    location = locator.locate(pointer_to(place.tokens))
-    expect location == place.location
+  places.filter_map(((serial, place)) => {
+    at = pointer_to(place.tokens)
+    location = locator.locate(at) catch error {
+      expect place.refusal?.error(at) == error
+      return none
+    }
+
+    expect place.refusal is none and location == place.location
     Violation { rule: "serial", location, excess: serial }
   })
 }

@@ -1,7 +1,7 @@
 // What a locator does with an item whose key can't be read.
 
 import json
-import ratchet { Baseline, Keys, Locator, Violation }
+import ratchet { Baseline, Keys, Locator, PointerError, Violation }
 import ../helpers { day }
 
 const odd_lines: Text =
@@ -11,6 +11,11 @@ fn lines_locator(order: Str, parts: [Str], optional: [Str] = []) -> Locator {
   var keys = Keys.new()
   keys.add("/lines", parts, optional)
   keys.locator(json.parse(order).tree())
+}
+
+fn refusal(edit locator: Locator, at: Str) -> PointerError? {
+  _ = locator.locate(at) catch error { return error }
+  none
 }
 
 test "an optional part that's missing counts as null, as it does in saved baselines" {
@@ -40,7 +45,14 @@ test "a part that holds a keyed list or is inside one is refused, even if it's o
   part = each("/members", "/members/0", "")
   at = each("/groups/0/size", "/groups/1/size")
   var locator = groups_locator(groups, [part], optional: each([], [part]))
-  expect locator.locate(at) fails _
+  expect refusal(edit locator, at) == :keyed_list_in_key(at, part)
+}
+
+test "the message gives the pointer, the part and the reason" {
+  var locator = groups_locator(groups, ["/name", "/members/0"])
+  expect refusal(edit locator, "/groups/1/size").map(error => "{error}")
+    == `"/groups/1/size" reaches an item whose key's part "/members/0" `
+      + "holds a keyed list or is inside one"
 }
 
 test "an item may hold a keyed list outside its key" {
