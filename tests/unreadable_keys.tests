@@ -18,6 +18,30 @@ fn refusal(edit locator: Locator, at: Str) -> PointerError? {
   none
 }
 
+test "a misspelled key is refused" {
+  var locator = lines_locator(`{"lines":[{"sku":"tea","quantity":25}]}`, ["/skew"])
+  at = each("/lines/0/quantity", "/lines/0")
+  expect refusal(edit locator, at) is not none
+  expect "{locator.locate("/lines")}" == "$.lines"
+}
+
+test "only the items on a pointer's way need their keys, and null isn't missing" {
+  var locator = lines_locator(odd_lines, ["/sku"])
+  for at in ["/lines/0/quantity", "/lines/0/sku", "/lines/3"] {
+    expect refusal(edit locator, at) is not none
+  }
+
+  expect "{locator.locate("/lines/1/quantity")}" == "$.lines[null].quantity"
+  expect "{locator.locate("/lines/2/quantity")}" == `$.lines["jam"].quantity`
+}
+
+test "one part can be optional while another isn't" {
+  var locator =
+    lines_locator(`{"lines":[{"sku":"tea"},{"size":2}]}`, ["/sku", "/size"], optional: ["/size"])
+  expect "{locator.locate("/lines/0")}" == `$.lines["tea",null]`
+  expect refusal(edit locator, "/lines/1") is not none
+}
+
 test "an optional part that's missing counts as null, as it does in saved baselines" {
   var locator = lines_locator(odd_lines, ["/sku"], optional: ["/sku"])
   expect "{locator.locate("/lines/0/sku")}" == "$.lines[null].sku"
