@@ -287,6 +287,25 @@ pub proof fn key_has_own_values(lists: [KeyedList], list: KeyedList, item: Tree,
   }
 }
 
+// A pointer only gets a location if each keyed item on its way has every part that isn't optional.
+pub proof fn located_items_have_parts(
+  lists: [KeyedList],
+  record: Tree,
+  tokens: [Text],
+  depth: Int,
+) {
+  require location_at(lists, record, tokens) is not none, 0 <= depth < tokens.size
+
+  spec to_list = tokens[..depth]
+  claim if declaration(lists, value_at(record, to_list), trail_to(lists, record, to_list))
+      is some(list) {
+    value_at(record, tokens[..depth + 1]) is some(item)
+      and every part in list.parts { part.is_optional or value_at(item, part.tokens) is not none }
+  }
+
+  stays_refused(lists, record, tokens, depth + 1)
+}
+
 // Reordering a keyed list inside an item can't change that item's key, or whether it has one,
 // however the key is declared. Nor can any other change that stays inside that list.
 pub proof fn inner_lists_keep_key(
