@@ -6,7 +6,6 @@ SPEC.md leaves these open. Each has the answer that the package gives today.
 - **Does a refused edit shrink the baseline, if it also fixes something?** No. The edit isn't stored, so the record still has that violation and still needs its allowance. For data that has changed whatever the verdict, as in an audit, `tightened` gives the smaller baseline.
 - **Does an expired violation block an edit that doesn't touch it, or that improves it?** Yes. After its last day, only an edit that removes it is accepted.
 - **What if occurrences can't be told apart,** as when two items have the same key? They're counted, and compared by excess. So an edit that fixes one and adds another that's no worse, for the same rule at the same location, is accepted.
-- **Should a locator refuse an item that has no usable key?** It doesn't, since a missing key may be the violation that's tolerated. But then a misspelled declaration, such as /skew for /sku, silently gives all of a list's items one location, where a violation can pass from one to another.
 - **Can an edit mend an item's key, and keep its other violations?** No. An item whose key changes is a new item, so a line that's given its missing key has to be rid of its other violations in the same edit.
 - **Should tolerating a second rule leave the first one's deadline alone?** It only does if the first rule's violations are left out. If `tolerate` is given all of a record's violations, they all get the new term where that's shorter, even in place of `:forever`.
 
@@ -15,9 +14,10 @@ SPEC.md leaves these open. Each has the answer that the package gives today.
 2. Accepting an edit never enlarges or loosens the baseline: no more allowances, no larger excess and no later last day.
 3. A violation that was fixed can't return under its old allowance, and one that was improved can't slip back.
 4. One allowance covers only one occurrence.
-5. Reordering keyed list items creates no new violations.
+5. Reordering keyed list items creates no new violations. It changes neither a violation's location nor whether its pointer is refused.
 6. A baseline that's saved reads back as it was.
 7. Each status is true of its violation, and each allowance either goes to one violation or is reported as fixed.
+8. A locator never reads a part of a key as null unless it is null, or is optional and missing.
 
 ## Other rules
 - The allowances for one rule at one location share a term. A saved baseline that gives them different terms, or leaves a term out, is refused.
@@ -26,7 +26,9 @@ SPEC.md leaves these open. Each has the answer that the package gives today.
 - An expired allowance stays until its violation is fixed, so it works again if it's rescheduled, or if a review is given an earlier date.
 - Among occurrences at one location, an unchanged one is inherited, and as many others as possible count as improved. Of two that are equal, the later one is the new one.
 - Keys are compared as JSON values: 1 is 1.0, but isn't "1". Text is compared exactly, with no folding of case or accents.
-- A locator treats a part of a key as null if it's missing. The order of an unkeyed list in a key matters, and that of an object's members doesn't. With no parts, all of a list's items share a location.
+- The order of an unkeyed list in a key matters, and that of an object's members doesn't. With no parts, all of a list's items share a location.
+- A part is missing if its pointer leads to nothing, as /product/id does where the product is null, and /members/0 does where there's no such list.
+- If a pointer's way has several parts that can't be read, the error names the outermost item's first. `Keys.add` refuses an optional part that isn't one of the key's parts.
 - Changing a list's declared key changes its locations, so their violations have to be tolerated again.
 - `Location.item` takes a tuple, a list or a set as a key's parts, in its order. So `["a"]` is the same key as `"a"`, and a set has to be sorted first.
 - A key of more than 256 bytes, counting its brackets and quotes, is written as its SHA-256 hash. So is the start of a location of more than 1,024 bytes, and one that was saved in full is shortened as it's read.

@@ -77,6 +77,7 @@ If your validator reports JSON Pointers, declare the keyed lists, and let a loca
 var keys = Keys.new()
 keys.add("/lines", ["/sku"])
 keys.add("/lines/*/taxes", ["/region/code", "/year"])  // A key of two parts, in a nested list.
+keys.add("/parcels", ["/box", "/size"], optional: ["/size"])  // A parcel may have no size.
 keys.add("/tags", [""])  // Each value is its own key.
 keys.add("/**/children", ["/id"])  // At any depth.
 
@@ -84,9 +85,16 @@ var locator = keys.locator(json.parse(`{"lines":[{"sku":"A-1","quantity":25}]}`)
 Console.print("{locator.locate("/lines/0/quantity")}")  // $.lines["A-1"].quantity
 ```
 
-A key can be any JSON value. A part of one counts as null if it's missing. If a part holds a keyed list or is inside one, `locate` fails with `:keyed_list_in_key` for any pointer to or into that item, since reordering that list would change the key.
+A key can be any JSON value. `locate` refuses a pointer that leads to or into an item whose key can't be read. Other items don't matter.
 
-Items with the same key, or with none, share a location. Each of their violations still needs an allowance of its own, but an edit may fix one of those items and break another. So check that your declarations are spelled right: a location with `[null]` in it had no key.
+| `locate` fails with | If a part of the key |
+|-|-|
+| `:missing_key_part(pointer, part)` | is missing, and isn't optional. A part that's present and null isn't missing. |
+| `:keyed_list_in_key(pointer, part)` | holds a keyed list or is inside one, even if that list is empty or the part is optional. Reordering that list would change the key. |
+
+If a missing key is a violation that you want to tolerate, name that part in `optional` as well. It then counts as null where it's missing, as in `$.lines[null].sku`.
+
+Items with the same key share a location. Each of their violations still needs an allowance of its own, but an edit may fix one of those items and break another.
 
 ## What's proved
 

@@ -23,10 +23,11 @@ pub fn Keys.new() -> Keys { Keys { lists: [] } }
 // list is only matched by *, and never by its index.
 //
 // Each of `parts` points from an item to a part of its key, as in ["/sku"] or ["/product/id",
-// "/size"]. [""] makes each item its own key. A part can be any JSON value, and counts as null if
-// it's missing. A locator refuses one that holds a keyed list or is inside one.
+// "/size"]. [""] makes each item its own key. A part can be any JSON value, but a locator refuses
+// an item that lacks one, or where one holds a keyed list or is inside one.
 //
-// `optional` repeats those of the parts that an item may lack.
+// `optional` repeats those of the parts that an item may lack, as when a missing key is the very
+// violation that's tolerated. Such a part counts as null where it's missing.
 pub fn Keys.add(edit self, list: Str, parts: [Str], optional: [Str] = []) fails PointerError {
   var pattern = pointer.tokens(list)
   is_at_any_depth = pattern.first() == "**"
@@ -58,7 +59,7 @@ pub type Locator {
   }
 
 // A keyed item's location, or the part that keeps it from having one.
-type KnownItem = located(Location) | meets_keyed_list(part: Text)
+type KnownItem = located(Location) | missing(part: Text) | meets_keyed_list(part: Text)
 
 // `record` has to be the version that was validated.
 pub fn Keys.locator(self, take record: Tree) -> Locator {
@@ -110,6 +111,7 @@ pub fn Locator.locate(edit self, at: Str) -> Location fails PointerError {
       )
       location = match known {
         :located(found) => found
+        :missing(part) => fail :missing_key_part(at, part)
         :meets_keyed_list(part) => fail :keyed_list_in_key(at, part)
       }
     } else {
@@ -154,7 +156,8 @@ fn KeyedList.locate_item(
   for part in @parts {
     values.push(match key_part(lists, item, trail, part.tokens) {
       :found(value) => value
-      :missing => :null
+      :missing if part.is_optional => :null
+      :missing => return :missing(part.text)
       :meets_keyed_list => return :meets_keyed_list(part.text)
     })
   }
@@ -304,6 +307,15 @@ pub proof fn located_items_have_parts(
   }
 
   stays_refused(lists, record, tokens, depth + 1)
+  if declaration(lists, value_at(record, to_list), trail_to(lists, record, to_list)) is some(list)
+      and value_at(record, tokens[..depth + 1]) is some(item) {
+    spec trail = trail_to(lists, record, tokens[..depth + 1])
+    prove every part in list.parts {
+      part.is_optional or value_at(item, part.tokens) is not none
+    } by {
+      part_is_true(lists, item, trail, part.tokens)
+    }
+  }
 }
 
 // Reordering a keyed list inside an item can't change that item's key, or whether it has one,

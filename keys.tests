@@ -6,6 +6,7 @@ fn located(record: Str, at: Str) -> Text {
   keys.add("/pair/1", [""])
   keys.add("/tags", [""])
   keys.add("/bag", [])
+  keys.add("/notes", ["/id"], optional: ["/id"])
   keys.add("/**/children", ["/id"])
   keys.add("/children", ["/name"])
   var locator = keys.locator(json.parse(record).tree())
@@ -40,9 +41,9 @@ test "a pattern can match at any depth, and the first match applies" {
   expect located(tree, "/children/0/children/0") == "$.children[1].children[2]"
 }
 
-test "items with no key share a location, wherever they stand" {
-  order = `{"lines":[{},{"sku":null},7]}`
-  expect located(order, "/lines/{each(0..3)}/sku") == "$.lines[null].sku"
+test "items that lack an optional key share a location, wherever they stand" {
+  order = `{"notes":[{},{"id":null},7]}`
+  expect located(order, "/notes/{each(0..3)}/id") == "$.notes[null].id"
 }
 
 test "a keyed list is noticed however deep in a key it is" {
@@ -101,7 +102,7 @@ test "a long path isn't copied into each violation that's under it" {
   parent = `{"id":"` + "x".repeat(250) + `","children":[`
   (record, at) = each(
     ("\{\"{name}\":[0]}", "/{name}/0"),
-    (parent.repeat(47) + "0" + "]}".repeat(47), "/children/0".repeat(47)),
+    (parent.repeat(47) + `{"id":0}` + "]}".repeat(47), "/children/0".repeat(47)),
   )
   expect located(record, at).size < 2_000
 }

@@ -4,6 +4,7 @@ pub type PointerError =
   | malformed(Text)
   | no_such_item(Text)
   | no_such_part(Text)
+  | missing_key_part(pointer: Text, part: Text)
   | keyed_list_in_key(pointer: Text, part: Text)
 
 pub PointerError is Shown {
@@ -12,6 +13,8 @@ pub PointerError is Shown {
       :malformed(pointer) => "\"{pointer}\" should be empty or a path such as /lines/0/sku"
       :no_such_item(pointer) => "\"{pointer}\" names a list item that the record doesn't have"
       :no_such_part(part) => "\"{part}\" is marked as optional, but isn't one of the key's parts"
+      :missing_key_part(pointer, part) =>
+        "\"{pointer}\" reaches an item whose key's part \"{part}\" is missing"
       :keyed_list_in_key(pointer, part) =>
         "\"{pointer}\" reaches an item whose key's part \"{part}\" "
           + "holds a keyed list or is inside one"

@@ -18,9 +18,7 @@ spec fn child_at(parent: Tree, token: Str) -> Tree? {
 
 // This is none if the key can't be read.
 spec fn KeyedList.key(self, lists: [KeyedList], item: Tree, trail: [Text?]) -> [Tree]? {
-  if any part in @parts {
-    part_at(lists, item, trail, part.tokens) is :meets_keyed_list
-  } {
+  if any part in @parts { not part.accepts(part_at(lists, item, trail, part.tokens)) } {
     return none
   }
 
@@ -35,6 +33,10 @@ spec fn part_at(lists: [KeyedList], value: Tree, trail: [Text?], part: [Text]) -
   if declaration(lists, value, trail) is not none { return :meets_keyed_list }
   inner = child_at(value, token) else return :missing
   part_at(lists, inner, trail + [token], part[1..])
+}
+
+spec fn KeyPart.accepts(self, reading: PartValue) -> Bool {
+  reading is :found(_) or (reading is :missing and @is_optional)
 }
 
 spec fn PartValue.or_null(self) -> Tree {

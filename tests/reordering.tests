@@ -20,8 +20,8 @@ fn validate(order: Order) -> List<Violation> {
   }
 
   var keys = Keys.new()
-  keys.add("/lines", ["/sku"])
-  keys.add("/lines/*/taxes", ["/code"])
+  keys.add("/lines", ["/sku"], optional: ["/sku"])
+  keys.add("/lines/*/taxes", ["/code"], optional: ["/code"])
   var locator = keys.locator(json.parse(json.encode(order)).tree())
   amounts.filter(((_, amount)) => amount > 2).map(((at, amount)) => Violation {
     rule: "maximum",

@@ -10,7 +10,7 @@ data Value { serial: Size, shape: Shape }
 type Shape = plain(Text) | list(List<Value>) | object(Map<Text, Value>)
 
 // A keyed list, with the tokens of its pointers.
-data Declaration { list: List<Text>, parts: List<List<Text>> }
+data Declaration { list: List<Text>, parts: List<List<Text>>, optional: List<List<Text>> }
 
 // There are few of each, so that patterns match, and keys are repeated or missing.
 const names: List<Text> = ["id", "a/b", "0"]
@@ -41,7 +41,10 @@ fn any_value(levels: Int, edit serial: Size, edit rng: Rng) -> Value {
 fn any_declaration(edit rng: Rng) -> Declaration {
   var list = any_tokens(names + ["*", "*", "1"], 2, edit rng)
   if rng.below(2) == 0 { list.insert(0, "**") }
-  Declaration { list, parts: List.filled_by(rng.below(3), _ => any_tokens(names, 2, edit rng)) }
+  parts = List.filled_by(rng.below(3), _ => any_tokens(names, 2, edit rng))
+
+  // Few items have the parts that are drawn, so most are optional, or little would be located.
+  Declaration { list, parts, optional: parts.filter(_ => rng.below(4) > 0) }
 }
 
 fn Value.text(self) -> Text {
@@ -93,9 +96,15 @@ fn Value.is_keyed(self, path: [Text], declarations: [Declaration]) -> Bool {
 
 // A part's value, or the reason that it has none.
 type Part = value(Text) | refused(Refusal)
-type Refusal = keyed_list(part: Text)
+type Refusal = missing(part: Text) | keyed_list(part: Text)
 
-fn Value.key_part(self, path: List<Text>, part: List<Text>, declarations: [Declaration]) -> Part {
+fn Value.key_part(
+  self,
+  path: List<Text>,
+  part: List<Text>,
+  is_optional: Bool,
+  declarations: [Declaration],
+) -> Part {
   (target, contents) = (path + part, @contents(path, declarations))
   for (at, value) in contents {
     is_related = at.first_items(target.size) == target or target.first_items(at.size) == at
@@ -104,13 +113,18 @@ fn Value.key_part(self, path: List<Text>, part: List<Text>, declarations: [Decla
     }
   }
 
-  found = contents.first_where(((at, _)) => at == target) else return :value("null")
-  :value(found.1.text())
+  if contents.first_where(((at, _)) => at == target) is some((_, value)) {
+    return :value(value.text())
+  }
+
+  if is_optional { :value("null") } else { :refused(:missing(pointer_to(part))) }
 }
 
 // Where a value is, by its pointer, by the path that patterns see, and by a location made by hand.
 // If a key on the way can't be read, the first such has the `refusal`, and the location is unused.
 data Place { tokens: List<Text>, path: List<Text>, location: Location, refusal: Refusal? = none }
+
+fn top() -> Place { Place { tokens: [], path: [], location: Location.root() } }
 
 fn Place.step(self, token: Text, seen_as: Text, location: Location) -> Place {
   Place { ..self, tokens: @tokens + [token], path: @path + [seen_as], location }
@@ -130,6 +144,7 @@ fn Place.item(self, index: Size, parts: [Part]) -> Place {
 
 fn Refusal.error(self, at: Str) -> PointerError {
   match self {
+    :missing(part) => :missing_key_part(at, part)
     :keyed_list(part) => :keyed_list_in_key(at, part)
   }
 }
@@ -146,7 +161,9 @@ fn Value.places(self, here: Place, declarations: [Declaration]) -> List<(Size, P
       inner = if declarations.first_where(each => matches(each.list, here.path)) is some(keyed) {
         here.item(
           index,
-          keyed.parts.map(part => item.key_part(here.path + ["?"], part, declarations)),
+          keyed.parts.map(
+            part => item.key_part(here.path + ["?"], part, keyed.optional.has(part), declarations)
+          ),
         )
       } else {
         here.step("{index}", "{index}", here.location.position(index))
@@ -180,13 +197,12 @@ fn Value.shuffle(edit self, path: List<Text>, declarations: [Declaration], edit 
 fn validate(record: Value, declarations: [Declaration], edit rng: Rng) -> List<Violation> {
   var keys = Keys.new()
   for each in declarations {
-    parts = each.parts.map(pointer_to)
-    keys.add(pointer_to(each.list), parts.map(part => part[..]))
+    (parts, optional) = (each.parts.map(pointer_to), each.optional.map(pointer_to))
+    keys.add(pointer_to(each.list), parts.map(part => part[..]), optional.map(part => part[..]))
   }
 
   var locator = keys.locator(json.parse(record.text()).tree())
-  var places =
-    record.places(Place { tokens: [], path: [], location: Location.root() }, declarations)
+  var places = record.places(top(), declarations)
   rng.shuffle(edit places)
   places.filter_map(((serial, place)) => {
     at = pointer_to(place.tokens)
@@ -200,7 +216,12 @@ fn validate(record: Value, declarations: [Declaration], edit rng: Rng) -> List<V
   })
 }
 
-// Returns whether any item moved.
+fn Value.located_pointers(self, declarations: [Declaration]) -> Map<Size, List<Text>> {
+  located = @places(top(), declarations).filter(((_, place)) => place.refusal is none)
+  Map.of(located, ((serial, place)) => (serial, place.tokens))
+}
+
+// Returns whether any item that has a location moved.
 fn try_shuffling(edit rng: Rng) -> Bool {
   var serial: Size = 0
   record = any_value(4, edit serial, edit rng)
@@ -212,7 +233,7 @@ fn try_shuffling(edit rng: Rng) -> Bool {
   review = baseline.review(validate(shuffled, declarations, edit rng), day("2027-01-07"))
   expect review.verdict == :accepted(baseline)
   expect review.findings.all(finding => finding.status is :inherited) and review.fixed.is_empty()
-  shuffled != record
+  shuffled.located_pointers(declarations) != record.located_pointers(declarations)
 }
 
 test "shuffling the keyed lists of any record changes nothing" (seed: Int) {

@@ -21,25 +21,43 @@ fn refusal(edit locator: Locator, at: Str) -> PointerError? {
 test "a misspelled key is refused" {
   var locator = lines_locator(`{"lines":[{"sku":"tea","quantity":25}]}`, ["/skew"])
   at = each("/lines/0/quantity", "/lines/0")
-  expect refusal(edit locator, at) is not none
+  expect refusal(edit locator, at) == :missing_key_part(at, "/skew")
+  expect refusal(edit locator, at).map(error => "{error}")
+    == "\"{at}\" reaches an item whose key's part \"/skew\" is missing"
   expect "{locator.locate("/lines")}" == "$.lines"
 }
 
 test "only the items on a pointer's way need their keys, and null isn't missing" {
   var locator = lines_locator(odd_lines, ["/sku"])
   for at in ["/lines/0/quantity", "/lines/0/sku", "/lines/3"] {
-    expect refusal(edit locator, at) is not none
+    expect refusal(edit locator, at) == :missing_key_part(at, "/sku")
   }
 
   expect "{locator.locate("/lines/1/quantity")}" == "$.lines[null].quantity"
   expect "{locator.locate("/lines/2/quantity")}" == `$.lines["jam"].quantity`
 }
 
+test "a part is missing if a step on the way to it is null, or is past a list's end" {
+  (order, part) = each(
+    (`{"lines":[{"product":null}]}`, "/product/id"),
+    (`{"lines":[{"codes":["a"]}]}`, "/codes/1"),
+    (`{"lines":[{"a":{"b":1}}]}`, "/a~1b"),
+  )
+  var locator = lines_locator(order, [part])
+  expect refusal(edit locator, "/lines/0") == :missing_key_part("/lines/0", part)
+}
+
+test "a value isn't taken for null because it's empty or out of range" {
+  sku = each(`""`, `"null"`, "[]", "[null]", "\{}", "false", "0", "1e999", "-1e999", "1e-999")
+  var locator = lines_locator("\{\"lines\":[\{\"sku\":{sku}},\{\"sku\":null}]}", ["/sku"])
+  expect locator.locate("/lines/0") != locator.locate("/lines/1")
+}
+
 test "one part can be optional while another isn't" {
   var locator =
     lines_locator(`{"lines":[{"sku":"tea"},{"size":2}]}`, ["/sku", "/size"], optional: ["/size"])
   expect "{locator.locate("/lines/0")}" == `$.lines["tea",null]`
-  expect refusal(edit locator, "/lines/1") is not none
+  expect refusal(edit locator, "/lines/1") == :missing_key_part("/lines/1", "/sku")
 }
 
 test "an optional part that's missing counts as null, as it does in saved baselines" {
@@ -77,6 +95,14 @@ test "the message gives the pointer, the part and the reason" {
   expect refusal(edit locator, "/groups/1/size").map(error => "{error}")
     == `"/groups/1/size" reaches an item whose key's part "/members/0" `
       + "holds a keyed list or is inside one"
+}
+
+test "a part is missing if the keyed list that it would hold or be in is absent" {
+  (record, part) = (`{"groups":[{"size":25}]}`, each("/members", "/members/0"))
+  var strict = groups_locator(record, [part])
+  var lenient = groups_locator(record, [part], optional: [part])
+  expect refusal(edit strict, "/groups/0") == :missing_key_part("/groups/0", part)
+  expect "{lenient.locate("/groups/0")}" == "$.groups[null]"
 }
 
 test "an item may hold a keyed list outside its key" {
