@@ -94,6 +94,48 @@ test "a review sorts violations into five kinds, and lists what's fixed" {
   expect summary(review.fixed) == "long $.y 5, long $.z 5"
 }
 
+test "tolerating a second rule leaves the first one's term alone" {
+  (title, email) = (broken("max_length", "title", 8), broken("format", "email", 1))
+  march = Term.through(day("2027-03-31"))
+  var baseline = tolerating([title])
+  baseline.tolerate([title, email], march)
+  expect baseline.allowances().map(each => (each.rule, each.term))
+    == [("format", march), ("max_length", :forever)]
+
+  review = baseline.review([title], day("2027-04-01"))
+  expect review.verdict == :accepted(tolerating([title])) and statuses(review) == [:inherited]
+  expect summary(review.fixed) == "format $.email 1"
+}
+
+fn long_titles(excesses: [Excess]) -> List<Violation> {
+  excesses.map(excess => broken("long", "title", excess))
+}
+
+// The allowances that are left, if 8 and 3 were tolerated forever and these are tolerated through
+// March.
+fn tolerated_again(excesses: [Excess]) -> Text {
+  var baseline = tolerating(long_titles([8, 3]))
+  baseline.tolerate(long_titles(excesses), :through(day("2027-03-31")))
+  baseline.allowances().map(each => "{each.excess} {each.term}").join(", ")
+}
+
+test "a term is only left alone if each violation can have its own allowance" {
+  expect tolerated_again([5, 3]) == "5 forever, 3 forever"
+  expect tolerated_again([3, 8]) == "8 forever, 3 forever"
+  expect tolerated_again([7]) == "7 forever"
+  expect tolerated_again([5, 4]) == "5 2027-03-31, 4 2027-03-31"
+  expect tolerated_again([1, 1, 1]) == "1 2027-03-31, 1 2027-03-31, 1 2027-03-31"
+}
+
+test "a term that has passed is neither put off nor brought forward" {
+  december = Term.through(day("2026-12-31"))
+  var baseline = tolerating(long_titles([8]), december)
+  baseline.tolerate(long_titles([8]), each(Term.forever, Term.through(day("2026-06-30"))))
+  expect baseline == tolerating(long_titles([8]), december)
+  baseline.tolerate(long_titles([10]), :forever)
+  expect baseline == tolerating(long_titles([10]), december)
+}
+
 test "a fixed violation can't return, and an improved one can't slip back" {
   (title, body) = (broken("long", "title", 5), broken("long", "body", 5))
   next = after_edit(tolerating([title, body]), [broken("long", "body", 2)])
