@@ -142,6 +142,28 @@ pub fn accepts_tolerated(stored: [Violation], lasting: Term, change: Edit) -> Bo
   submit(edit baseline, change)
 }
 
+// Tolerating takes nothing back. An edit that would have been accepted still is, on whatever day,
+// if each site that it leaves broken has just the violations that were tolerated there.
+pub fn accepts_after_tolerating(
+  start: Baseline,
+  stored: [Violation],
+  wanted: Term,
+  change: Edit,
+) -> Bool {
+  spec keeps_or_fixes_each_site = every site: Site {
+    occurrences(change.violations, site, 0) == 0 or every level: Int {
+      occurrences(change.violations, site, level) == occurrences(stored, site, level)
+    }
+  }
+
+  spec was_acceptable = every site: Site { start.permits(change.violations, site, change.day) }
+  claim if was_acceptable and keeps_or_fixes_each_site { result }
+
+  var baseline = start
+  baseline.tolerate(stored, wanted)
+  submit(edit baseline, change)
+}
+
 // The order in which a validator reports violations doesn't change the verdict.
 pub fn has_same_verdict(baseline: Baseline, a: [Violation], b: [Violation], today: Date) -> Bool {
   claim if is_permutation(a, b) { result }
