@@ -7,7 +7,6 @@ SPEC.md leaves these open. Each has the answer that the package gives today.
 - **Does an expired violation block an edit that doesn't touch it, or that improves it?** Yes. After its last day, only an edit that removes it is accepted.
 - **What if occurrences can't be told apart,** as when two items have the same key? They're counted, and compared by excess. So an edit that fixes one and adds another that's no worse, for the same rule at the same location, is accepted.
 - **Can an edit mend an item's key, and keep its other violations?** No. An item whose key changes is a new item, so a line that's given its missing key has to be rid of its other violations in the same edit.
-- **Should tolerating a second rule leave the first one's deadline alone?** It only does if the first rule's violations are left out. If `tolerate` is given all of a record's violations, they all get the new term where that's shorter, even in place of `:forever`.
 
 ## Rules that must always hold
 1. An edit that adds a violation, makes one worse or keeps one past its last day is refused. Any other edit is accepted.
@@ -18,10 +17,10 @@ SPEC.md leaves these open. Each has the answer that the package gives today.
 6. A baseline that's saved reads back as it was.
 7. Each status is true of its violation, and each allowance either goes to one violation or is reported as fixed.
 8. A locator never reads a part of a key as null unless it is null, or is optional and missing.
+9. Tolerating never puts off a deadline, and never changes the term at a rule and location whose violations were all covered already.
 
 ## Other rules
 - The allowances for one rule at one location share a term. A saved baseline that gives them different terms, or leaves a term out, is refused.
-- Tolerating a rule at a location again replaces its allowances there, and keeps the shorter of the two terms, even if that has passed. Only `reschedule` lengthens a term.
 - A violation that's both worse and past its last day is reported as expired.
 - An expired allowance stays until its violation is fixed, so it works again if it's rescheduled, or if a review is given an earlier date.
 - Among occurrences at one location, an unchanged one is inherited, and as many others as possible count as improved. Of two that are equal, the later one is the new one.

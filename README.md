@@ -52,10 +52,12 @@ The first edit is accepted, and the second can't undo it:
 |-|-|
 | `Baseline.new()` | Tolerates nothing. |
 | `review(violations, today)` | Returns the `verdict`, `findings` with a status for each violation, and the allowances that are `fixed`. |
-| `tolerate(violations, term)` | Grants allowances, `:through(date)` or `:forever`. This is how a baseline grows, so never call it for an edit. Give it only the tightened rule's violations, or it may bring other rules' deadlines forward. |
+| `tolerate(violations, term)` | Grants allowances, `:through(date)` or `:forever`. This is how a baseline grows, so never call it for an edit. |
 | `reschedule(rule, term)` | Moves the deadline of a rule's allowances. |
 | `tightened(violations)` | Drops what's fixed and lowers what's improved, with no verdict. It's for an audit of data that has already changed. |
 | `allowances()`, `count()` | List and count the allowances. |
+
+You can give `tolerate` all that your validator reports. At each rule and location that it's given, it replaces the allowances with just those violations. If each of them could already have its own allowance, of at least its excess, the term there is left alone, whether or not it has passed. Otherwise the shorter of the two terms applies. To move the deadline of what's already covered, or to lengthen any term, use `reschedule`.
 
 | Status | The violation | The edit |
 |-|-|-|

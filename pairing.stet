@@ -113,6 +113,14 @@ fn cover(found: [Excess], allowed: [Excess]) -> Pairing {
   Pairing { partners, unused: free }
 }
 
+// Whether each occurrence can have an allowance of its own. Both lists have the worst first.
+pub fn can_cover(found: [Excess], allowed: [Excess]) -> Bool {
+  proved require is_worst_first(found), is_worst_first(allowed)
+  claim result == fits(found, allowed) by { fits_by_rank(found, allowed) }
+
+  found.size <= allowed.size and every rank, excess in found { excess <= allowed[rank] }
+}
+
 // Returns the allowances that are left when none may be worse, or more numerous, than what was
 // found. All three lists have the worst first.
 pub fn still_needed(found: [Excess], allowed: [Excess]) -> List<Excess> {

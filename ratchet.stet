@@ -93,8 +93,9 @@ pub fn Baseline.new() -> Baseline {
 // Grants an allowance for each violation. Call it with what a stored record breaks when a rule is
 // tightened, and never with the results of an edit, since this is how a baseline grows.
 //
-// These replace any allowances for the same rule and location, so a second call adds nothing. They
-// keep the earlier allowances' term if it's shorter, so a second call can't put off a deadline.
+// These replace any allowances for the same rule and location, so a second call adds nothing. If
+// the earlier allowances already cover them, the term is left alone, even if it has passed. If not,
+// the shorter of the two terms applies, so a second call can't put off a deadline.
 pub fn Baseline.tolerate(edit self, violations: [Violation], wanted: Term) {
   claim every site: Site {
     every level: Int {
@@ -109,10 +110,10 @@ pub fn Baseline.tolerate(edit self, violations: [Violation], wanted: Term) {
 
   claim every site: Site {
     @term_at(site)
-      == if occurrences(violations, site, 0) > 0 {
-        term.shorter((old self).term_at(site) else :forever, wanted)
-      } else {
+      == if (old self).has_room_for(violations, site) {
         (old self).term_at(site)
+      } else {
+        term.shorter((old self).term_at(site) else :forever, wanted)
       }
   }
 
@@ -120,11 +121,13 @@ pub fn Baseline.tolerate(edit self, violations: [Violation], wanted: Term) {
   for site, excesses in by_site {
     invariant every other: Site {
       @grants.get(other)?.term
-        == if by_site.has(other) and not _rest.has(other) {
-          term.shorter((old self).term_at(other) else :forever, wanted)
-        } else {
-          (old self).term_at(other)
-        }
+        == if by_site.has(other)
+            and not _rest.has(other)
+            and not (old self).has_room_for(violations, other) {
+              term.shorter((old self).term_at(other) else :forever, wanted)
+            } else {
+              (old self).term_at(other)
+            }
     }
 
     invariant every other: Site {
@@ -136,8 +139,13 @@ pub fn Baseline.tolerate(edit self, violations: [Violation], wanted: Term) {
         }
     }
 
-    earlier = @grants.get(site)?.term else :forever
-    @grants[site] = Grant { excesses, term: term.shorter(earlier, wanted) }
+    lasting = match @grants.get(site) {
+      some(earlier) if pairing.can_cover(excesses, earlier.excesses) => earlier.term
+      some(earlier) => term.shorter(earlier.term, wanted)
+      none => wanted
+    }
+
+    @grants[site] = Grant { excesses, term: lasting }
   }
 }
 
@@ -286,11 +294,16 @@ pub spec fn Baseline.is_listed_by(self, allowances: [Allowance]) -> Bool {
 
 pub spec fn Baseline.term_at(self, site: Site) -> Term? { @grants.get(site)?.term }
 
+// Each of the site's violations can have an allowance of its own, of at least its excess.
+pub spec fn Baseline.has_room_for(self, violations: [Violation], site: Site) -> Bool {
+  every level: Int { occurrences(violations, site, level) <= @room(site, level) }
+}
+
 // Each of the site's violations can have an allowance of its own that covers it and hasn't expired.
 pub spec fn Baseline.permits(self, violations: [Violation], site: Site, today: Date) -> Bool {
   (occurrences(violations, site, 0) == 0
       or (@term_at(site) is some(lasting) and term.lasts(lasting, today)))
-    and every level: Int { occurrences(violations, site, level) <= @room(site, level) }
+    and @has_room_for(violations, site)
 }
 
 // This has no more allowances than the other at any site or level of excess, and no other terms.

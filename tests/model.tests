@@ -12,12 +12,13 @@ data Sample { rule: Rule, field: Field, excess: Small }
 type Samples = List<Sample> where it.size <= 5
 
 // `keep` is an edit that leaves some of the current violations, each changed by -1, 0 or 1.
-// `audit` tightens the baseline to such changes and some other violations, and `undo` is an edit
-// that goes back to the violations of an earlier step.
+// `tolerate_again` tolerates such changes, and `audit` tightens the baseline to them and some other
+// violations. `undo` is an edit that goes back to the violations of an earlier step.
 type Change = fix | improve | leave | worsen
 
 type Step =
   | tolerate(Samples, Small?)
+  | tolerate_again(List<Change>, Small?)
   | rewrite(Samples)
   | keep(List<Change>)
   | undo(Small)
@@ -68,9 +69,20 @@ fn cover(violations: [Violation], allowances: [Allowance], today: Date) -> List<
 fn grant(edit model: List<Allowance>, violations: [Violation], term: Term) {
   var granted = List<Allowance>()
   for violation in violations {
-    last_days = (
-      model.filter(each => is_about(each, violation)).map(each => each.term) + [term]
-    ).filter_map(each => if each is :through(last_day) { last_day } else { none })
+    here = model.filter(each => is_about(each, violation))
+    given_here =
+      violations.filter(each => (each.rule, each.location) == (violation.rule, violation.location))
+
+    // Allowances that have expired count too, so they're tried as if they never did.
+    endless = here.map(each => Allowance { ..each, term: :forever })
+    if cover(given_here, endless, date(0)) is not none {
+      granted.push(allowance_for(violation, here[0].term))
+      continue
+    }
+
+    last_days = (here.map(each => each.term) + [term]).filter_map(
+      each => if each is :through(last_day) { last_day } else { none }
+    )
     granted.push(
       allowance_for(violation, last_days.min().map(day => Term.through(day)) else :forever)
     )
@@ -198,6 +210,11 @@ test "a record's history agrees with the model" (first: Samples, steps: List<Ste
       :tolerate(samples, last_day) => {
         baseline.tolerate(violations_of(samples), term_of(last_day))
         grant(edit model, violations_of(samples), term_of(last_day))
+      }
+      :tolerate_again(changes, last_day) => {
+        found = changed(model, changes)
+        baseline.tolerate(found, term_of(last_day))
+        grant(edit model, found, term_of(last_day))
       }
       :rewrite(samples) => try_edit(edit baseline, edit model, violations_of(samples), date(days))
       :keep(changes) => try_edit(edit baseline, edit model, changed(model, changes), date(days))
