@@ -17,13 +17,16 @@ fn validate(lines: List<Line>) -> List<Violation> {
   })
 }
 
-// Tolerates a record's violations, saves and loads its baseline, and then reviews an edit that
-// reverses the lines and fixes one, and another that puts that line back.
+// Tolerates a record's violations, and then again with an earlier term that mustn't apply. It saves
+// and loads the baseline, and then reviews an edit that reverses the lines and fixes one, and
+// another that puts that line back.
 fn follow_record(line_count: Size, key_count: Size) {
   today = Date.of(2027, 1, 7) else panic("that's a date")
   lines = List.filled_by(line_count, index => Line { sku: index % key_count, excess: index % 977 })
   var first = Baseline.new()
-  first.tolerate(validate(lines), :through(today))
+  stored = validate(lines)
+  first.tolerate(stored, :through(today))
+  first.tolerate(stored, :through(Date.of(2026, 12, 31) else panic("that's a date")))
 
   review = json.decode<Baseline>(json.encode(first)).review(validate(lines[1..].reversed()), today)
   :accepted(next) = review.verdict else panic("the first edit should be accepted")
@@ -58,7 +61,22 @@ fn measure_long_key() {
   Console.print("100,000 violations under one long key: {(Clock.monotonic() - start).ms()} ms")
 }
 
-// The same goes for one long name, in an edit that's refused.
+// Nor is a long key read again for each pointer that's refused because of it.
+fn measure_long_refused_key() {
+  start = Clock.monotonic()
+  var keys = Keys.new()
+  keys.add("", ["/codes", "/sku"])
+  record = json.object().put("codes", List.filled(100_000, "")).finish()
+  var locator = keys.locator(json.parse("[{record}]").tree()), refused = 0
+  for index in 0..100_000 {
+    _ = locator.locate("/0/codes/{index}") catch :missing_key_part(_, _) { refused += 1 }
+  }
+
+  if refused != 100_000 { panic("each pointer should be refused") }
+  Console.print("100,000 refusals under one long key: {(Clock.monotonic() - start).ms()} ms")
+}
+
+// One long name isn't copied into each violation either, in an edit that's refused.
 fn measure_long_name() {
   start = Clock.monotonic()
   today = Date.of(2027, 1, 7) else panic("that's a date")
@@ -78,6 +96,7 @@ fn measure_long_name() {
 
 fn main() {
   measure_long_key()
+  measure_long_refused_key()
   measure_long_name()
   measure("20,000 records of 10 violations", 20_000, 10, 10)
   measure("200,000 violations in one record", 1, 200_000, 200_000)
