@@ -1,12 +1,7 @@
 # Notes
 
 ## Open questions
-SPEC.md leaves these open. Each has the answer that the package gives today.
-
-- **Does a refused edit shrink the baseline, if it also fixes something?** No. The edit isn't stored, so the record still has that violation and still needs its allowance. For data that has changed whatever the verdict, as in an audit, `tightened` gives the smaller baseline.
-- **Does an expired violation block an edit that doesn't touch it, or that improves it?** Yes. After its last day, only an edit that removes it is accepted.
-- **What if occurrences can't be told apart,** as when two items have the same key? They're counted, and compared by excess. So an edit that fixes one and adds another that's no worse, for the same rule at the same location, is accepted.
-- **Can an edit mend an item's key, and keep its other violations?** No. An item whose key changes is a new item, so a line that's given its missing key has to be rid of its other violations in the same edit.
+None.
 
 ## Rules that must always hold
 1. An edit that adds a violation, makes one worse or keeps one past its last day is refused. Any other edit is accepted.
@@ -20,6 +15,10 @@ SPEC.md leaves these open. Each has the answer that the package gives today.
 9. Tolerating never puts off a deadline, and never changes the term at a rule and location whose violations were all covered already.
 
 ## Other rules
+- A refused edit doesn't shrink the baseline, even if it also fixes something, since the record still has that violation.
+- An expired violation blocks every edit that doesn't remove it, even one that improves it or doesn't touch it.
+- Occurrences of one rule at one location are counted, and compared by excess. So an edit that fixes one and adds another that's no worse is accepted.
+- An edit that changes an item's key makes it a new item. So a line that's given its missing optional key has to be rid of its other violations in the same edit.
 - The allowances for one rule at one location share a term. A saved baseline that gives them different terms, or leaves a term out, is refused.
 - A violation that's both worse and past its last day is reported as expired.
 - An expired allowance stays until its violation is fixed, so it works again if it's rescheduled, or if a review is given an earlier date.
@@ -27,8 +26,9 @@ SPEC.md leaves these open. Each has the answer that the package gives today.
 - Keys are compared as JSON values: 1 is 1.0, but isn't "1". Text is compared exactly, with no folding of case or accents.
 - The order of an unkeyed list in a key matters, and that of an object's members doesn't. With no parts, all of a list's items share a location.
 - A part is missing if its pointer leads to nothing, as /product/id does where the product is null, and /members/0 does where there's no such list.
-- If a pointer's way has several parts that can't be read, the error names the outermost item's first. `Keys.add` refuses an optional part that isn't one of the key's parts.
-- Changing a list's declared key changes its locations, so their violations have to be tolerated again.
+- If a pointer's way has several parts that can't be read, the error names the first one of the outermost item.
+- `Keys.add` refuses an optional part that isn't one of the key's parts.
+- Changing a list's declared key changes its locations, so their violations have to be tolerated again. Marking a part as optional changes none.
 - `Location.item` takes a tuple, a list or a set as a key's parts, in its order. So `["a"]` is the same key as `"a"`, and a set has to be sorted first.
 - A key of more than 256 bytes, counting its brackets and quotes, is written as its SHA-256 hash. So is the start of a location of more than 1,024 bytes, and one that was saved in full is shortened as it's read.
 - If several declarations match a list, the first applies. An item of a keyed list is only matched by `*`, and never by its index.

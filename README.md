@@ -96,7 +96,10 @@ A key can be any JSON value. `locate` refuses a pointer that leads to or into an
 
 If a missing key is a violation that you want to tolerate, name that part in `optional` as well. It then counts as null where it's missing, as in `$.lines[null].sku`.
 
-Items with the same key share a location. Each of their violations still needs an allowance of its own, but an edit may fix one of those items and break another.
+These limits remain:
+- **Items with equal keys can trade violations,** since they share a location. Each violation still needs an allowance of its own, but an edit may fix one of those items and break another. Items that lack the same optional part can have equal keys too.
+- **A misspelled optional part isn't noticed.** It counts as null in every item, so look out for a `null` in your locations.
+- **A list whose own path is misspelled is followed by position,** like any list that isn't declared. Its locations look like `$.lines[#0]`, and its allowances stay at those positions when the items move.
 
 ## What's proved
 
@@ -106,6 +109,7 @@ The proofs cover calls that return, and trust your validator to report every vio
 - An edit is accepted exactly when, for each rule and location, there are enough unexpired allowances at every level of excess for each violation to have its own. The order of the violations doesn't matter, and a record with none is always accepted.
 - The baseline that an accepted edit returns has one allowance for each remaining violation, of just its excess. No series of edits adds an allowance, raises one or changes its term, and nor does `tightened`.
 - `tolerate` grants just the violations that it's given, and puts off no deadline. A new baseline accepts those violations while their term lasts.
+- `tolerate` leaves the term alone at each rule and location whose violations were all covered already, and gives the others the shorter term. So an edit that would have been accepted still is, on whatever day, if each rule and location that it leaves broken has just the violations that were tolerated there.
 - `reschedule` gives all of one rule's allowances the new term, and changes nothing else.
 
 **Histories,** made of edits, `tightened`, `tolerate`, `reschedule`, and saving and reading JSON, in any order
@@ -118,8 +122,13 @@ The proofs cover calls that return, and trust your validator to report every vio
 - At each rule and location, as many violations are new as there are more violations than allowances, and as many allowances are fixed as there are fewer. The fixed ones are the baseline's own, in order, and no finding names them as its allowance.
 - Until it expires, an allowance is inherited by a violation of just its excess if there's one that needs it. So an unchanged record shows nothing new, improved, worsened or fixed.
 
+**Keys**
+- A pointer only gets a location if each keyed item on its way has every part of its key that isn't optional, and no part holds a keyed list or is inside one. A key is refused for no other reason.
+- Each part of a key is the item's own value there. It's only read as null if it is null, or is optional and missing.
+- These proofs start from the tokens of each pointer and declaration, and end before the key is spelled in a location.
+
 **Reordering**
-- A locator gives a value the same location wherever its keyed items move, as long as they keep their keys. That holds for any record and any declarations, whatever the locator was asked before. Reordering a keyed list inside an item never changes that item's key.
+- A locator gives a value the same location wherever its keyed items move, as long as they keep their keys, and a pointer that's refused stays refused. That holds for any record and any declarations, whatever the locator was asked before. Reordering a keyed list inside an item never changes that item's key, or whether it can be read.
 - So if you tolerate a record's violations, reorder its keyed lists, and your validator reports the same violations at the items' new places, the edit is accepted while the term lasts. Everything is inherited, and nothing is fixed.
 - This proof starts from the tokens of each pointer and declaration. It doesn't reach locations that you build by hand, where it's for you to use `item` and not `position`.
 
@@ -132,10 +141,10 @@ The proofs cover calls that return, and trust your validator to report every vio
 
 ## What's only tested
 
-- Splitting a pointer into its tokens, and what `Keys.add` makes of a declaration. Tests shuffle generated records of any shape under generated declarations, and compare each location with one made by hand.
+- Splitting a pointer into its tokens, what `Keys.add` makes of a declaration and its optional parts, and which error a refused pointer gets. Tests shuffle generated records of any shape under generated declarations, and compare each location or error with one made by hand.
 - How a location is spelled: that different paths and different keys get different locations, that 1 and 1.0 are one key, and how a long key or path is hashed.
 - Which allowance each violation gets, where several that have changed or expired share a rule and a location: that as many as possible count as improved, and that the later of two equal ones is the new one. Tests also compare generated histories of every call with a slow model.
 - The exact text of a saved baseline, and that other kinds of damage to it are refused.
 - `count`, and the wording of findings and errors.
 - That calls don't panic. One known case does: a key whose JSON takes 1 GiB or more.
-- Speed. test/large.stet locates, tolerates, saves, reads and twice reviews 200,000 violations in one or two seconds, whether they're in 20,000 records or in one.
+- Speed. test/large.stet locates, twice tolerates, saves, reads and twice reviews 200,000 violations in one or two seconds, whether they're in 20,000 records or in one.

@@ -109,3 +109,13 @@ test "an item may hold a keyed list outside its key" {
   var locator = groups_locator(groups, ["/name"])
   expect "{locator.locate("/groups/0/members/0")}" == `$.groups["red"].members["ann"]`
 }
+
+test "a misspelled optional part or list isn't noticed, as README.md warns" {
+  order = `{"lines":[{"sku":"tea"},{"sku":"jam"}]}`
+  var by_null = lines_locator(order, ["/skew"], optional: ["/skew"]), keys = Keys.new()
+  expect "{by_null.locate("/lines/{each(0, 1)}")}" == "$.lines[null]"
+
+  keys.add("/lnes", ["/sku"])
+  var by_position = keys.locator(json.parse(order).tree())
+  expect "{by_position.locate("/lines/1")}" == "$.lines[#1]"
+}
