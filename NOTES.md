@@ -1,11 +1,11 @@
 # Notes
 
 ## Open questions
-None.
+- Should a value that holds a keyed list ignore that list's order? The ticket says that a list's order matters, and a value comes without its record's keys. So if a validator gives a whole keyed list as the value, reordering it is reported as changed. README.md says to sort such a list first, or to give no value.
 
 ## Rules that must always hold
-1. An edit that adds a violation, makes one worse or keeps one past its last day is refused. Any other edit is accepted.
-2. Accepting an edit never enlarges or loosens the baseline: no more allowances, no larger excess and no later last day.
+1. An edit that adds a violation, makes one worse, swaps a pinned value for another that's as bad, or keeps a violation past its last day is refused. Any other edit is accepted.
+2. Neither an accepted edit nor an audit enlarges or loosens the baseline: no more allowances, no larger excess, no later last day, and nothing accepted that would have been refused before.
 3. A violation that was fixed can't return under its old allowance, and one that was improved can't slip back.
 4. One allowance covers only one occurrence.
 5. Reordering keyed list items creates no new violations. It changes neither a violation's location nor whether its pointer is refused.
@@ -13,16 +13,22 @@ None.
 7. Each status is true of its violation, and each allowance either goes to one violation or is reported as fixed.
 8. A locator never reads a part of a key as null unless it is null, or is optional and missing.
 9. Tolerating never puts off a deadline, and never changes the term at a rule and location whose violations were all covered already.
+10. At its full excess, a pinned allowance covers no value but its own.
+11. With no values and no pins, every answer and every saved baseline is as it was before there were pins.
+12. A baseline, a listed allowance and a finding's text never show a value.
 
 ## Other rules
 - A refused edit doesn't shrink the baseline, even if it also fixes something, since the record still has that violation.
 - An expired violation blocks every edit that doesn't remove it, even one that improves it or doesn't touch it.
-- Occurrences of one rule at one location are counted, and compared by excess. So an edit that fixes one and adds another that's no worse is accepted.
+- Occurrences of one rule at one location are counted, and compared by excess. So an edit that fixes one and adds another is accepted if that's less bad, or as bad where the allowance is unpinned.
 - An edit that changes an item's key makes it a new item. So a line that's given its missing optional key has to be rid of its other violations in the same edit.
 - The allowances for one rule at one location share a term. A saved baseline that gives them different terms, or leaves a term out, is refused.
-- A violation that's both worse and past its last day is reported as expired.
+- A violation that's worse or changed, and also past its last day, is reported as expired.
 - An expired allowance stays until its violation is fixed, so it works again if it's rescheduled, or if a review is given an earlier date.
-- Among occurrences at one location, an unchanged one is inherited, and as many others as possible count as improved. Of two that are equal, the later one is the new one.
+- Among occurrences at one location, an unchanged one is inherited, and as many others as possible are covered. It's unchanged if it has an allowance's excess and pin, or neither has a pin.
+- Of two occurrences that are equal, the earlier one is inherited first, and the later one is the new one. Two that differ only in value take turns in the order of their pins, so the order that they're reported in changes nothing.
+- Where an audit finds that a location's violations aren't all covered, the unchanged ones keep their allowances, and the rest meet the other allowances from the worst down. One that's covered by the allowance it meets gives it its own excess and pin. Otherwise that allowance stays as it was.
+- A saved pin that's null is refused, so that a pin that's lost isn't read as no pin.
 - Keys are compared as JSON values: 1 is 1.0, but isn't "1". Text is compared exactly, with no folding of case or accents.
 - The order of an unkeyed list in a key matters, and that of an object's members doesn't. With no parts, all of a list's items share a location.
 - A part is missing if its pointer leads to nothing, as /product/id does where the product is null, and /members/0 does where there's no such list.
