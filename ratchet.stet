@@ -8,6 +8,7 @@ import time { Date }
 import ./keys
 import ./location
 import ./pairing
+import ./pin
 import ./pointer
 import ./term
 
@@ -15,6 +16,7 @@ pub type Excess = pairing.Excess
 pub type Keys = keys.Keys
 pub type Location = location.Location
 pub type Locator = keys.Locator
+pub type Pin = pin.Pin
 pub type PointerError = pointer.PointerError
 pub type Term = term.Term
 

@@ -1,0 +1,35 @@
+// Stands for the value that broke a rule, without holding it, since it may be personal or huge.
+
+import codec
+import json { Json }
+import sha256
+
+const prefix = "sha256:"
+
+// The hash of a JSON value. Saved baselines depend on how it's made.
+pub type Pin { spelling: Text }
+  claim is_well_formed(@spelling)
+
+pub Pin is Equal, Ordered
+
+pub Pin is Shown, FromText {
+  fn text(self) -> Text { @spelling }
+  fn read(text: Str) -> Pin? {
+    if is_well_formed(text) { Pin { spelling: text } } else { none }
+  }
+}
+
+// Values that are equal as JSON have the same pin: 1 is 1.0 but isn't "1", and a list's order
+// matters but that of an object's members doesn't.
+pub fn Pin.of<V: Json>(value: V) -> Pin {
+  spelled = json.normalize(json.encode(value)) catch _ { panic("a value is JSON of under 1 GiB") }
+  digest = sha256.sha256(spelled)
+  proof codec.hex_digits_match_bytes(digest)
+  Pin { spelling: prefix + codec.hex(digest) }
+}
+
+fn is_well_formed(text: Str) -> Bool {
+  text.size == prefix.size + 64
+    and text.starts_with(prefix)
+    and text.bytes[prefix.size..].all(byte => byte is '0'..='9' | 'a'..='f')
+}
