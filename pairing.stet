@@ -1,40 +1,127 @@
 // Decides which allowance belongs to which occurrence, where a rule is broken several times at one
-// location. Such occurrences differ only in their excess.
+// location. Such occurrences differ only in their marks.
+
+import ./pin { Pin }
 
 // How far a value is beyond its rule's limit, in a unit of the rule's choosing. More is worse.
 pub type Excess = Int where it >= 0
 
-pub data Pairing {
-  // For each occurrence, the excess that its allowance permits, or none if it didn't get one.
-  partners: List<Excess?>,
+// What's left of a violation or an allowance, once its rule and its location are known.
+pub data Mark { excess: Excess, pin: Pin? = none }
 
-  // The allowances that no occurrence got.
-  unused: List<Excess>,
+// The largest excess at which an allowance covers any value at all.
+fn Mark.open_limit(self) -> Int {
+  if @pin is none { @excess } else { @excess - 1 }
 }
 
-// Covers as many occurrences as possible, and gives the others what they've outgrown. Both lists
-// have the worst first.
-pub fn pair(found: [Excess], allowed: [Excess]) -> Pairing {
+pub fn Mark.covers(self, found: Mark) -> Bool {
+  claim result == @permits(found)
+
+  found == self or found.excess <= @open_limit()
+}
+
+// Puts the worst first. Among those of one excess, the unpinned come first, and then the rest in
+// order of their pins.
+pub fn Mark.is_before(self, other: Mark) -> Bool {
+  claim result == not other.may_precede(self)
+
+  if @excess != other.excess { return @excess > other.excess }
+  later = other.pin else return false
+  earlier = @pin else return true
+  earlier < later
+}
+
+pub fn sort_worst_first(edit marks: List<Mark>) {
+  claim is_worst_first(marks) and is_permutation(marks, old marks)
+
+  marks.sort_with((a, b) => a.is_before(b))
+}
+
+pub data Pairing {
+  // For each occurrence, its allowance, or none if it didn't get one.
+  partners: List<Mark?>,
+
+  // The allowances that no occurrence got.
+  unused: List<Mark>,
+}
+
+// Leaves an unchanged occurrence with its own allowance, so the blame falls on what changed. Both
+// lists have the worst first.
+pub fn pair(found: [Mark], allowed: [Mark]) -> Pairing {
   proved require is_worst_first(found), is_worst_first(allowed)
   claim result.partners.size == found.size
-  claim covers_all(result.partners, found) == fits(found, allowed) by {
-    fits_by_rank(found, allowed)
-  }
-
+  claim covers_all(result.partners, found) == fits(found, allowed)
   claim uses_each_once(result.partners, result.unused, allowed) and is_worst_first(result.unused)
   claim result.partners.count(partner => partner is none) == max(found.size - allowed.size, 0)
   claim result.unused.size == max(allowed.size - found.size, 0)
   claim keeps_unchanged(result.partners, result.unused, found)
 
+  split = set_aside_unchanged(found, allowed)
+  others = pair_changed(split.changed, split.spare)
+  var partners = found.map(mark => some(mark))
+  for done, rank in split.ranks { partners[rank] = others.partners[done] }
+  Pairing { partners, unused: others.unused }
+}
+
+data Split {
+  // The occurrences that have an allowance of just their mark.
+  unchanged: List<Mark>,
+
+  // The other occurrences, and where each is in the list that was given.
+  changed: List<Mark>,
+  ranks: List<Size>,
+
+  // The other allowances.
+  spare: List<Mark>,
+}
+
+// Of two equal occurrences, the earlier is unchanged first. All the lists have the worst first.
+fn set_aside_unchanged(found: [Mark], allowed: [Mark]) -> Split {
+  proved require is_worst_first(found), is_worst_first(allowed)
+  claim is_worst_first(result.changed) and is_worst_first(result.spare)
+  claim is_permutation(result.unchanged + result.changed, found)
+  claim is_permutation(result.unchanged + result.spare, allowed)
+  claim have_none_alike(result.changed, result.spare)
+
+  var unchanged = List<Mark>(), changed = List<Mark>(), ranks = List<Size>()
+  var spare = List<Mark>(), next = 0
+  for rank, mark in found {
+    while next < allowed.size and allowed[next].is_before(mark) {
+      spare.push(allowed[next])
+      next += 1
+    }
+
+    if next < allowed.size and allowed[next] == mark {
+      unchanged.push(mark)
+      next += 1
+    } else {
+      changed.push(mark)
+      ranks.push(rank)
+    }
+  }
+
+  spare.extend(allowed[next..])
+  Split { unchanged, changed, ranks, spare }
+}
+
+// Covers as many occurrences as possible, and gives the others what they've outgrown.
+fn pair_changed(found: [Mark], allowed: [Mark]) -> Pairing {
+  proved require is_worst_first(found), is_worst_first(allowed), have_none_alike(found, allowed)
+  claim result.partners.size == found.size
+  claim covers_all(result.partners, found) == ranks_fit(found, allowed)
+  claim uses_each_once(result.partners, result.unused, allowed) and is_worst_first(result.unused)
+  claim result.partners.count(partner => partner is none) == max(found.size - allowed.size, 0)
+  claim result.unused.size == max(allowed.size - found.size, 0)
+
   covered = cover(found, allowed)
-  var partners = List<Excess?>(), outgrown = 0
+  var partners = List<Mark?>(), outgrown = 0
   for rank, partner in covered.partners {
     invariant partners.size == rank
 
-    invariant every excess: Excess {
-      partners.count(each => each == excess)
-        == covered.partners[..rank].count(each => each == excess)
-          + covered.unused[..outgrown].count_of(excess)
+    invariant every mark: Mark {
+      partners.count(each => each == mark)
+        == covered.partners[..rank].count(each => each == mark)
+          + covered.unused[..outgrown].count_of(mark)
     }
 
     invariant partners.count(each => each is none) + outgrown
@@ -56,52 +143,57 @@ pub fn pair(found: [Excess], allowed: [Excess]) -> Pairing {
   Pairing { partners, unused: copy covered.unused[outgrown..] }
 }
 
-// Gives each occurrence the tightest free allowance that covers it. That leaves an unchanged
-// occurrence with its own allowance, so the blame falls on what changed.
-fn cover(found: [Excess], allowed: [Excess]) -> Pairing {
+// Gives each occurrence the tightest free allowance that would cover it whatever its value.
+fn cover(found: [Mark], allowed: [Mark]) -> Pairing {
   proved require is_worst_first(found), is_worst_first(allowed)
   claim result.partners.size == found.size
   claim (every partner in result.partners { partner is not none }) == ranks_fit(found, allowed)
   claim every rank, partner in result.partners {
-    if partner is some(was) { was >= found[rank] } else { all_below(result.unused, found[rank]) }
+    if partner is some(was) {
+      was.open_limit() >= found[rank].excess
+    } else {
+      all_below(result.unused, found[rank].excess)
+    }
   }
 
   claim uses_each_once(result.partners, result.unused, allowed) and is_worst_first(result.unused)
   claim result.partners.count(partner => partner is none)
     == found.size - allowed.size + result.unused.size
-  claim keeps_unchanged(result.partners, result.unused, found)
 
   // `free` has the untaken allowances of allowed[..next], which all cover the current occurrence.
-  var partners = List<Excess?>(), free = List<Excess>(), next = 0
-  for rank, excess in found {
+  var partners = List<Mark?>(), free = List<Mark>(), next = 0
+  for rank, mark in found {
     invariant if rank > 0 {
-      every each in free { each >= found[rank - 1] }
+      every each in free { each.open_limit() >= found[rank - 1].excess }
     } else {
       next == 0 and free.size == 0
     }
 
-    invariant if rank > 0 and next > 0 { allowed[next - 1] >= found[rank - 1] }
+    invariant if rank > 0 and next > 0 { allowed[next - 1].open_limit() >= found[rank - 1].excess }
 
     // An occurrence only goes uncovered if every allowance that's left is too tight for it.
     invariant every i, partner in partners {
       if partner is some(was) {
-        was >= found[i]
+        was.open_limit() >= found[i].excess
       } else {
-        all_below(free, found[i]) and (next == allowed.size or allowed[next] < found[i])
+        all_below(free, found[i].excess)
+          and (next == allowed.size or allowed[next].open_limit() < found[i].excess)
       }
     }
 
     invariant if every partner in partners { partner is not none } {
-      free.size == next - rank and every i in 0..rank { found[i] <= allowed[i] }
+      free.size == next - rank and every i in 0..rank { found[i].excess <= allowed[i].open_limit() }
     }
 
     invariant partners.size == rank and next <= allowed.size
-    invariant rank == 0 or next == allowed.size or allowed[next] < found[rank - 1]
+    invariant rank == 0
+      or next == allowed.size
+      or allowed[next].open_limit() < found[rank - 1].excess
 
     // Each allowance that has been reached is taken or free, and the last free one is the tightest.
     invariant uses_each_once(partners, free, allowed[..next]) and is_worst_first(free)
 
-    while next < allowed.size and allowed[next] >= excess {
+    while next < allowed.size and allowed[next].open_limit() >= mark.excess {
       free.push(allowed[next])
       next += 1
     }
@@ -114,57 +206,105 @@ fn cover(found: [Excess], allowed: [Excess]) -> Pairing {
 }
 
 // Whether each occurrence can have an allowance of its own. Both lists have the worst first.
-pub fn can_cover(found: [Excess], allowed: [Excess]) -> Bool {
+pub fn can_cover(found: [Mark], allowed: [Mark]) -> Bool {
   proved require is_worst_first(found), is_worst_first(allowed)
-  claim result == fits(found, allowed) by { fits_by_rank(found, allowed) }
+  claim result == fits(found, allowed)
 
-  found.size <= allowed.size and every rank, excess in found { excess <= allowed[rank] }
+  Split { changed, spare, .. } = set_aside_unchanged(found, allowed)
+  changed.size <= spare.size and every rank, mark in changed { spare[rank].covers(mark) }
 }
 
 // Returns the allowances that are left when none may be worse, or more numerous, than what was
-// found. All three lists have the worst first.
-pub fn still_needed(found: [Excess], allowed: [Excess]) -> List<Excess> {
+// found. One only takes on an occurrence's pin if it covers that occurrence. All three lists have
+// the worst first.
+pub fn still_needed(found: [Mark], allowed: [Mark]) -> List<Mark> {
   proved require is_worst_first(found), is_worst_first(allowed)
   claim is_worst_first(result) and result.size == min(found.size, allowed.size)
-  claim every level: Int {
-    at_least(result, level) == min(at_least(found, level), at_least(allowed, level))
-  }
+  claim is_tightened(result, found, allowed)
 
-  List.filled_by(min(found.size, allowed.size), rank => min(found[rank], allowed[rank]))
+  Split { unchanged, changed, spare, .. } = set_aside_unchanged(found, allowed)
+  var kept = unchanged
+    + List.filled_by(min(changed.size, spare.size), rank => if spare[rank].covers(changed[rank]) {
+      changed[rank]
+    } else {
+      spare[rank]
+    })
+
+  sort_worst_first(edit kept)
+  kept
 }
 
 // The claims above are written in terms of these definitions, which are never compiled.
 
-pub spec fn is_worst_first(excesses: [Excess]) -> Bool {
-  every j in 0..excesses.size {
-    every i in 0..j { excesses[i] >= excesses[j] }
+// An allowance covers less excess whatever the value, and its own excess unless it's pinned to
+// another value.
+pub spec fn Mark.permits(self, found: Mark) -> Bool {
+  found.excess < @excess or (found.excess == @excess and (@pin is none or @pin == found.pin))
+}
+
+pub spec fn Mark.may_precede(self, other: Mark) -> Bool {
+  if @excess != other.excess { return @excess > other.excess }
+  if @pin is some(earlier) { other.pin is some(later) and earlier <= later } else { true }
+}
+
+pub spec fn is_worst_first(marks: [Mark]) -> Bool {
+  every j in 0..marks.size {
+    every i in 0..j { marks[i].may_precede(marks[j]) }
   }
 }
 
-pub spec fn at_least(excesses: [Excess], level: Int) -> Int {
-  excesses.count(excess => excess >= level)
+// A height at which marks are counted. They reach it with at least its excess, except for the
+// pinned ones of just that excess that it leaves out. So an allowance reaches each level that an
+// occurrence that it covers does.
+pub spec data Level { excess: Int, left_out: List<Mark> }
+
+// The level that takes no notice of pins.
+pub spec fn Level.of(excess: Int) -> Level { Level { excess, left_out: [] } }
+
+pub spec fn Mark.reaches(self, level: Level) -> Bool {
+  @excess > level.excess
+    or (@excess == level.excess and (@pin is none or not level.left_out.has(self)))
 }
 
-// There are enough allowances at every level of excess for each occurrence to have its own.
-pub spec fn fits(found: [Excess], allowed: [Excess]) -> Bool {
-  every level: Int { at_least(found, level) <= at_least(allowed, level) }
+pub spec fn at_least(marks: [Mark], level: Level) -> Int {
+  marks.count(mark => mark.reaches(level))
 }
 
-pub spec fn covers_all(partners: [Excess?], found: [Excess]) -> Bool {
+// There are enough allowances at every level for each occurrence to have its own.
+pub spec fn fits(found: [Mark], allowed: [Mark]) -> Bool {
+  every level: Level { at_least(found, level) <= at_least(allowed, level) }
+}
+
+// What an audit may leave of the allowances.
+pub spec fn is_tightened(kept: [Mark], found: [Mark], allowed: [Mark]) -> Bool {
+  fits(kept, allowed)
+    and (every excess: Int {
+      at_least(kept, Level.of(excess))
+        == min(at_least(found, Level.of(excess)), at_least(allowed, Level.of(excess)))
+    })
+    and (if fits(found, allowed) { is_permutation(kept, found) })
+    // An unchanged occurrence keeps its allowance, and no mark is made up.
+    and every mark: Mark {
+      min(found.count_of(mark), allowed.count_of(mark))
+        <= kept.count_of(mark)
+        <= max(found.count_of(mark), allowed.count_of(mark))
+    }
+}
+
+pub spec fn covers_all(partners: [Mark?], found: [Mark]) -> Bool {
   partners.size == found.size
-    and every rank, partner in partners { partner is some(was) and was >= found[rank] }
+    and every rank, partner in partners { partner is some(was) and was.permits(found[rank]) }
 }
 
 // Each allowance is either one occurrence's partner or unused.
-pub spec fn uses_each_once(partners: [Excess?], unused: [Excess], allowed: [Excess]) -> Bool {
-  every excess: Excess {
-    partners.count(partner => partner == excess) + unused.count_of(excess)
-      == allowed.count_of(excess)
+pub spec fn uses_each_once(partners: [Mark?], unused: [Mark], allowed: [Mark]) -> Bool {
+  every mark: Mark {
+    partners.count(partner => partner == mark) + unused.count_of(mark) == allowed.count_of(mark)
   }
 }
 
-// An occurrence only goes without an allowance of just its excess if those all went to its equals.
-pub spec fn keeps_unchanged(partners: [Excess?], unused: [Excess], found: [Excess]) -> Bool {
+// An occurrence only goes without an allowance of just its mark if those all went to its equals.
+pub spec fn keeps_unchanged(partners: [Mark?], unused: [Mark], found: [Mark]) -> Bool {
   partners.size <= found.size and every i in 0..partners.size {
     partners[i] == found[i]
       or (not unused.has(found[i])
@@ -172,45 +312,35 @@ pub spec fn keeps_unchanged(partners: [Excess?], unused: [Excess], found: [Exces
   }
 }
 
-spec fn all_below(excesses: [Excess], level: Int) -> Bool {
-  every excess in excesses { excess < level }
+spec fn have_none_alike(found: [Mark], allowed: [Mark]) -> Bool {
+  every mark in found { not allowed.has(mark) }
 }
 
-spec fn ranks_fit(found: [Excess], allowed: [Excess]) -> Bool {
-  found.size <= allowed.size and every rank, excess in found { excess <= allowed[rank] }
+spec fn all_below(marks: [Mark], excess: Int) -> Bool {
+  every mark in marks { mark.open_limit() < excess }
 }
 
-// In a sorted list, the items that reach a level are the first ones.
-proof fn count_is_rank(excesses: [Excess], level: Int) {
-  require is_worst_first(excesses)
-  claim 0 <= at_least(excesses, level) <= excesses.size
-  claim every rank, excess in excesses { (excess >= level) == (rank < at_least(excesses, level)) }
+spec fn ranks_fit(found: [Mark], allowed: [Mark]) -> Bool {
+  found.size <= allowed.size
+    and every rank, mark in found { mark.excess <= allowed[rank].open_limit() }
 }
 
-proof fn fits_by_rank(found: [Excess], allowed: [Excess]) {
-  require is_worst_first(found), is_worst_first(allowed)
+// In a sorted list, the items that reach an excess are the first ones.
+proof fn count_is_rank(marks: [Mark], excess: Int) {
+  require is_worst_first(marks)
+  claim 0 <= at_least(marks, Level.of(excess)) <= marks.size
+  claim every rank, mark in marks {
+    (mark.excess >= excess) == (rank < at_least(marks, Level.of(excess)))
+  }
+}
+
+proof fn fits_by_rank(found: [Mark], allowed: [Mark]) {
+  require is_worst_first(found), is_worst_first(allowed), have_none_alike(found, allowed)
   claim fits(found, allowed) == ranks_fit(found, allowed)
-
-  if ranks_fit(found, allowed) {
-    prove every level: Int { at_least(found, level) <= at_least(allowed, level) } by {
-      count_is_rank(found, level)
-      count_is_rank(allowed, level)
-    }
-  }
-
-  if fits(found, allowed) {
-    prove every rank in 0..found.size { rank < allowed.size and found[rank] <= allowed[rank] } by {
-      count_is_rank(found, found[rank])
-      count_is_rank(allowed, found[rank])
-    }
-  }
 }
 
 // There's only one way to put the worst first.
-pub proof fn has_one_order(a: [Excess], b: [Excess]) {
+pub proof fn has_one_order(a: [Mark], b: [Mark]) {
   require is_worst_first(a), is_worst_first(b), is_permutation(a, b)
   claim a == b
-
-  fits_by_rank(a, b)
-  fits_by_rank(b, a)
 }

@@ -4,7 +4,7 @@
 import json { Tree }
 import time { Date }
 import ./keys { moving_keeps_location }
-import ./ratchet { Baseline, Excess, Keys, Site, Term, Violation, occurrences }
+import ./ratchet { Baseline, Excess, Keys, Level, Site, Term, Violation, occurrences }
 
 // The days needn't be in order.
 pub data Edit { violations: List<Violation>, day: Date }
@@ -31,7 +31,7 @@ pub type Step =
   | save_and_read
 
 spec fn tolerates(step: Step, site: Site) -> Bool {
-  step is :tolerate(violations, _) and occurrences(violations, site, 0) > 0
+  step is :tolerate(violations, _) and occurrences(violations, site, Level.of(0)) > 0
 }
 
 spec fn reschedules(step: Step, site: Site) -> Bool {
@@ -44,7 +44,7 @@ pub fn take_steps(edit baseline: Baseline, steps: [Step]) {
   claim succeeds
   claim every site: Site {
     if not steps.any(step => tolerates(step, site)) {
-      every level: Int {
+      every level: Level {
         baseline.room(site, level) <= (old baseline).room(site, level)
       }
     }
@@ -59,7 +59,7 @@ pub fn take_steps(edit baseline: Baseline, steps: [Step]) {
   for done, step in steps {
     invariant every site: Site {
       if not steps[..done].any(each => tolerates(each, site)) {
-        every level: Int {
+        every level: Level {
           baseline.room(site, level) <= (old baseline).room(site, level)
         }
       }
@@ -85,7 +85,7 @@ pub fn take_steps(edit baseline: Baseline, steps: [Step]) {
 spec fn stays_fixed(earlier: [Violation], between: [Step], later: [Violation]) -> Bool {
   every site: Site {
     if not between.any(step => tolerates(step, site)) {
-      every level: Int {
+      every level: Level {
         occurrences(later, site, level) <= occurrences(earlier, site, level)
       }
     }
@@ -123,7 +123,7 @@ pub fn accepts_late(take start: Baseline, between: [Step], last: Edit, site: Sit
       and result
       and (old start).term_at(site) is some(:through(last_day))
       and last_day < last.day {
-    occurrences(last.violations, site, 0) == 0
+    occurrences(last.violations, site, Level.of(0)) == 0
       or between.any(step => tolerates(step, site) or reschedules(step, site))
   }
 
@@ -151,7 +151,7 @@ pub fn accepts_after_tolerating(
   change: Edit,
 ) -> Bool {
   spec keeps_or_fixes_each_site = every site: Site {
-    occurrences(change.violations, site, 0) == 0 or every level: Int {
+    occurrences(change.violations, site, Level.of(0)) == 0 or every level: Level {
       occurrences(change.violations, site, level) == occurrences(stored, site, level)
     }
   }

@@ -20,6 +20,10 @@ pub type Pin = pin.Pin
 pub type PointerError = pointer.PointerError
 pub type Term = term.Term
 
+// Callers only need these to state claims.
+pub type Level = pairing.Level
+pub type Mark = pairing.Mark
+
 // One occurrence of a broken rule. If a rule has no degrees, give it the same excess every time.
 pub data Violation { rule: Text, location: Location, excess: Excess }
 
@@ -38,8 +42,8 @@ pub Site is Ordered
 
 // The allowances at one site, with the worst first. They share a term, since nothing could say
 // which of the site's occurrences had which last day.
-type Grant { excesses: List<Excess>, term: Term }
-  claim @excesses.size > 0 and pairing.is_worst_first(@excesses)
+type Grant { marks: List<Mark>, term: Term }
+  claim @marks.size > 0 and pairing.is_worst_first(@marks)
 
 Grant is Equal
 
@@ -55,39 +59,39 @@ fn Allowance.site(self) -> Site {
   Site { rule: @rule, location: @location }
 }
 
-fn Site.allowance(self, excess: Excess, term: Term) -> Allowance {
-  Allowance { rule: @rule, location: @location, excess, term }
+fn Violation.mark(self) -> Mark { Mark { excess: @excess } }
+
+fn Allowance.mark(self) -> Mark { Mark { excess: @excess } }
+
+fn Site.allowance(self, mark: Mark, term: Term) -> Allowance {
+  Allowance { rule: @rule, location: @location, excess: mark.excess, term }
 }
 
-// Each site's excesses, with the worst first.
-fn excesses_by_site(violations: [Violation]) -> Map<Site, List<Excess>> {
-  claim every _, excesses in result { excesses.size > 0 and pairing.is_worst_first(excesses) }
+// Each site's marks, with the worst first.
+fn marks_by_site(violations: [Violation]) -> Map<Site, List<Mark>> {
+  claim every _, marks in result { marks.size > 0 and pairing.is_worst_first(marks) }
   claim every site: Site {
-    every level: Int {
-      occurrences(violations, site, level)
-        == if result.get(site) is some(excesses) { pairing.at_least(excesses, level) } else { 0 }
-    }
+    is_permutation(result.get(site) else [], found_at(violations, site))
   }
 
-  var by_site = Map<Site, List<Excess>>()
+  var by_site = Map<Site, List<Mark>>()
   for done, violation in violations {
     invariant every site: Site {
-      every level: Int {
-        occurrences(violations[..done], site, level)
-          == if by_site.get(site) is some(excesses) { pairing.at_least(excesses, level) } else { 0 }
-      }
+      (by_site.get(site) else []) == found_at(violations[..done], site)
     }
 
-    by_site.get_or_insert(violation.site(), []).push(violation.excess)
+    by_site.get_or_insert(violation.site(), []).push(violation.mark())
   }
 
-  for _, edit excesses in by_site { excesses.sort_by(excess => -excess) }
+  for _, edit marks in by_site { pairing.sort_worst_first(edit marks) }
   by_site
 }
 
 // Tolerates nothing, which is right for a record that's being created.
 pub fn Baseline.new() -> Baseline {
-  claim every site: Site { result.room(site, 0) == 0 and result.term_at(site) is none }
+  claim every site: Site {
+    result.room(site, Level.of(0)) == 0 and result.term_at(site) is none
+  }
 
   Baseline { grants: Map() }
 }
@@ -100,9 +104,9 @@ pub fn Baseline.new() -> Baseline {
 // the shorter of the two terms applies, so a second call can't put off a deadline.
 pub fn Baseline.tolerate(edit self, violations: [Violation], wanted: Term) {
   claim every site: Site {
-    every level: Int {
+    every level: Level {
       @room(site, level)
-        == if occurrences(violations, site, 0) > 0 {
+        == if occurrences(violations, site, Level.of(0)) > 0 {
           occurrences(violations, site, level)
         } else {
           (old self).room(site, level)
@@ -119,8 +123,8 @@ pub fn Baseline.tolerate(edit self, violations: [Violation], wanted: Term) {
       }
   }
 
-  by_site = excesses_by_site(violations)
-  for site, excesses in by_site {
+  by_site = marks_by_site(violations)
+  for site, marks in by_site {
     invariant every other: Site {
       @grants.get(other)?.term
         == if by_site.has(other)
@@ -133,33 +137,33 @@ pub fn Baseline.tolerate(edit self, violations: [Violation], wanted: Term) {
     }
 
     invariant every other: Site {
-      @grants.get(other)?.excesses
+      @grants.get(other)?.marks
         == if by_site.has(other) and not _rest.has(other) {
           by_site.get(other)
         } else {
-          (old @grants).get(other)?.excesses
+          (old @grants).get(other)?.marks
         }
     }
 
     lasting = match @grants.get(site) {
-      some(earlier) if pairing.can_cover(excesses, earlier.excesses) => earlier.term
+      some(earlier) if pairing.can_cover(marks, earlier.marks) => earlier.term
       some(earlier) => term.shorter(earlier.term, wanted)
       none => wanted
     }
 
-    @grants[site] = Grant { excesses, term: lasting }
+    @grants[site] = Grant { marks, term: lasting }
   }
 }
 
 // Gives all of a rule's allowances a new term, which may be longer, even if they've expired.
 pub fn Baseline.reschedule(edit self, rule: Str, wanted: Term) {
   claim every site: Site {
-    every level: Int { @room(site, level) == (old self).room(site, level) }
+    every level: Level { @room(site, level) == (old self).room(site, level) }
   }
 
   claim every site: Site {
     @term_at(site)
-      == if site.rule == rule and (old self).room(site, 0) > 0 {
+      == if site.rule == rule and (old self).room(site, Level.of(0)) > 0 {
         wanted
       } else {
         (old self).term_at(site)
@@ -172,7 +176,7 @@ pub fn Baseline.reschedule(edit self, rule: Str, wanted: Term) {
 }
 
 // The number of allowances.
-pub fn Baseline.count(self) -> Int { @grants.map((_, grant) => grant.excesses.size).sum() }
+pub fn Baseline.count(self) -> Int { @grants.map((_, grant) => grant.marks.size).sum() }
 
 // Lists the allowances by rule, then by location, and then with the worst first.
 pub fn Baseline.allowances(self) -> List<Allowance> {
@@ -183,7 +187,7 @@ pub fn Baseline.allowances(self) -> List<Allowance> {
   for done, site in sites {
     invariant every each in allowances { @term_at(each.site()) == each.term }
     invariant every other: Site {
-      excesses_at(allowances, other) == if sites[..done].has(other) { @allowed(other) } else { [] }
+      marks_at(allowances, other) == if sites[..done].has(other) { @allowed(other) } else { [] }
     }
 
     invariant is_in_order(allowances)
@@ -193,21 +197,21 @@ pub fn Baseline.allowances(self) -> List<Allowance> {
     prove every each in allowances { each.site() < site }
     prove not sites[..done].has(site)
     spec earlier = allowances
-    for rank, excess in grant.excesses {
+    for rank, mark in grant.marks {
       invariant is_in_order(allowances)
       invariant every each in allowances { sites[..done + 1].has(each.site()) }
       invariant every each in allowances {
         each.site() < site
-          or (each.site() == site and rank > 0 and each.excess >= grant.excesses[rank - 1])
+          or (each.site() == site and rank > 0 and each.mark().may_precede(grant.marks[rank - 1]))
       }
 
       invariant every each in allowances { @term_at(each.site()) == each.term }
       invariant every other: Site {
-        excesses_at(allowances, other)
-          == if other == site { grant.excesses[..rank] } else { excesses_at(earlier, other) }
+        marks_at(allowances, other)
+          == if other == site { grant.marks[..rank] } else { marks_at(earlier, other) }
       }
 
-      allowances.push(site.allowance(excess, grant.term))
+      allowances.push(site.allowance(mark, grant.term))
     }
   }
 
@@ -219,9 +223,7 @@ pub fn Baseline.allowances(self) -> List<Allowance> {
 // only call it for a record that has changed whatever the verdict, as an audit finds.
 pub fn Baseline.tightened(self, violations: [Violation]) -> Baseline {
   claim every site: Site {
-    every level: Int {
-      result.room(site, level) == min(@room(site, level), occurrences(violations, site, level))
-    }
+    pairing.is_tightened(result.allowed(site), found_at(violations, site), @allowed(site))
   }
 
   claim every site: Site {
@@ -229,7 +231,7 @@ pub fn Baseline.tightened(self, violations: [Violation]) -> Baseline {
   }
 
   var grants = Map<Site, Grant>()
-  by_site = excesses_by_site(violations)
+  by_site = marks_by_site(violations)
   for site, found in by_site {
     invariant every other: Site {
       grants.has(other) == (@grants.has(other) and by_site.has(other) and not _rest.has(other))
@@ -237,15 +239,12 @@ pub fn Baseline.tightened(self, violations: [Violation]) -> Baseline {
 
     invariant every other, kept in grants { @term_at(other) == kept.term }
     invariant every other, kept in grants {
-      every level: Int {
-        pairing.at_least(kept.excesses, level)
-          == min(@room(other, level), occurrences(violations, other, level))
-      }
+      pairing.is_tightened(kept.marks, found_at(violations, other), @allowed(other))
     }
 
     grant = @grants.get(site) else continue
-    excesses = pairing.still_needed(found, grant.excesses)
-    grants[site] = Grant { excesses, term: grant.term }
+    marks = pairing.still_needed(found, grant.marks)
+    grants[site] = Grant { marks, term: grant.term }
   }
 
   Baseline { grants }
@@ -253,25 +252,28 @@ pub fn Baseline.tightened(self, violations: [Violation]) -> Baseline {
 
 // The package's claims are written in terms of these definitions, which are never compiled.
 
-// How many of the violations are at this site, with at least this excess.
-pub spec fn occurrences(violations: [Violation], site: Site, level: Int) -> Int {
-  violations.count(
-    each => each.rule == site.rule and each.location == site.location and each.excess >= level
-  )
+// The marks of the violations that are at this site.
+pub spec fn found_at(violations: [Violation], site: Site) -> [Mark] {
+  violations.filter(each => each.site() == site).map(each => each.mark())
 }
 
-// How many of the allowances are at this site, and permit at least this excess.
-pub spec fn Baseline.room(self, site: Site, level: Int) -> Int { room_in(@grants, site, level) }
-
-spec fn room_in(grants: Map<Site, Grant>, site: Site, level: Int) -> Int {
-  if grants.get(site) is some(grant) { pairing.at_least(grant.excesses, level) } else { 0 }
+// How many of the violations are at this site, and reach this level.
+pub spec fn occurrences(violations: [Violation], site: Site, level: Level) -> Int {
+  pairing.at_least(found_at(violations, site), level)
 }
 
-// The excesses that are permitted at this site, with the worst first.
-pub spec fn Baseline.allowed(self, site: Site) -> [Excess] { @grants.get(site)?.excesses else [] }
+// How many of the allowances are at this site, and reach this level.
+pub spec fn Baseline.room(self, site: Site, level: Level) -> Int { room_in(@grants, site, level) }
 
-pub spec fn excesses_at(allowances: [Allowance], site: Site) -> [Excess] {
-  allowances.filter(each => each.site() == site).map(each => each.excess)
+spec fn room_in(grants: Map<Site, Grant>, site: Site, level: Level) -> Int {
+  if grants.get(site) is some(grant) { pairing.at_least(grant.marks, level) } else { 0 }
+}
+
+// The marks of the allowances at this site, with the worst first.
+pub spec fn Baseline.allowed(self, site: Site) -> [Mark] { @grants.get(site)?.marks else [] }
+
+pub spec fn marks_at(allowances: [Allowance], site: Site) -> [Mark] {
+  allowances.filter(each => each.site() == site).map(each => each.mark())
 }
 
 // By rule, then by location, and then with the worst first.
@@ -283,42 +285,41 @@ pub spec fn is_in_order(allowances: [Allowance]) -> Bool {
 spec fn has_worst_first(allowances: [Allowance]) -> Bool {
   every j in 0..allowances.size {
     every i in 0..j {
-      allowances[i].site() != allowances[j].site() or allowances[i].excess >= allowances[j].excess
+      allowances[i].site() != allowances[j].site()
+        or allowances[i].mark().may_precede(allowances[j].mark())
     }
   }
 }
 
 // The list has just this baseline's allowances, each with its term.
 pub spec fn Baseline.is_listed_by(self, allowances: [Allowance]) -> Bool {
-  (every site: Site { excesses_at(allowances, site) == @allowed(site) })
+  (every site: Site { marks_at(allowances, site) == @allowed(site) })
     and every each in allowances { @term_at(each.site()) == each.term }
 }
 
 pub spec fn Baseline.term_at(self, site: Site) -> Term? { @grants.get(site)?.term }
 
-// Each of the site's violations can have an allowance of its own, of at least its excess.
+// Each of the site's violations can have an allowance of its own that covers it.
 pub spec fn Baseline.has_room_for(self, violations: [Violation], site: Site) -> Bool {
-  every level: Int { occurrences(violations, site, level) <= @room(site, level) }
+  every level: Level { occurrences(violations, site, level) <= @room(site, level) }
 }
 
 // Each of the site's violations can have an allowance of its own that covers it and hasn't expired.
 pub spec fn Baseline.permits(self, violations: [Violation], site: Site, today: Date) -> Bool {
-  (occurrences(violations, site, 0) == 0
+  (occurrences(violations, site, Level.of(0)) == 0
       or (@term_at(site) is some(lasting) and term.lasts(lasting, today)))
     and @has_room_for(violations, site)
 }
 
-// This has no more allowances than the other at any site or level of excess, and no other terms.
+// This has no more allowances than the other at any site or level, and no other terms.
 pub spec fn Baseline.is_within(self, other: Baseline) -> Bool {
   every site: Site {
     (@term_at(site) is none or @term_at(site) == other.term_at(site))
-      and every level: Int { @room(site, level) <= other.room(site, level) }
+      and every level: Level { @room(site, level) <= other.room(site, level) }
   }
 }
 
-// This has one allowance for each violation, of just its excess, and no others.
+// This has one allowance for each violation, of just its mark, and no others.
 pub spec fn Baseline.holds_just(self, violations: [Violation]) -> Bool {
-  every site: Site {
-    every level: Int { @room(site, level) == occurrences(violations, site, level) }
-  }
+  every site: Site { is_permutation(@allowed(site), found_at(violations, site)) }
 }

@@ -71,11 +71,12 @@ pub fn Baseline.review(self, violations: [Violation], today: Date) -> Review {
       if @grants.has(other) and not _rest.has(other) {
         @is_explained_by(findings, fixed, other, today)
       } else {
-        excesses_at(fixed, other).size == 0
+        marks_at(fixed, other).size == 0
       }
     }
 
-    entries = (by_site.get(site) else []).sorted_by(entry => -entry.excess)
+    var entries = copy by_site.get(site) else []
+    entries.sort_with((a, b) => a.mark.is_before(b.mark))
     prove lists_site(entries, violations, site)
     spec earlier = findings
     unused = grant.judge(entries, today, edit findings)
@@ -96,7 +97,7 @@ pub fn Baseline.review(self, violations: [Violation], today: Date) -> Review {
       findings_at(findings, site),
       unused,
       unused,
-      grant.excesses,
+      grant.marks,
       grant.term,
       today,
     )
@@ -107,20 +108,20 @@ pub fn Baseline.review(self, violations: [Violation], today: Date) -> Review {
     }
 
     spec fixed_earlier = fixed
-    for rank, excess in unused {
+    for rank, mark in unused {
       invariant every each in fixed { @term_at(each.site()) == each.term }
       invariant fixed.size == fixed_earlier.size + rank
         and fixed[..fixed_earlier.size] == fixed_earlier
       invariant every i in fixed_earlier.size..fixed.size {
-        fixed[i].site() == site and fixed[i].excess == unused[i - fixed_earlier.size]
+        fixed[i].site() == site and fixed[i].mark() == unused[i - fixed_earlier.size]
       }
 
       invariant every other: Site {
-        excesses_at(fixed, other)
-          == if other == site { unused[..rank] } else { excesses_at(fixed_earlier, other) }
+        marks_at(fixed, other)
+          == if other == site { unused[..rank] } else { marks_at(fixed_earlier, other) }
       }
 
-      fixed.push(site.allowance(excess, grant.term))
+      fixed.push(site.allowance(mark, grant.term))
     }
   }
 
@@ -135,12 +136,12 @@ pub fn Baseline.review(self, violations: [Violation], today: Date) -> Review {
   spec unsorted = fixed
   fixed.sort_by(allowance => allowance.site())
   prove every site: Site { @is_explained_by(findings, fixed, site, today) } by {
-    sorting_keeps_excesses(unsorted, fixed, site)
+    sorting_keeps_marks(unsorted, fixed, site)
     explains_in_any_order(
       findings_at(findings, site),
       findings_at(findings, site),
-      excesses_at(unsorted, site),
-      excesses_at(fixed, site),
+      marks_at(unsorted, site),
+      marks_at(fixed, site),
       @allowed(site),
       @term_at(site) else :forever,
       today,
@@ -159,8 +160,8 @@ pub fn Baseline.review(self, violations: [Violation], today: Date) -> Review {
   }
 }
 
-// A violation's excess, and its place in the list that's being reviewed.
-data Entry { index: Size, excess: Excess }
+// A violation's mark, and its place in the list that's being reviewed.
+data Entry { index: Size, mark: Mark }
 
 fn entries_by_site(violations: [Violation]) -> Map<Site, List<Entry>> {
   claim every site: Site { lists_site(result.get(site) else [], violations, site) }
@@ -171,7 +172,7 @@ fn entries_by_site(violations: [Violation]) -> Map<Site, List<Entry>> {
       lists_site(by_site.get(site) else [], violations[..index], site)
     }
 
-    by_site.get_or_insert(violation.site(), []).push(Entry { index, excess: violation.excess })
+    by_site.get_or_insert(violation.site(), []).push(Entry { index, mark: violation.mark() })
   }
 
   by_site
@@ -179,9 +180,9 @@ fn entries_by_site(violations: [Violation]) -> Map<Site, List<Entry>> {
 
 // Sets the status of each of a site's entries, which have the worst first. Returns the allowances
 // that none of them needs.
-fn Grant.judge(self, entries: [Entry], today: Date, edit findings: [Finding]) -> List<Excess> {
+fn Grant.judge(self, entries: [Entry], today: Date, edit findings: [Finding]) -> List<Mark> {
   proved require every j in 0..entries.size {
-    every i in 0..j { entries[i].excess >= entries[j].excess }
+    every i in 0..j { entries[i].mark.may_precede(entries[j].mark) }
   }
 
   proved require has_no_repeats(entries), every entry in entries { entry.index < findings.size }
@@ -191,39 +192,39 @@ fn Grant.judge(self, entries: [Entry], today: Date, edit findings: [Finding]) ->
   }
 
   claim (every entry in entries { findings[entry.index].status.is_tolerated() })
-    == ((entries.size == 0 or term.lasts(@term, today)) and every level: Int {
-      entries.count(entry => entry.excess >= level) <= pairing.at_least(@excesses, level)
+    == ((entries.size == 0 or term.lasts(@term, today)) and every level: Level {
+      entries.count(entry => entry.mark.reaches(level)) <= pairing.at_least(@marks, level)
     })
 
   claim pairing.is_worst_first(result)
-  claim if every entry in entries { (old findings)[entry.index].violation.excess == entry.excess } {
-    explains(findings_of(entries, findings), result, @excesses, @term, today)
+  claim if every entry in entries { (old findings)[entry.index].violation.mark() == entry.mark } {
+    explains(findings_of(entries, findings), result, @marks, @term, today)
   }
 
-  found = entries.map(entry => entry.excess)
-  prove every level: Int {
-    pairing.at_least(found, level) == entries.count(entry => entry.excess >= level)
+  found = entries.map(entry => entry.mark)
+  prove every level: Level {
+    pairing.at_least(found, level) == entries.count(entry => entry.mark.reaches(level))
   }
 
-  paired = pairing.pair(found, @excesses)
+  paired = pairing.pair(found, @marks)
   for rank, entry in entries {
     invariant every i in 0..rank {
       findings[entries[i].index].status.is_tolerated()
-        == (term.lasts(@term, today) and paired.partners[i] is some(was) and was >= found[i])
+        == (term.lasts(@term, today) and paired.partners[i] is some(was) and was.permits(found[i]))
     }
 
-    findings[entry.index].status = status_of(entry.excess, paired.partners[rank], @term, today)
+    findings[entry.index].status = status_of(entry.mark, paired.partners[rank], @term, today)
   }
 
-  prove if every entry in entries { (old findings)[entry.index].violation.excess == entry.excess } {
-    explains(findings_of(entries, findings), paired.unused, @excesses, @term, today)
+  prove if every entry in entries { (old findings)[entry.index].violation.mark() == entry.mark } {
+    explains(findings_of(entries, findings), paired.unused, @marks, @term, today)
   } by {
     pairing_explains(
       findings_of(entries, findings),
       found,
       paired.partners,
       paired.unused,
-      @excesses,
+      @marks,
       @term,
       today,
     )
@@ -232,12 +233,14 @@ fn Grant.judge(self, entries: [Entry], today: Date, edit findings: [Finding]) ->
   paired.unused
 }
 
-fn status_of(excess: Excess, allowed: Excess?, lasting: Term, today: Date) -> Status {
+fn status_of(found: Mark, allowed: Mark?, lasting: Term, today: Date) -> Status {
   was = allowed else return :new
 
   // This comes first, since going back to the old excess wouldn't help any more.
   if lasting is :through(last_day) and not lasting.covers(today) { return :expired(last_day) }
-  if excess > was { :worsened(was) } else if excess < was { :improved(was) } else { :inherited }
+  if found.excess > was.excess { return :worsened(was.excess) }
+  if found.excess < was.excess { return :improved(was.excess) }
+  :inherited
 }
 
 pub fn Status.is_tolerated(self) -> Bool {
@@ -280,7 +283,7 @@ pub spec fn Baseline.is_explained_by(
 ) -> Bool {
   explains(
     findings_at(findings, site),
-    excesses_at(fixed, site),
+    marks_at(fixed, site),
     @allowed(site),
     @term_at(site) else :forever,
     today,
@@ -291,51 +294,50 @@ pub spec fn findings_at(findings: [Finding], site: Site) -> [Finding] {
   findings.filter(finding => finding.violation.site() == site)
 }
 
-// The excess of the allowance that a finding says its violation had, unless that has expired.
-pub spec fn Finding.allowed(self) -> Excess? {
+// The status is true of a violation that has this allowance, or has none.
+pub spec fn Finding.is_true(self, partner: Mark?, lasting: Term, today: Date) -> Bool {
+  allowed = partner else return @status is :new
+  (excess, lasts) = (@violation.excess, term.lasts(lasting, today))
   match @status {
-    :inherited => @violation.excess
-    :improved(was) | :worsened(was) => was
-    :expired(_) | :new => none
+    :inherited => lasts and excess == allowed.excess
+    :improved(was) => lasts and was == allowed.excess and excess < was
+    :worsened(was) => lasts and was == allowed.excess and excess > was
+    :expired(last_day) => lasting == :through(last_day) and last_day < today
+    :new => false
   }
 }
 
-pub spec fn Finding.is_true(self, lasting: Term, today: Date) -> Bool {
-  match @status {
-    :inherited => term.lasts(lasting, today)
-    :improved(was) => term.lasts(lasting, today) and @violation.excess < was
-    :worsened(was) => term.lasts(lasting, today) and @violation.excess > was
-    :expired(last_day) => lasting == :through(last_day) and last_day < today
-    :new => true
-  }
+// A finding doesn't show its allowance's pin, so this says which allowance each one had.
+pub spec data Account { findings: List<Finding>, partners: List<Mark?> }
+
+pub spec fn Account.is_true(
+  self,
+  fixed: [Mark],
+  allowed: [Mark],
+  lasting: Term,
+  today: Date,
+) -> Bool {
+  @partners.size == @findings.size
+    and (every i, finding in @findings { finding.is_true(@partners[i], lasting, today) })
+    and pairing.uses_each_once(@partners, fixed, allowed)
+    and pairing.keeps_unchanged(@partners, fixed, @findings.map(each => each.violation.mark()))
 }
 
 // One site's findings, and its allowances that are reported as fixed, are a true account of what
 // became of the allowances that it had.
 pub spec fn explains(
   findings: [Finding],
-  fixed: [Excess],
-  allowed: [Excess],
+  fixed: [Mark],
+  allowed: [Mark],
   lasting: Term,
   today: Date,
 ) -> Bool {
   opaque
 
-  (every finding in findings { finding.is_true(lasting, today) })
-    // Violations are new, or allowances fixed, just as far as they outnumber the others.
-    and findings.count(finding => finding.status is :new) == max(findings.size - allowed.size, 0)
+  // Violations are new, or allowances fixed, just as far as they outnumber the others.
+  findings.count(finding => finding.status is :new) == max(findings.size - allowed.size, 0)
     and fixed.size == max(allowed.size - findings.size, 0)
-    and (every excess: Excess { fixed.count_of(excess) <= allowed.count_of(excess) })
-    // Until they expire, each allowance is either named by one finding or fixed.
-    and (not term.lasts(lasting, today) or every excess: Excess {
-      findings.count(finding => finding.allowed() == excess) + fixed.count_of(excess)
-        == allowed.count_of(excess)
-    })
-    // A violation is inherited unless the allowances of just its excess all went to its equals.
-    and (not term.lasts(lasting, today) or every finding in findings {
-      finding.status is :inherited
-        or (not fixed.has(finding.violation.excess) and every other in findings {
-          other.status is :inherited or other.allowed() != finding.violation.excess
-        })
-    })
+    and any account: Account {
+      is_permutation(account.findings, findings) and account.is_true(fixed, allowed, lasting, today)
+    }
 }

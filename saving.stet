@@ -30,7 +30,7 @@ pub Baseline is StandIn {
     // Whatever the list's order, no allowance is added, lost or changed.
     claim if result is some(baseline) {
       (every site: Site {
-        is_permutation(baseline.allowed(site), excesses_at(allowances, site))
+        is_permutation(baseline.allowed(site), marks_at(allowances, site))
       }) and every each in allowances { baseline.term_at(each.site()) == each.term }
     }
 
@@ -42,7 +42,7 @@ pub Baseline is StandIn {
       }
 
       invariant every other, grant in grants {
-        is_permutation(grant.excesses, excesses_at(allowances, other))
+        is_permutation(grant.marks, marks_at(allowances, other))
       }
 
       invariant every each in allowances {
@@ -51,11 +51,12 @@ pub Baseline is StandIn {
 
       lasting = group[0].term
       if group.any(allowance => allowance.term != lasting) { return none }
-      excesses = group.map(allowance => allowance.excess).sorted_by(excess => -excess)
+      var marks = group.map(allowance => allowance.mark())
+      pairing.sort_worst_first(edit marks)
       prove group == allowances.filter(each => each.site() == site)
-      prove group.map(allowance => allowance.excess) == excesses_at(allowances, site)
-      prove is_permutation(excesses, excesses_at(allowances, site))
-      grants[site] = Grant { excesses, term: lasting }
+      prove group.map(allowance => allowance.mark()) == marks_at(allowances, site)
+      prove is_permutation(marks, marks_at(allowances, site))
+      grants[site] = Grant { marks, term: lasting }
     }
 
     Baseline { grants }

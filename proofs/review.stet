@@ -20,15 +20,15 @@ spec fn lists_site(entries: [Entry], violations: [Violation], site: Site) -> Boo
     and (every entry in entries {
       entry.index < violations.size
         and violations[entry.index].site() == site
-        and violations[entry.index].excess == entry.excess
+        and violations[entry.index].mark() == entry.mark
     })
     and (every index, violation in violations {
       if violation.site() == site {
         any entry in entries { entry.index == index }
       }
     })
-    and every level: Int {
-      entries.count(entry => entry.excess >= level) == occurrences(violations, site, level)
+    and every level: Level {
+      entries.count(entry => entry.mark.reaches(level)) == occurrences(violations, site, level)
     }
 }
 
@@ -42,14 +42,17 @@ spec fn findings_of(entries: [Entry], findings: [Finding]) -> [Finding] {
 proof fn explains_new(findings: [Finding], today: Date) {
   require every finding in findings { finding.status is :new }
   claim explains(findings, [], [], :forever, today)
+
+  account = Account { findings, partners: findings.map(_ => none) }
+  prove account.is_true([], [], :forever, today)
 }
 
 proof fn explains_in_any_order(
   findings: [Finding],
   other_findings: [Finding],
-  fixed: [Excess],
-  other_fixed: [Excess],
-  allowed: [Excess],
+  fixed: [Mark],
+  other_fixed: [Mark],
+  allowed: [Mark],
   lasting: Term,
   today: Date,
 ) {
@@ -58,9 +61,9 @@ proof fn explains_in_any_order(
   claim explains(other_findings, other_fixed, allowed, lasting, today)
 }
 
-proof fn sorting_keeps_excesses(a: [Allowance], b: [Allowance], site: Site) {
+proof fn sorting_keeps_marks(a: [Allowance], b: [Allowance], site: Site) {
   require is_permutation(a, b)
-  claim is_permutation(excesses_at(a, site), excesses_at(b, site))
+  claim is_permutation(marks_at(a, site), marks_at(b, site))
 }
 
 // Judging one site leaves the findings of another alone.
@@ -130,16 +133,16 @@ proof fn count_by_entries(
 // What `pair` claims of partners is true of the statuses that are made from them.
 proof fn pairing_explains(
   findings: [Finding],
-  found: [Excess],
-  partners: [Excess?],
-  unused: [Excess],
-  allowed: [Excess],
+  found: [Mark],
+  partners: [Mark?],
+  unused: [Mark],
+  allowed: [Mark],
   lasting: Term,
   today: Date,
 ) {
   require findings.size == found.size, partners.size == found.size
   require every i, finding in findings {
-    finding.violation.excess == found[i]
+    finding.violation.mark() == found[i]
       and finding.status == status_of(found[i], partners[i], lasting, today)
   }
 
@@ -149,12 +152,8 @@ proof fn pairing_explains(
     pairing.keeps_unchanged(partners, unused, found)
   claim explains(findings, unused, allowed, lasting, today)
 
-  if term.lasts(lasting, today) {
-    prove every excess: Excess {
-      findings.count(finding => finding.allowed() == excess)
-        == partners.count(partner => partner == excess)
-    }
-  }
+  prove findings.map(finding => finding.violation.mark()) == found
+  prove Account { findings, partners }.is_true(unused, allowed, lasting, today)
 }
 
 internal proof fn nothing_changed(
@@ -173,15 +172,15 @@ internal proof fn nothing_changed(
   claim every finding in review.findings { finding.status is :inherited | :expired(_) }
 
   prove every site: Site {
-    shows_no_change(findings_at(review.findings, site), excesses_at(review.fixed, site))
+    shows_no_change(findings_at(review.findings, site), marks_at(review.fixed, site))
   } by {
     site_is_unchanged(baseline, violations, review, site, today)
   }
 
-  prove every each in review.fixed { excesses_at(review.fixed, each.site()).size > 0 }
+  prove every each in review.fixed { marks_at(review.fixed, each.site()).size > 0 }
 }
 
-spec fn shows_no_change(findings: [Finding], fixed: [Excess]) -> Bool {
+spec fn shows_no_change(findings: [Finding], fixed: [Mark]) -> Bool {
   fixed.size == 0 and every finding in findings { finding.status is :inherited | :expired(_) }
 }
 
@@ -195,61 +194,29 @@ proof fn site_is_unchanged(
   require baseline.holds_just(violations),
     review.findings.map(finding => finding.violation) == violations
   require baseline.is_explained_by(review.findings, review.fixed, site, today)
-  claim shows_no_change(findings_at(review.findings, site), excesses_at(review.fixed, site))
+  claim shows_no_change(findings_at(review.findings, site), marks_at(review.fixed, site))
 
   findings = findings_at(review.findings, site)
   allowed = baseline.allowed(site)
-  found = findings.map(finding => finding.violation.excess)
-  prove every level: Int {
-    pairing.at_least(found, level) == occurrences(violations, site, level)
-  }
-
-  prove every level: Int {
-    pairing.at_least(found, level) == pairing.at_least(allowed, level)
-  }
-
-  prove every excess: Excess { found.count_of(excess) == allowed.count_of(excess) } by {
-    count_between_levels(found, excess)
-    count_between_levels(allowed, excess)
-  }
-
+  prove findings.map(finding => finding.violation.mark()) == found_at(violations, site)
   explains_no_change(
     findings,
-    excesses_at(review.fixed, site),
+    marks_at(review.fixed, site),
     allowed,
     baseline.term_at(site) else :forever,
     today,
   )
 }
 
-proof fn count_between_levels(excesses: [Excess], excess: Excess) {
-  claim excesses.count_of(excess)
-    == pairing.at_least(excesses, excess) - pairing.at_least(excesses, excess + 1)
-  claim excess < Int.max_value() or pairing.at_least(excesses, excess + 1) == 0
-}
-
-// If one weren't inherited, too few findings would be left to name the allowances of its excess.
+// If one weren't inherited, too few findings would be left to have the allowances of its mark.
 proof fn explains_no_change(
   findings: [Finding],
-  fixed: [Excess],
-  allowed: [Excess],
+  fixed: [Mark],
+  allowed: [Mark],
   lasting: Term,
   today: Date,
 ) {
-  require explains(findings, fixed, allowed, lasting, today), findings.size == allowed.size
-  require every excess: Excess {
-    findings.map(finding => finding.violation.excess).count_of(excess) == allowed.count_of(excess)
-  }
-
+  require explains(findings, fixed, allowed, lasting, today)
+  require is_permutation(findings.map(finding => finding.violation.mark()), allowed)
   claim shows_no_change(findings, fixed)
-
-  prove fixed.size == 0 and findings.count(finding => finding.status is :new) == 0
-
-  if term.lasts(lasting, today) {
-    prove every finding in findings { finding.status is :inherited } by {
-      excess = finding.violation.excess
-      prove findings.count(other => other.allowed() == excess)
-        == findings.count(other => other.violation.excess == excess)
-    }
-  }
 }
