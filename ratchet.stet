@@ -25,10 +25,12 @@ pub type Level = pairing.Level
 pub type Mark = pairing.Mark
 
 // One occurrence of a broken rule. If a rule has no degrees, give it the same excess every time.
-pub data Violation { rule: Text, location: Location, excess: Excess }
+// To give the value that broke the rule, write `pin: Pin.of(value)`.
+pub data Violation { rule: Text, location: Location, excess: Excess, pin: Pin? = none }
 
-// Permits one occurrence of a violation, with this excess or less.
-pub data Allowance { rule: Text, location: Location, excess: Excess, term: Term }
+// Permits one occurrence of a violation, with this excess or less. If it has a pin, only that value
+// may have the full excess.
+pub data Allowance { rule: Text, location: Location, excess: Excess, term: Term, pin: Pin? = none }
 
 // The violations that one record is allowed to keep. Store it with that record.
 pub type Baseline { grants: Map<Site, Grant> }
@@ -59,12 +61,12 @@ fn Allowance.site(self) -> Site {
   Site { rule: @rule, location: @location }
 }
 
-fn Violation.mark(self) -> Mark { Mark { excess: @excess } }
+fn Violation.mark(self) -> Mark { Mark { excess: @excess, pin: @pin } }
 
-fn Allowance.mark(self) -> Mark { Mark { excess: @excess } }
+fn Allowance.mark(self) -> Mark { Mark { excess: @excess, pin: @pin } }
 
 fn Site.allowance(self, mark: Mark, term: Term) -> Allowance {
-  Allowance { rule: @rule, location: @location, excess: mark.excess, term }
+  Allowance { rule: @rule, location: @location, excess: mark.excess, term, pin: mark.pin }
 }
 
 // Each site's marks, with the worst first.
@@ -99,9 +101,9 @@ pub fn Baseline.new() -> Baseline {
 // Grants an allowance for each violation. Call it with what a stored record breaks when a rule is
 // tightened, and never with the results of an edit, since this is how a baseline grows.
 //
-// These replace any allowances for the same rule and location, so a second call adds nothing. If
-// the earlier allowances already cover them, the term is left alone, even if it has passed. If not,
-// the shorter of the two terms applies, so a second call can't put off a deadline.
+// These replace any allowances for the same rule and location, pins included, so a second call adds
+// nothing. If the earlier allowances already cover them, the term is left alone, even if it has
+// passed. If not, the shorter of the two terms applies, so a second call can't put off a deadline.
 pub fn Baseline.tolerate(edit self, violations: [Violation], wanted: Term) {
   claim every site: Site {
     every level: Level {
@@ -178,7 +180,8 @@ pub fn Baseline.reschedule(edit self, rule: Str, wanted: Term) {
 // The number of allowances.
 pub fn Baseline.count(self) -> Int { @grants.map((_, grant) => grant.marks.size).sum() }
 
-// Lists the allowances by rule, then by location, and then with the worst first.
+// Lists the allowances by rule, then by location, and then with the worst first. Among those that
+// are otherwise equal, the unpinned come first, and then the rest in order of their pins.
 pub fn Baseline.allowances(self) -> List<Allowance> {
   claim @is_listed_by(result) and is_in_order(result)
 
@@ -220,7 +223,8 @@ pub fn Baseline.allowances(self) -> List<Allowance> {
 
 // Returns the baseline without the allowances that these violations no longer need, and with the
 // others cut down to the excess that remains. `review` does this for an edit that it accepts, so
-// only call it for a record that has changed whatever the verdict, as an audit finds.
+// only call it for a record that has changed whatever the verdict, as an audit finds. An allowance
+// whose value has changed keeps its pin, so the old value can be restored.
 pub fn Baseline.tightened(self, violations: [Violation]) -> Baseline {
   claim every site: Site {
     pairing.is_tightened(result.allowed(site), found_at(violations, site), @allowed(site))

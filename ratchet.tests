@@ -23,7 +23,10 @@ test "each occurrence gets an allowance of its own" {
     == "ascii $.title 1, long $.body 7, long $.title 5, long $.title 2"
 }
 
-test "tolerating the same violations again adds nothing" (violations: List<Violation>) {
+test "tolerating the same violations again adds nothing" (generated: List<Violation>) {
+  // Generated pins are taken from this literal.
+  pin = Pin.read("sha256:da122860642d03e63e852049ef57b15f95ad16ee79b32fdd955ba2cf0b19c3e6")
+  violations = generated + generated.first_items(1).map(first => Violation { ..first, pin })
   var baseline = tolerating(violations)
   baseline.tolerate(violations, :forever)
   expect baseline == tolerating(violations) and baseline.count() == violations.size

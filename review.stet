@@ -2,11 +2,13 @@
 
 part of ratchet
 
-// What a review decided about one violation. `was` is the excess that its allowance permits.
+// What a review decided about one violation. `was` is the excess that its allowance permits. A
+// changed one has just that excess, but doesn't give the value that the allowance is pinned to.
 pub type Status =
   | inherited
   | improved(was: Excess)
   | worsened(was: Excess)
+  | changed
   | expired(last_day: Date)
   | new
 
@@ -240,30 +242,32 @@ fn status_of(found: Mark, allowed: Mark?, lasting: Term, today: Date) -> Status 
   if lasting is :through(last_day) and not lasting.covers(today) { return :expired(last_day) }
   if found.excess > was.excess { return :worsened(was.excess) }
   if found.excess < was.excess { return :improved(was.excess) }
-  :inherited
+  if was.covers(found) { :inherited } else { :changed }
 }
 
 pub fn Status.is_tolerated(self) -> Bool {
   match self {
     :inherited | :improved(_) => true
-    :worsened(_) | :expired(_) | :new => false
+    :worsened(_) | :changed | :expired(_) | :new => false
   }
 }
 
 // The findings that stand in the edit's way. There are none if it was accepted.
 pub fn Review.objections(self) -> List<Finding> {
-  claim result == @findings.filter(finding => finding.status is :worsened(_) | :expired(_) | :new)
+  claim result
+    == @findings.filter(finding => finding.status is :worsened(_) | :changed | :expired(_) | :new)
 
   @findings.filter(finding => not finding.status.is_tolerated())
 }
 
 pub Finding is Shown {
   fn text(self) -> Text {
-    Violation { rule, location, excess } = @violation
+    Violation { rule, location, excess, .. } = @violation
     outcome = match @status {
       :inherited => "inherited"
       :improved(was) => "improved from {was}"
       :worsened(was) => "worsened from {was}"
+      :changed => "changed"
       :expired(last_day) => "expired after {last_day}"
       :new => "new"
     }
@@ -298,10 +302,12 @@ pub spec fn findings_at(findings: [Finding], site: Site) -> [Finding] {
 pub spec fn Finding.is_true(self, partner: Mark?, lasting: Term, today: Date) -> Bool {
   allowed = partner else return @status is :new
   (excess, lasts) = (@violation.excess, term.lasts(lasting, today))
+  has_allowed_value = allowed.pin is none or allowed.pin == @violation.pin
   match @status {
-    :inherited => lasts and excess == allowed.excess
+    :inherited => lasts and excess == allowed.excess and has_allowed_value
     :improved(was) => lasts and was == allowed.excess and excess < was
     :worsened(was) => lasts and was == allowed.excess and excess > was
+    :changed => lasts and excess == allowed.excess and not has_allowed_value
     :expired(last_day) => lasting == :through(last_day) and last_day < today
     :new => false
   }

@@ -4,7 +4,8 @@ part of ratchet
 
 import json { Json }
 
-pub Allowance is Json
+// A pin that's been blanked mustn't be read as no pin, which would cover any value.
+pub Allowance is Json { null_is_none = false }
 
 // It's saved as its sorted list of allowances, so equal baselines are saved as the same text.
 pub Baseline is StandIn {

@@ -132,6 +132,7 @@ fn check_status(finding: Finding, findings: [Finding], model: [Allowance], today
     :inherited => not is_late and excesses.has(violation.excess)
     :improved(was) => not is_late and excesses.has(was) and was > violation.excess
     :worsened(was) => not is_late and excesses.has(was) and was < violation.excess
+    :changed => false
     :expired(last_day) => is_late and here[0].term == :through(last_day)
     :new => found_here > here.size
   }
@@ -152,7 +153,7 @@ fn named_allowance(finding: Finding) -> Violation? {
   match finding.status {
     :inherited => finding.violation
     :improved(was) | :worsened(was) => Violation { ..finding.violation, excess: was }
-    :expired(_) | :new => none
+    :changed | :expired(_) | :new => none
   }
 }
 
