@@ -1,20 +1,22 @@
 // Runs a record's history through the package and through a slow model of SPEC.md.
 
 import json
-import ratchet { Allowance, Baseline, Finding, Location, Review, Term, Violation }
+import ratchet { Allowance, Baseline, Finding, Location, Pin, Review, Term, Violation }
 import time { Date }
 
 // There are few values of each, so that violations often meet.
 type Rule = long | ascii
 type Field = title | body
 type Small = Int where 0 <= it <= 3
-data Sample { rule: Rule, field: Field, excess: Small }
+type Value = a | b | c
+data Sample { rule: Rule, field: Field, excess: Small, value: Value? }
 type Samples = List<Sample> where it.size <= 5
 
-// `keep` is an edit that leaves some of the current violations, each changed by -1, 0 or 1.
-// `tolerate_again` tolerates such changes, and `audit` tightens the baseline to them and some other
-// violations. `undo` is an edit that goes back to the violations of an earlier step.
-type Change = fix | improve | leave | worsen
+// `keep` is an edit that leaves some of the current violations, each changed by -1, 0 or 1, or
+// given another value. `tolerate_again` tolerates such changes, and `audit` tightens the baseline
+// to them and some other violations. `undo` is an edit that goes back to the violations of an
+// earlier step.
+type Change = fix | improve | leave | worsen | swap(Value?) | improve_to(Value?)
 
 type Step =
   | tolerate(Samples, Small?)
@@ -27,11 +29,14 @@ type Step =
   | save_and_read
   | wait
 
+fn pin_of(value: Value?) -> Pin? { value.map(each => Pin.of(each.name)) }
+
 fn violations_of(samples: [Sample]) -> List<Violation> {
   samples.map(sample => Violation {
     rule: sample.rule.name,
     location: Location.root().member(sample.field.name),
     excess: sample.excess,
+    pin: pin_of(sample.value),
   })
 }
 
@@ -46,7 +51,23 @@ fn is_about(allowance: Allowance, violation: Violation) -> Bool {
 }
 
 fn allowance_for(violation: Violation, term: Term) -> Allowance {
-  Allowance { rule: violation.rule, location: violation.location, excess: violation.excess, term }
+  Violation { rule, location, excess, pin } = violation
+  Allowance { rule, location, excess, term, pin }
+}
+
+fn violation_for(allowance: Allowance) -> Violation {
+  Allowance { rule, location, excess, pin, .. } = allowance
+  Violation { rule, location, excess, pin }
+}
+
+fn covers(allowance: Allowance, violation: Violation) -> Bool {
+  if not is_about(allowance, violation) { return false }
+  if violation.excess < allowance.excess { return true }
+  violation.excess == allowance.excess and (allowance.pin is none or allowance.pin == violation.pin)
+}
+
+fn endless(allowances: [Allowance]) -> List<Allowance> {
+  allowances.map(each => Allowance { ..each, term: :forever })
 }
 
 // Tries every way to give each violation an allowance of its own. Returns the allowances that were
@@ -54,7 +75,7 @@ fn allowance_for(violation: Violation, term: Term) -> Allowance {
 fn cover(violations: [Violation], allowances: [Allowance], today: Date) -> List<Allowance>? {
   violation = violations.first() else return []
   for index, allowance in allowances {
-    if not is_about(allowance, violation) or violation.excess > allowance.excess { continue }
+    if not covers(allowance, violation) { continue }
     if allowance.term is :through(last_day) and last_day.is_before(today) { continue }
     var others = copy allowances
     others.remove(index)
@@ -74,8 +95,7 @@ fn grant(edit model: List<Allowance>, violations: [Violation], term: Term) {
       violations.filter(each => (each.rule, each.location) == (violation.rule, violation.location))
 
     // Allowances that have expired count too, so they're tried as if they never did.
-    endless = here.map(each => Allowance { ..each, term: :forever })
-    if cover(given_here, endless, date(0)) is not none {
+    if cover(given_here, endless(here), date(0)) is not none {
       granted.push(allowance_for(violation, here[0].term))
       continue
     }
@@ -92,26 +112,60 @@ fn grant(edit model: List<Allowance>, violations: [Violation], term: Term) {
   model.append(granted)
 }
 
-// From the worst down, each violation takes the loosest allowance that's left, and cuts it to size.
+// An unchanged violation keeps its allowance. From the worst down, each of the others takes the
+// loosest allowance that's left, and cuts it to size if it's covered.
 fn tighten(edit model: List<Allowance>, violations: [Violation]) {
-  var left = replace(edit model, []).sorted_by(allowance => -allowance.excess)
-  for violation in violations.sorted_by(each => -each.excess) {
+  var left = in_order(replace(edit model, [])), others = List<Violation>()
+  for violation in violations {
+    match left.find_where(each => violation_for(each) == violation) {
+      some(index) => model.push(left.remove(index))
+      none => others.push(violation)
+    }
+  }
+
+  for violation in others.sorted_by(each => (-each.excess, spelled(each.pin))) {
     allowance = left.remove(left.find_where(each => is_about(each, violation)) else continue)
-    model.push(Allowance { ..allowance, excess: min(allowance.excess, violation.excess) })
+    model.push(
+      if covers(allowance, violation) {
+        allowance_for(violation, allowance.term)
+      } else {
+        allowance
+      }
+    )
+  }
+}
+
+// What any audit has to do, whichever pins it picks.
+fn check_audit(before: [Allowance], found: [Violation], after: [Allowance]) {
+  for violation in found {
+    found_here =
+      found.filter(each => (each.rule, each.location) == (violation.rule, violation.location))
+    was = endless(before.filter(each => is_about(each, violation)))
+    now = endless(after.filter(each => is_about(each, violation)))
+    excesses = found_here.map(each => each.excess).sorted().reversed()
+    allowed = was.map(each => each.excess).sorted().reversed()
+    expect now.map(each => each.excess)
+      == List.filled_by(min(excesses.size, allowed.size), i => min(excesses[i], allowed[i]))
+
+    expect cover(now.map(each => violation_for(each)), was, date(0)) is not none
+    if cover(found_here, was, date(0)) is some(used) { expect now == in_order(used) }
   }
 }
 
 fn changed(model: [Allowance], changes: [Change]) -> List<Violation> {
   var violations = List<Violation>()
   for index, allowance in model {
-    excess = match changes.get(index) else :leave {
+    less = max(allowance.excess - 1, 0)
+    (excess, pin) = match changes.get(index) else :leave {
       :fix => continue
-      :improve => max(allowance.excess - 1, 0)
-      :leave => allowance.excess
-      :worsen => allowance.excess + 1
+      :improve => (less, allowance.pin)
+      :leave => (allowance.excess, allowance.pin)
+      :worsen => (allowance.excess + 1, allowance.pin)
+      :swap(value) => (allowance.excess, pin_of(value))
+      :improve_to(value) => (less, pin_of(value))
     }
 
-    violations.push(Violation { rule: allowance.rule, location: allowance.location, excess })
+    violations.push(Violation { ..violation_for(allowance), excess, pin })
   }
 
   violations
@@ -128,33 +182,39 @@ fn check_status(finding: Finding, findings: [Finding], model: [Allowance], today
   is_late =
     here.any(allowance => allowance.term is :through(last_day) and last_day.is_before(today))
   excesses = here.map(allowance => allowance.excess)
+  level = here.filter(allowance => allowance.excess == violation.excess)
   expect match finding.status {
-    :inherited => not is_late and excesses.has(violation.excess)
+    :inherited => not is_late and level.any(allowance => covers(allowance, violation))
     :improved(was) => not is_late and excesses.has(was) and was > violation.excess
     :worsened(was) => not is_late and excesses.has(was) and was < violation.excess
-    :changed => false
+    :changed => not is_late and level.any(allowance => not covers(allowance, violation))
     :expired(last_day) => is_late and here[0].term == :through(last_day)
     :new => found_here > here.size
   }
 
-  // Whatever is unchanged is called inherited.
-  alike = findings.filter(other => other.violation == violation)
-  unchanged = if is_late {
-    0
-  } else {
-    min(alike.size, excesses.count(each => each == violation.excess))
-  }
+  if is_late { return }
 
-  expect alike.count(other => other.status is :inherited) == unchanged
+  // Whatever is unchanged is called inherited, and its equals only if they have unpinned
+  // allowances.
+  alike = findings.filter(other => other.violation == violation)
+  unchanged = min(alike.size, here.count(allowance => violation_for(allowance) == violation))
+  expect alike[..unchanged].all(other => other.status is :inherited)
+  expect alike.count(other => other.status is :inherited)
+    <= level.count(allowance => covers(allowance, violation))
 }
 
-// The allowance that a finding says its violation had, unless that has expired.
+// The allowance that a finding says its violation had, without its pin, unless that has expired.
 fn named_allowance(finding: Finding) -> Violation? {
   match finding.status {
-    :inherited => finding.violation
-    :improved(was) | :worsened(was) => Violation { ..finding.violation, excess: was }
-    :changed | :expired(_) | :new => none
+    :inherited | :changed => Violation { ..finding.violation, pin: none }
+    :improved(was) | :worsened(was) => Violation { ..finding.violation, excess: was, pin: none }
+    :expired(_) | :new => none
   }
+}
+
+// How many of the allowances differ from this one in nothing but their pins.
+fn count_alike(allowances: [Allowance], wanted: Allowance) -> Int {
+  allowances.count(each => Allowance { ..each, pin: wanted.pin } == wanted)
 }
 
 // Each allowance either went to one violation or is reported as fixed.
@@ -164,24 +224,21 @@ fn check_fixed(review: Review, model: [Allowance], today: Date) {
   expect review.fixed == in_order(review.fixed)
   for allowance in model {
     found_here = review.findings.count(finding => is_about(allowance, finding.violation))
-    violation = Violation {
-      rule: allowance.rule,
-      location: allowance.location,
-      excess: allowance.excess,
-    }
-
+    violation = Violation { ..violation_for(allowance), pin: none }
     expect review.fixed.count(each => is_about(each, violation))
       == max(model.count(each => is_about(each, violation)) - found_here, 0)
 
-    unfixed = model.count(each => each == allowance) - review.fixed.count(each => each == allowance)
-    expect unfixed >= 0
+    expect review.fixed.count(each => each == allowance) <= model.count(each => each == allowance)
     if allowance.term is :through(last_day) and last_day.is_before(today) { continue }
-    expect review.findings.count(finding => named_allowance(finding) == violation) == unfixed
+    expect review.findings.count(finding => named_allowance(finding) == violation)
+      == count_alike(model, allowance) - count_alike(review.fixed, allowance)
   }
 }
 
+fn spelled(pin: Pin?) -> Text { pin.map(each => "{each}") else "" }
+
 fn in_order(allowances: [Allowance]) -> List<Allowance> {
-  allowances.sorted_by(each => (each.rule[..], each.location, -each.excess))
+  allowances.sorted_by(each => (each.rule[..], each.location, -each.excess, spelled(each.pin)))
 }
 
 fn try_edit(edit baseline: Baseline, edit model: List<Allowance>, found: [Violation], today: Date) {
@@ -224,6 +281,7 @@ test "a record's history agrees with the model" (first: Samples, steps: List<Ste
       :audit(changes, samples) => {
         found = changed(model, changes) + violations_of(samples)
         baseline = baseline.tightened(found)
+        check_audit(model, found, baseline.allowances())
         tighten(edit model, found)
       }
       :reschedule(rule, last_day) => {
