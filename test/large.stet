@@ -1,7 +1,7 @@
 // Takes many records, and some very large ones, through every call, and prints how long each took.
 
 import json { Json }
-import ratchet { Baseline, Keys, Location, Violation }
+import ratchet { Baseline, Keys, Location, Pin, Violation }
 import time { Date }
 
 data Line is Json { sku: Int, excess: Int }
@@ -94,6 +94,49 @@ fn measure_long_name() {
   Console.print("100,000 violations under one long name: {(Clock.monotonic() - start).ms()} ms")
 }
 
+fn emails(first: Int, count: Size) -> List<Violation> {
+  location = Location.root().member("emails")
+  List.filled_by(count, index => Violation {
+    rule: "format",
+    location,
+    excess: 1,
+    pin: Pin.of("user {first + index} at x"),
+  })
+}
+
+// Tolerates different values at one location, saves and loads them, and then reviews an edit that
+// reverses them. Another edit changes half of them, and is both reviewed and audited.
+fn measure_pins() {
+  start = Clock.monotonic()
+  today = Date.of(2027, 1, 7) else panic("that's a date")
+  (stored, edited) = (emails(0, 200_000), emails(100_000, 200_000))
+  var first = Baseline.new()
+  first.tolerate(stored, :forever)
+  first.tolerate(stored, :through(today))
+
+  baseline = json.decode<Baseline>(json.encode(first))
+  if baseline.review(stored.reversed(), today).verdict != :accepted(first) {
+    panic("the order shouldn't matter")
+  }
+
+  changed = baseline.review(edited, today).findings.count(finding => finding.status is :changed)
+  if changed != 100_000 { panic("half should be changed") }
+  if baseline.tightened(edited) != first { panic("the old pins should stay") }
+  Console.print("200,000 values at one location: {(Clock.monotonic() - start).ms()} ms")
+}
+
+fn measure_huge_value() {
+  start = Clock.monotonic()
+  var baseline = Baseline.new()
+  pin = Pin.of("x".repeat(100_000_000))
+  baseline.tolerate(
+    [Violation { rule: "format", location: Location.root(), excess: 1, pin }],
+    :forever,
+  )
+  if json.encode(baseline).size > 200 { panic("only its hash should be saved") }
+  Console.print("One value of 100 MB: {(Clock.monotonic() - start).ms()} ms")
+}
+
 fn main() {
   measure_long_key()
   measure_long_refused_key()
@@ -101,4 +144,6 @@ fn main() {
   measure("20,000 records of 10 violations", 20_000, 10, 10)
   measure("200,000 violations in one record", 1, 200_000, 200_000)
   measure("200,000 violations at one location", 1, 200_000, 1)
+  measure_pins()
+  measure_huge_value()
 }
