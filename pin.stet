@@ -6,8 +6,9 @@ import sha256
 
 const prefix = "sha256:"
 
-// The hash of a JSON value. Saved baselines depend on how it's made.
-pub type Pin { spelling: Text }
+// The hash of a JSON value. Saved baselines depend on how it's made. Its text is shared, which
+// keeps a mark small, since marks are sorted and copied whether or not they have pins.
+pub type Pin { spelling: Frozen<Text> }
   claim is_well_formed(@spelling)
 
 pub Pin is Equal, Ordered
@@ -15,7 +16,7 @@ pub Pin is Equal, Ordered
 pub Pin is Shown, FromText {
   fn text(self) -> Text { @spelling }
   fn read(text: Str) -> Pin? {
-    if is_well_formed(text) { Pin { spelling: text } } else { none }
+    if is_well_formed(text) { Pin { spelling: Frozen.of(Text(text)) } } else { none }
   }
 }
 
@@ -25,7 +26,7 @@ pub fn Pin.of<V: Json>(value: V) -> Pin {
   spelled = json.normalize(json.encode(value)) catch _ { panic("a value is JSON of under 1 GiB") }
   digest = sha256.sha256(spelled)
   proof codec.hex_digits_match_bytes(digest)
-  Pin { spelling: prefix + codec.hex(digest) }
+  Pin { spelling: Frozen.of(prefix + codec.hex(digest)) }
 }
 
 fn is_well_formed(text: Str) -> Bool {
