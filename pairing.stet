@@ -1,6 +1,8 @@
 // Decides which allowance belongs to which occurrence, where a rule is broken several times at one
 // location. Such occurrences differ only in their marks.
 
+part proofs/pairing
+
 import ./pin { Pin }
 
 // How far a value is beyond its rule's limit, in a unit of the rule's choosing. More is worse.
@@ -59,7 +61,24 @@ pub fn pair(found: [Mark], allowed: [Mark]) -> Pairing {
   split = set_aside_unchanged(found, allowed)
   others = pair_changed(split.changed, split.spare)
   var partners = found.map(mark => some(mark))
-  for done, rank in split.ranks { partners[rank] = others.partners[done] }
+  for done, rank in split.ranks {
+    invariant partners.size == found.size
+    invariant every i in 0..done { partners[split.ranks[i]] == others.partners[i] }
+    invariant every i in 0..found.size { split.ranks[..done].has(i) or partners[i] == found[i] }
+    invariant every mark: Mark {
+      partners.count(each => each == mark) + split.changed[..done].count_of(mark)
+        == found.count_of(mark) + others.partners[..done].count(each => each == mark)
+    }
+
+    invariant partners.count(each => each is none)
+      == others.partners[..done].count(each => each is none)
+
+    prove not split.ranks[..done].has(rank)
+    prove partners[rank] == split.changed[done]
+    partners[rank] = others.partners[done]
+  }
+
+  proof merging_keeps_pairs(found, split, others, partners)
   Pairing { partners, unused: others.unused }
 }
 
@@ -81,12 +100,38 @@ fn set_aside_unchanged(found: [Mark], allowed: [Mark]) -> Split {
   claim is_worst_first(result.changed) and is_worst_first(result.spare)
   claim is_permutation(result.unchanged + result.changed, found)
   claim is_permutation(result.unchanged + result.spare, allowed)
-  claim have_none_alike(result.changed, result.spare)
+  claim have_none_alike(result.changed, result.spare) and result.has_ranks_in(found)
+  claim fits(found, allowed) == ranks_fit(result.changed, result.spare) by {
+    unchanged_cancel(found, allowed, result)
+  }
 
   var unchanged = List<Mark>(), changed = List<Mark>(), ranks = List<Size>()
   var spare = List<Mark>(), next = 0
   for rank, mark in found {
+    invariant next <= allowed.size and ranks.size == changed.size
+    invariant every i, each in ranks { each < rank and found[each] == changed[i] }
+    invariant is_rising(ranks)
+    invariant is_worst_first(changed) and is_worst_first(spare)
+    invariant is_permutation(unchanged + changed, found[..rank])
+    invariant is_permutation(unchanged + spare, allowed[..next])
+    invariant have_none_alike(changed, spare)
+
+    // What one list has passed over comes before all that's left of the other.
+    invariant every each in changed { next == allowed.size or not allowed[next].may_precede(each) }
+    invariant every each in spare { rank == found.size or not found[rank].may_precede(each) }
+    invariant every each in spare { next == allowed.size or each.may_precede(allowed[next]) }
+
     while next < allowed.size and allowed[next].is_before(mark) {
+      invariant next <= allowed.size and is_worst_first(spare)
+      invariant is_permutation(unchanged + spare, allowed[..next])
+      invariant have_none_alike(changed, spare)
+      invariant every each in changed {
+        next == allowed.size or not allowed[next].may_precede(each)
+      }
+
+      invariant every each in spare { not mark.may_precede(each) }
+      invariant every each in spare { next == allowed.size or each.may_precede(allowed[next]) }
+
       spare.push(allowed[next])
       next += 1
     }
@@ -114,6 +159,8 @@ fn pair_changed(found: [Mark], allowed: [Mark]) -> Pairing {
   claim result.unused.size == max(allowed.size - found.size, 0)
 
   covered = cover(found, allowed)
+  prove every mark in covered.unused { allowed.has(mark) } by { prove allowed.count_of(mark) > 0 }
+  prove have_none_alike(found, covered.unused)
   var partners = List<Mark?>(), outgrown = 0
   for rank, partner in covered.partners {
     invariant partners.size == rank
@@ -138,6 +185,10 @@ fn pair_changed(found: [Mark], allowed: [Mark]) -> Pairing {
     } else {
       partners.push(partner)
     }
+  }
+
+  prove every i in 0..found.size {
+    covered.partners[i] is not none or not (partners[i] is some(was) and was.permits(found[i]))
   }
 
   Pairing { partners, unused: copy covered.unused[outgrown..] }
@@ -223,14 +274,16 @@ pub fn still_needed(found: [Mark], allowed: [Mark]) -> List<Mark> {
   claim is_tightened(result, found, allowed)
 
   Split { unchanged, changed, spare, .. } = set_aside_unchanged(found, allowed)
-  var kept = unchanged
-    + List.filled_by(min(changed.size, spare.size), rank => if spare[rank].covers(changed[rank]) {
-      changed[rank]
-    } else {
-      spare[rank]
-    })
+  others = List.filled_by(
+    min(changed.size, spare.size),
+    rank => if spare[rank].covers(changed[rank]) { changed[rank] } else { spare[rank] },
+  )
 
+  proof tightening_by_rank(others, changed, spare)
+  spec parts = (unchanged, others)
+  var kept = unchanged + others
   sort_worst_first(edit kept)
+  proof tightening_keeps_unchanged(kept, found, allowed, parts.0, parts.1, changed, spare)
   kept
 }
 
@@ -277,6 +330,8 @@ pub spec fn fits(found: [Mark], allowed: [Mark]) -> Bool {
 
 // What an audit may leave of the allowances.
 pub spec fn is_tightened(kept: [Mark], found: [Mark], allowed: [Mark]) -> Bool {
+  opaque
+
   fits(kept, allowed)
     and (every excess: Int {
       at_least(kept, Level.of(excess))
@@ -312,35 +367,14 @@ pub spec fn keeps_unchanged(partners: [Mark?], unused: [Mark], found: [Mark]) ->
   }
 }
 
-spec fn have_none_alike(found: [Mark], allowed: [Mark]) -> Bool {
-  every mark in found { not allowed.has(mark) }
-}
+// `fits` asks for no more than it should: it holds if the allowances can be handed out in any way
+// that gives each occurrence one that covers it.
+pub proof fn own_allowances_fit(found: [Mark], handed_out: [Mark], allowed: [Mark]) {
+  require is_permutation(handed_out, allowed), found.size <= handed_out.size
+  require every rank, mark in found { handed_out[rank].permits(mark) }
+  claim fits(found, allowed)
 
-spec fn all_below(marks: [Mark], excess: Int) -> Bool {
-  every mark in marks { mark.open_limit() < excess }
-}
-
-spec fn ranks_fit(found: [Mark], allowed: [Mark]) -> Bool {
-  found.size <= allowed.size
-    and every rank, mark in found { mark.excess <= allowed[rank].open_limit() }
-}
-
-// In a sorted list, the items that reach an excess are the first ones.
-proof fn count_is_rank(marks: [Mark], excess: Int) {
-  require is_worst_first(marks)
-  claim 0 <= at_least(marks, Level.of(excess)) <= marks.size
-  claim every rank, mark in marks {
-    (mark.excess >= excess) == (rank < at_least(marks, Level.of(excess)))
+  prove every level: Level { at_least(found, level) <= at_least(allowed, level) } by {
+    permitted_ranks_reach(found, handed_out, level)
   }
-}
-
-proof fn fits_by_rank(found: [Mark], allowed: [Mark]) {
-  require is_worst_first(found), is_worst_first(allowed), have_none_alike(found, allowed)
-  claim fits(found, allowed) == ranks_fit(found, allowed)
-}
-
-// There's only one way to put the worst first.
-pub proof fn has_one_order(a: [Mark], b: [Mark]) {
-  require is_worst_first(a), is_worst_first(b), is_permutation(a, b)
-  claim a == b
 }

@@ -4,7 +4,10 @@
 import json { Tree }
 import time { Date }
 import ./keys { moving_keeps_location }
-import ./ratchet { Baseline, Excess, Keys, Level, Site, Term, Violation, occurrences }
+import ./pairing
+import ./ratchet {
+  Baseline, Excess, Keys, Level, Pin, Site, Term, Violation, found_at, occurrences,
+}
 
 // The days needn't be in order.
 pub data Edit { violations: List<Violation>, day: Date }
@@ -81,7 +84,8 @@ pub fn take_steps(edit baseline: Baseline, steps: [Step]) {
   }
 }
 
-// At each site that the steps don't tolerate again, the later violations are no more and no worse.
+// At each site that the steps don't tolerate again, the later violations are no more and no worse,
+// and no value has been swapped for one that's as bad.
 spec fn stays_fixed(earlier: [Violation], between: [Step], later: [Violation]) -> Bool {
   every site: Site {
     if not between.any(step => tolerates(step, site)) {
@@ -102,16 +106,40 @@ pub fn accepts_both(take start: Baseline, first: Edit, between: [Step], last: Ed
   submit(edit baseline, last)
 }
 
-// Nor can what an audit found to be fixed or improved.
+// Nor can what an audit found to be fixed or improved. But where it found a violation that wasn't
+// covered, the old value may be restored, so there this is only about excesses.
 pub fn accepts_after_audit(
   start: Baseline,
   found: [Violation],
   between: [Step],
   last: Edit,
 ) -> Bool {
-  claim if succeeds and result { stays_fixed(found, between, last.violations) }
+  claim every site: Site {
+    if succeeds and result and not between.any(step => tolerates(step, site)) {
+      every level: Level {
+        if level.left_out.size == 0 or start.has_room_for(found, site) {
+          occurrences(last.violations, site, level) <= occurrences(found, site, level)
+        }
+      }
+    }
+  }
 
   var baseline = start.tightened(found)
+  prove every site: Site {
+    every level: Level {
+      if level.left_out.size == 0 or start.has_room_for(found, site) {
+        baseline.room(site, level) <= occurrences(found, site, level)
+      }
+    }
+  } by {
+    pairing.tightened_needs_no_more(
+      baseline.allowed(site),
+      found_at(found, site),
+      start.allowed(site),
+      level,
+    )
+  }
+
   take_steps(edit baseline, between)
   submit(edit baseline, last)
 }
@@ -202,13 +230,14 @@ pub proof fn unchanged_is_inherited(baseline: Baseline, violations: [Violation],
 }
 
 // What a validator reports, with a JSON Pointer.
-pub data Report { rule: Text, at: Text, excess: Excess }
+pub data Report { rule: Text, at: Text, excess: Excess, pin: Pin? }
 
 // The violations are what's reported, with each pointer turned into its location.
 spec fn is_located(violations: [Violation], keys: Keys, record: Tree, reports: [Report]) -> Bool {
   violations.size == reports.size and every i, report in reports {
     violations[i].rule == report.rule
       and violations[i].excess == report.excess
+      and violations[i].pin == report.pin
       and keys.location_of(record, report.at) == violations[i].location
   }
 }
@@ -226,6 +255,7 @@ fn locate_all(keys: Keys, record: Tree, reports: [Report]) -> List<Violation> {
       rule: report.rule,
       location: locator.locate(report.at),
       excess: report.excess,
+      pin: report.pin,
     })
   }
 
@@ -233,8 +263,9 @@ fn locate_all(keys: Keys, record: Tree, reports: [Report]) -> List<Violation> {
 }
 
 // Reordering keyed items creates no new violations. If the validator reports what it did before,
-// with pointers that follow the items, then the edit is accepted while the term lasts, everything
-// is inherited, and nothing is fixed. `reports` may be in any order, so `moved` may be too.
+// with the same values and with pointers that follow the items, then the edit is accepted while the
+// term lasts, everything is inherited, and nothing is fixed. `reports` may be in any order, so
+// `moved` may be too.
 pub fn accepts_reordered(
   keys: Keys,
   before: Tree,
@@ -247,6 +278,7 @@ pub fn accepts_reordered(
   spec is_reordered = reports.size == moved.size and every i, report in reports {
     moved[i].rule == report.rule
       and moved[i].excess == report.excess
+      and moved[i].pin == report.pin
       and keys.follows(before, report.at, after, moved[i].at)
   }
 

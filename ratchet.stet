@@ -76,6 +76,16 @@ fn marks_by_site(violations: [Violation]) -> Map<Site, List<Mark>> {
     is_permutation(result.get(site) else [], found_at(violations, site))
   }
 
+  claim every site: Site {
+    every level: Level {
+      occurrences(violations, site, level) == pairing.at_least(result.get(site) else [], level)
+    }
+  }
+
+  claim every site: Site {
+    result.has(site) == (occurrences(violations, site, Level.of(0)) > 0)
+  }
+
   var by_site = Map<Site, List<Mark>>()
   for done, violation in violations {
     invariant every site: Site {
@@ -117,6 +127,17 @@ pub fn Baseline.tolerate(edit self, violations: [Violation], wanted: Term) {
   }
 
   claim every site: Site {
+    is_permutation(
+      @allowed(site),
+      if occurrences(violations, site, Level.of(0)) > 0 {
+        found_at(violations, site)
+      } else {
+        (old self).allowed(site)
+      },
+    )
+  }
+
+  claim every site: Site {
     @term_at(site)
       == if (old self).has_room_for(violations, site) {
         (old self).term_at(site)
@@ -147,6 +168,8 @@ pub fn Baseline.tolerate(edit self, violations: [Violation], wanted: Term) {
         }
     }
 
+    prove (old self).has_room_for(violations, site) == pairing.fits(marks, (old self).allowed(site))
+    prove pairing.at_least(marks, Level.of(0)) > 0
     lasting = match @grants.get(site) {
       some(earlier) if pairing.can_cover(marks, earlier.marks) => earlier.term
       some(earlier) => term.shorter(earlier.term, wanted)
@@ -159,6 +182,7 @@ pub fn Baseline.tolerate(edit self, violations: [Violation], wanted: Term) {
 
 // Gives all of a rule's allowances a new term, which may be longer, even if they've expired.
 pub fn Baseline.reschedule(edit self, rule: Str, wanted: Term) {
+  claim every site: Site { @allowed(site) == (old self).allowed(site) }
   claim every site: Site {
     every level: Level { @room(site, level) == (old self).room(site, level) }
   }
@@ -230,9 +254,7 @@ pub fn Baseline.tightened(self, violations: [Violation]) -> Baseline {
     pairing.is_tightened(result.allowed(site), found_at(violations, site), @allowed(site))
   }
 
-  claim every site: Site {
-    result.term_at(site) is none or result.term_at(site) == @term_at(site)
-  }
+  claim result.is_within(self)
 
   var grants = Map<Site, Grant>()
   by_site = marks_by_site(violations)
@@ -248,7 +270,16 @@ pub fn Baseline.tightened(self, violations: [Violation]) -> Baseline {
 
     grant = @grants.get(site) else continue
     marks = pairing.still_needed(found, grant.marks)
+    proof pairing.tightens_in_any_order(marks, found, found_at(violations, site), grant.marks)
     grants[site] = Grant { marks, term: grant.term }
+  }
+
+  prove every site: Site {
+    grants.has(site) or pairing.is_tightened([], found_at(violations, site), @allowed(site))
+  } by {
+    if not grants.has(site) {
+      pairing.tightens_to_nothing(found_at(violations, site), @allowed(site))
+    }
   }
 
   Baseline { grants }

@@ -155,6 +155,14 @@ pub fn Baseline.review(self, violations: [Violation], today: Date) -> Review {
     any finding in findings { not all_tolerated(findings, finding.violation.site()) }
   }
 
+  prove every site: Site {
+    if is_accepted { pairing.fits(found_at(violations, site), @allowed(site)) }
+  } by {
+    prove if is_accepted {
+      all_tolerated(findings, site) and @has_room_for(violations, site)
+    }
+  }
+
   Review {
     verdict: if is_accepted { :accepted(@tightened(violations)) } else { :refused },
     findings,

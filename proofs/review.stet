@@ -198,7 +198,7 @@ proof fn site_is_unchanged(
 
   findings = findings_at(review.findings, site)
   allowed = baseline.allowed(site)
-  prove findings.map(finding => finding.violation.mark()) == found_at(violations, site)
+  marks_of_findings(review.findings, site)
   explains_no_change(
     findings,
     marks_at(review.fixed, site),
@@ -208,7 +208,14 @@ proof fn site_is_unchanged(
   )
 }
 
-// If one weren't inherited, too few findings would be left to have the allowances of its mark.
+proof fn marks_of_findings(findings: [Finding], site: Site) {
+  claim findings_at(findings, site).map(finding => finding.violation.mark())
+    == found_at(findings.map(finding => finding.violation), site)
+  decreases findings.size
+
+  if findings.size > 0 { marks_of_findings(findings[..findings.size - 1], site) }
+}
+
 proof fn explains_no_change(
   findings: [Finding],
   fixed: [Mark],
@@ -219,4 +226,16 @@ proof fn explains_no_change(
   require explains(findings, fixed, allowed, lasting, today)
   require is_permutation(findings.map(finding => finding.violation.mark()), allowed)
   claim shows_no_change(findings, fixed)
+
+  prove every account: Account {
+    if is_permutation(account.findings, findings)
+        and account.is_true(fixed, allowed, lasting, today) {
+      every finding in findings { finding.status is :inherited | :expired(_) }
+    }
+  } by {
+    found = account.findings.map(each => each.violation.mark())
+    permutation_map(account.findings, findings, each => each.violation.mark())
+    pairing.unchanged_keep_their_own(account.partners, fixed, found, allowed)
+    prove every finding in account.findings { finding.status is :inherited | :expired(_) }
+  }
 }
