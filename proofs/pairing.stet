@@ -67,6 +67,28 @@ proof fn fits_by_rank(found: [Mark], allowed: [Mark]) {
   }
 }
 
+pub proof fn fitting_has_cover(found: [Mark], allowed: [Mark], mark: Mark) {
+  require fits(found, allowed), found.has(mark)
+  claim any each in allowed { each.permits(mark) }
+
+  level = Level { excess: mark.excess, left_out: allowed.filter(each => each != mark) }
+  prove mark.reaches(level) and at_least(found, level) > 0
+  prove every each in allowed { each.permits(mark) or not each.reaches(level) }
+  prove at_least(allowed, level) > 0
+}
+
+pub proof fn unpinned_fit_by_excess(found: [Mark], allowed: [Mark]) {
+  require every mark in allowed { mark.pin is none }
+  claim fits(found, allowed) == every excess: Int {
+    at_least(found, Level.of(excess)) <= at_least(allowed, Level.of(excess))
+  }
+
+  prove every level: Level {
+    at_least(found, level) <= at_least(found, Level.of(level.excess))
+      and at_least(allowed, level) == at_least(allowed, Level.of(level.excess))
+  }
+}
+
 proof fn counts_add(whole: [Mark], a: [Mark], b: [Mark]) {
   require is_permutation(a + b, whole)
   claim every level: Level {
