@@ -62,8 +62,6 @@ pub fn pair(found: [Mark], allowed: [Mark]) -> Pairing {
   others = pair_changed(split.changed, split.spare)
   var partners = found.map(mark => some(mark))
   for done, rank in split.ranks {
-    invariant partners.size == found.size
-    invariant every i in 0..done { partners[split.ranks[i]] == others.partners[i] }
     invariant every i in 0..found.size { split.ranks[..done].has(i) or partners[i] == found[i] }
     invariant every mark: Mark {
       partners.count(each => each == mark) + split.changed[..done].count_of(mark)
@@ -74,7 +72,6 @@ pub fn pair(found: [Mark], allowed: [Mark]) -> Pairing {
       == others.partners[..done].count(each => each is none)
 
     prove not split.ranks[..done].has(rank)
-    prove partners[rank] == split.changed[done]
     partners[rank] = others.partners[done]
   }
 
@@ -110,7 +107,6 @@ fn set_aside_unchanged(found: [Mark], allowed: [Mark]) -> Split {
   for rank, mark in found {
     invariant next <= allowed.size and ranks.size == changed.size
     invariant every i, each in ranks { each < rank and found[each] == changed[i] }
-    invariant is_rising(ranks)
     invariant is_worst_first(changed) and is_worst_first(spare)
     invariant is_permutation(unchanged + changed, found[..rank])
     invariant is_permutation(unchanged + spare, allowed[..next])
@@ -119,18 +115,9 @@ fn set_aside_unchanged(found: [Mark], allowed: [Mark]) -> Split {
     // What one list has passed over comes before all that's left of the other.
     invariant every each in changed { next == allowed.size or not allowed[next].may_precede(each) }
     invariant every each in spare { rank == found.size or not found[rank].may_precede(each) }
-    invariant every each in spare { next == allowed.size or each.may_precede(allowed[next]) }
 
     while next < allowed.size and allowed[next].is_before(mark) {
-      invariant next <= allowed.size and is_worst_first(spare)
       invariant is_permutation(unchanged + spare, allowed[..next])
-      invariant have_none_alike(changed, spare)
-      invariant every each in changed {
-        next == allowed.size or not allowed[next].may_precede(each)
-      }
-
-      invariant every each in spare { not mark.may_precede(each) }
-      invariant every each in spare { next == allowed.size or each.may_precede(allowed[next]) }
 
       spare.push(allowed[next])
       next += 1

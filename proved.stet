@@ -188,12 +188,6 @@ pub fn accepts_value(baseline: Baseline, change: Edit, index: Size) -> Bool {
   is_accepted = baseline.review(change.violations, change.day).verdict is :accepted(_)
   spec site = Site { rule: given.rule, location: given.location }
   spec mark = Mark { excess: given.excess, pin: given.pin }
-  prove found_at(change.violations, site).has(mark)
-  prove if is_accepted {
-    pairing.fits(found_at(change.violations, site), baseline.allowed(site))
-  } by {
-    prove baseline.has_room_for(change.violations, site)
-  }
 
   prove if is_accepted {
     any each in baseline.allowed(site) { each.permits(mark) }

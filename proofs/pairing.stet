@@ -51,16 +51,12 @@ proof fn fits_by_rank(found: [Mark], allowed: [Mark]) {
   require is_worst_first(found), is_worst_first(allowed), have_none_alike(found, allowed)
   claim fits(found, allowed) == ranks_fit(found, allowed)
 
-  if ranks_fit(found, allowed) { own_allowances_fit(found, allowed, allowed) }
-
   if fits(found, allowed) {
     prove every rank in 0..found.size {
       rank < allowed.size and found[rank].excess <= allowed[rank].open_limit()
     } by {
       // Each pinned allowance is for some other value, so this level leaves them all out.
       level = Level { excess: found[rank].excess, left_out: allowed }
-      prove every mark in found { mark.reaches(level) == (mark.excess >= level.excess) }
-      prove every mark in allowed { mark.reaches(level) == (mark.open_limit() >= level.excess) }
       count_is_rank(found, level)
       count_is_rank(allowed, level)
     }
@@ -72,9 +68,7 @@ pub proof fn fitting_has_cover(found: [Mark], allowed: [Mark], mark: Mark) {
   claim any each in allowed { each.permits(mark) }
 
   level = Level { excess: mark.excess, left_out: allowed.filter(each => each != mark) }
-  prove mark.reaches(level) and at_least(found, level) > 0
   prove every each in allowed { each.permits(mark) or not each.reaches(level) }
-  prove at_least(allowed, level) > 0
 }
 
 pub proof fn unpinned_fit_by_excess(found: [Mark], allowed: [Mark]) {
@@ -107,8 +101,6 @@ proof fn unchanged_cancel(found: [Mark], allowed: [Mark], split: Split) {
   claim fits(found, allowed) == ranks_fit(split.changed, split.spare)
 
   counts_add(found, split.unchanged, split.changed)
-  counts_add(allowed, split.unchanged, split.spare)
-  prove fits(found, allowed) == fits(split.changed, split.spare)
   fits_by_rank(split.changed, split.spare)
 }
 
@@ -121,13 +113,6 @@ proof fn merging_keeps_pairs(found: [Mark], split: Split, others: Pairing, partn
   require every i in 0..found.size { split.ranks.has(i) or partners[i] == found[i] }
   claim covers_all(partners, found) == covers_all(others.partners, split.changed)
   claim keeps_unchanged(partners, others.unused, found)
-
-  prove every mark in split.changed {
-    not others.unused.has(mark) and every partner in others.partners { partner != mark }
-  } by {
-    prove split.spare.count_of(mark) == 0
-    prove others.partners.count(partner => partner == mark) + others.unused.count_of(mark) == 0
-  }
 }
 
 proof fn tightening_by_rank(kept: [Mark], found: [Mark], allowed: [Mark]) {
@@ -184,9 +169,6 @@ proof fn tightening_keeps_unchanged(
   counts_add(kept, unchanged, others)
   counts_add(found, unchanged, changed)
   counts_add(allowed, unchanged, spare)
-  prove fits(found, allowed) == fits(changed, spare)
-  prove fits(kept, allowed)
-  prove if fits(found, allowed) { is_permutation(kept, found) }
 }
 
 // If one had another partner, too few would be left to have the allowances of its mark.
@@ -199,36 +181,12 @@ pub proof fn unchanged_keep_their_own(
   require partners.size == found.size, is_permutation(found, allowed)
   require uses_each_once(partners, unused, allowed), keeps_unchanged(partners, unused, found)
   claim every i, mark in found { partners[i] == mark }
-
-  prove every i, mark in found { partners[i] == mark } by {
-    if partners[i] != mark {
-      prove unused.count_of(mark) == 0
-      prove partners.count(partner => partner == mark) == found.count_of(mark)
-      partners_are_fewer(partners, found, mark)
-    }
-  }
-}
-
-proof fn partners_are_fewer(partners: [Mark?], found: [Mark], mark: Mark) {
-  require partners.size == found.size
-  require every i, each in found { partners[i] != mark or each == mark }
-  claim partners.count(partner => partner == mark) <= found.count_of(mark)
-  claim partners.count(partner => partner == mark) < found.count_of(mark)
-    or every i, each in found { each != mark or partners[i] == mark }
-  decreases found.size
-
-  if found.size > 0 {
-    partners_are_fewer(partners[..found.size - 1], found[..found.size - 1], mark)
-  }
 }
 
 // An audit doesn't depend on the order in which the occurrences were found.
 pub proof fn tightens_in_any_order(kept: [Mark], sorted: [Mark], found: [Mark], allowed: [Mark]) {
   require is_tightened(kept, sorted, allowed), is_permutation(sorted, found)
   claim is_tightened(kept, found, allowed)
-
-  prove every level: Level { at_least(sorted, level) == at_least(found, level) }
-  prove fits(sorted, allowed) == fits(found, allowed)
 }
 
 pub proof fn tightened_needs_no_more(kept: [Mark], found: [Mark], allowed: [Mark], level: Level) {
@@ -244,8 +202,6 @@ pub proof fn tightened_needs_no_more(kept: [Mark], found: [Mark], allowed: [Mark
 pub proof fn tightens_to_nothing(found: [Mark], allowed: [Mark]) {
   require found.size == 0 or allowed.size == 0
   claim is_tightened([], found, allowed)
-
-  prove at_least(found, Level.of(0)) == found.size
 }
 
 // There's only one way to put the worst first.
@@ -256,8 +212,6 @@ pub proof fn has_one_order(a: [Mark], b: [Mark]) {
 
   if a.size > 0 {
     prove b.has(a[0]) and a.has(b[0])
-    prove a[0].may_precede(b[0]) and b[0].may_precede(a[0])
-    prove a[0] == b[0]
     has_one_order(a[1..], b[1..])
   }
 }

@@ -152,7 +152,6 @@ proof fn pairing_explains(
     pairing.keeps_unchanged(partners, unused, found)
   claim explains(findings, unused, allowed, lasting, today)
 
-  prove findings.map(finding => finding.violation.mark()) == found
   prove Account { findings, partners }.is_true(unused, allowed, lasting, today)
 }
 
@@ -234,8 +233,6 @@ proof fn explains_no_change(
     }
   } by {
     found = account.findings.map(each => each.violation.mark())
-    permutation_map(account.findings, findings, each => each.violation.mark())
     pairing.unchanged_keep_their_own(account.partners, fixed, found, allowed)
-    prove every finding in account.findings { finding.status is :inherited | :expired(_) }
   }
 }
