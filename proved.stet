@@ -215,6 +215,16 @@ pub fn accepts_tolerated(stored: [Violation], lasting: Term, change: Edit) -> Bo
 
   var baseline = Baseline.new()
   baseline.tolerate(stored, lasting)
+
+  // The proof is far quicker with this step.
+  prove if is_permutation(stored, change.violations) {
+    every site: Site {
+      every level: Level {
+        occurrences(change.violations, site, level) == occurrences(stored, site, level)
+      }
+    }
+  }
+
   submit(edit baseline, change)
 }
 

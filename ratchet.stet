@@ -61,9 +61,17 @@ fn Allowance.site(self) -> Site {
   Site { rule: @rule, location: @location }
 }
 
-fn Violation.mark(self) -> Mark { Mark { excess: @excess, pin: @pin } }
+fn Violation.mark(self) -> Mark {
+  claim result.excess == @excess and result.pin == @pin
 
-fn Allowance.mark(self) -> Mark { Mark { excess: @excess, pin: @pin } }
+  Mark { excess: @excess, pin: @pin }
+}
+
+fn Allowance.mark(self) -> Mark {
+  claim result.excess == @excess and result.pin == @pin
+
+  Mark { excess: @excess, pin: @pin }
+}
 
 fn Site.allowance(self, mark: Mark, term: Term) -> Allowance {
   Allowance { rule: @rule, location: @location, excess: mark.excess, term, pin: mark.pin }
