@@ -14,7 +14,7 @@
 8. A locator never reads a part of a key as null unless it is null, or is optional and missing.
 9. Tolerating never puts off a deadline, and never changes the term at a rule and location whose violations were all covered already.
 10. At its full excess, a pinned allowance covers no value but its own.
-11. With no values and no pins, every answer and every saved baseline is as it was before there were pins.
+11. With no values and no pins, every answer and every baseline that's saved as JSON is as it was before there were pins.
 12. A baseline, a listed allowance and a finding's text never show a value.
 
 ## Other rules
@@ -28,6 +28,7 @@
 - Among occurrences at one location, an unchanged one is inherited, and as many others as possible are covered. It's unchanged if it has an allowance's excess and pin, or neither has a pin.
 - Of two occurrences that are equal, the earlier one is inherited first, and the later one is the new one. Two that differ only in value take turns in the order of their pins, so the order that they're reported in changes nothing.
 - Where an audit finds that a location's violations aren't all covered, the unchanged ones keep their allowances, and the rest meet the other allowances from the worst down. One that's covered by the allowance it meets gives it its own excess and pin. Otherwise that allowance stays as it was.
+- In Stet's binary format, an unpinned allowance is written with a pin of none. Baselines from before there were pins still open, but a build from then can't read new ones.
 - A saved pin that's null is refused, so that a pin that's lost isn't read as no pin.
 - Keys are compared as JSON values: 1 is 1.0, but isn't "1". Text is compared exactly, with no folding of case or accents.
 - The order of an unkeyed list in a key matters, and that of an object's members doesn't. With no parts, all of a list's items share a location.

@@ -1,6 +1,6 @@
 # ratchet
 
-A Stet package for tightening a rule that stored records already break. Each record keeps a *baseline* of the violations that it's allowed. An edit may keep or improve those, but can't add one or make one worse, and what it fixes is gone for good. You run the validator, supply the date and store the baseline.
+A Stet package for tightening a rule that stored records already break. Each record keeps a *baseline* of the violations that it's allowed. An edit may keep or improve those, but can't add one, make one worse or swap a pinned value for another that's as bad, and what it fixes is gone for good. You run the validator, supply the date and store the baseline.
 
 Add it with `stet add PATH/TO/ratchet local/ratchet`.
 
@@ -57,17 +57,44 @@ The first edit is accepted, and the second can't undo it:
 | `tightened(violations)` | Drops what's fixed and lowers what's improved, with no verdict. It's for an audit of data that has already changed. |
 | `allowances()`, `count()` | List and count the allowances. |
 
-You can give `tolerate` all that your validator reports. At each rule and location that it's given, it replaces the allowances with just those violations. If each of them could already have its own allowance, of at least its excess, the term there is left alone, whether or not it has passed. Otherwise the shorter of the two terms applies. To move the deadline of what's already covered, or to lengthen any term, use `reschedule`.
+You can give `tolerate` all that your validator reports. At each rule and location that it's given, it replaces the allowances with just those violations, pins included. If each of them could already have its own allowance that covers it, the term there is left alone, whether or not it has passed. Otherwise the shorter of the two terms applies. To move the deadline of what's already covered, or to lengthen any term, use `reschedule`.
 
 | Status | The violation | The edit |
 |-|-|-|
-| `:inherited` | has the excess that its allowance permits | may pass |
+| `:inherited` | has the excess that its allowance permits, and the value too if that's pinned | may pass |
 | `:improved(was)` | has less, and the allowance shrinks to match | may pass |
 | `:worsened(was)` | has more | is refused |
+| `:changed` | has the excess of a pinned allowance, but gives another value or none | is refused |
 | `:expired(last_day)` | has an allowance whose last day has passed | is refused |
 | `:new` | has no allowance | is refused |
 
 An excess is a whole number from 0 up, in any unit, such as characters or cents. For a rule with no degrees, always use 1. Give a lower and an upper limit different rule names, or "2 too short" could become "2 too long".
+
+## Pins
+
+An excess can't tell one bad email from another. So give a violation the value that broke the rule, and its allowance is *pinned* to that value:
+
+```stet
+fn validate(email: Str) -> List<Violation> {
+  if email.contains("@") { return [] }
+  location = Location.root().member("email")
+  [Violation { rule: "format", location, excess: 1, pin: Pin.of(email) }]
+}
+```
+
+Import `Pin` along with `Violation`. Once "bob at x" is tolerated, an edit may keep it or fix it, but one that replaces it with "\<script>" is refused:
+
+    format at $.email, excess 1: changed
+
+A pinned allowance covers less excess whatever the value, and its full excess only with its own value. An accepted edit pins each allowance to the value that's there now, or unpins it if the violation gives none. So stored baselines gain pins as their records are edited, and until then they cover any value. If `tightened` finds a changed value, the allowance keeps its old pin, so you can restore the old value.
+
+`Pin.of` takes any value that can be written as JSON, including a `json.Tree`, and values are compared as JSON: 1 is 1.0 but isn't "1", and a list's order matters but that of an object's members doesn't. Null is a value, and differs from giving none. **If a value holds a keyed list, sort that list by its keys first,** or give no value. Otherwise reordering the list changes the value.
+
+A pin is the SHA-256 of the value's JSON, and the value isn't kept:
+
+    [{"rule":"format","location":"$.email","excess":1,"term":"2027-03-31","pin":"sha256:da122860642d03e63e852049ef57b15f95ad16ee79b32fdd955ba2cf0b19c3e6"}]
+
+**A hash doesn't hide a value that can be guessed.** Anyone who can read a baseline can try likely emails, phone numbers or birth dates until one matches, and can see which records share a value. So guard a baseline as you do its record. A list item's key is still spelled out in its location, even if it's also the value.
 
 ## Locations
 
@@ -103,24 +130,29 @@ These limits remain:
 
 ## What's proved
 
-The proofs cover calls that return, and trust your validator to report every violation. They tell violations apart only by rule and location, so items that share a location can trade them. The laws about several calls are in [proved.stet](proved.stet).
+The proofs cover calls that return, and trust your validator to report every violation. They tell violations apart only by rule, location, excess and pin, so items that share a location can trade them, and they start from a value's pin and not the value. The laws about several calls are in [proved.stet](proved.stet).
 
 **Verdicts**
-- An edit is accepted exactly when, for each rule and location, there are enough unexpired allowances at every level of excess for each violation to have its own. The order of the violations doesn't matter, and a record with none is always accepted.
-- The baseline that an accepted edit returns has one allowance for each remaining violation, of just its excess. No series of edits adds an allowance, raises one or changes its term, and nor does `tightened`.
-- `tolerate` grants just the violations that it's given, and puts off no deadline. A new baseline accepts those violations while their term lasts.
+- An edit is accepted exactly when each violation can have its own unexpired allowance that covers it, at its rule and location. The order of the violations doesn't matter, and a record with none is always accepted.
+- The baseline that an accepted edit returns has one allowance for each remaining violation, of just its excess and pin. No series of edits adds an allowance, raises one or changes its term, and nor does `tightened`.
+- `tolerate` grants just the violations that it's given, with their pins, and puts off no deadline. A new baseline accepts those violations while their term lasts.
 - `tolerate` leaves the term alone at each rule and location whose violations were all covered already, and gives the others the shorter term. So an edit that would have been accepted still is, on whatever day, if each rule and location that it leaves broken has just the violations that were tolerated there.
 - `reschedule` gives all of one rule's allowances the new term, and changes nothing else.
 
+**Pins**
+- At its full excess, a pinned allowance covers no pin but its own. Where a rule and location's allowances are all unpinned, values make no difference to whether they cover its violations.
+- No series of accepted edits and audits lets in an edit that would have been refused before them.
+- The excesses that `tightened` keeps don't depend on pins. Where a rule and location's violations are all covered, it leaves one allowance for each, of just its excess and pin. Elsewhere an unchanged violation keeps its allowance, and each allowance that's left is either an old one or a violation's own excess and pin.
+
 **Histories,** made of edits, `tightened`, `tolerate`, `reschedule`, and saving and reading JSON, in any order
-- What an accepted edit or `tightened` found to be fixed can't return, and what it found improved can't slip back, unless you `tolerate` that rule at that location again.
+- What an accepted edit or `tightened` found to be fixed can't return, and what it found improved can't slip back, unless you `tolerate` that rule at that location again. Until then, nor can a value that an accepted edit gave be swapped for another that's as bad. That holds for `tightened` too, where the violations that it found were all covered.
 - A violation that's past its last day is refused, unless you `reschedule` its rule or `tolerate` it again.
 
 **What a user is shown**
 - There's one finding for each violation, in order. The edit is accepted exactly when all of them are inherited or improved, and `objections` lists the others.
-- Each status is true. An inherited, improved or worsened violation has an unexpired allowance of its own, whose excess is the one that's shown. An expired one shows its allowance's last day, which has passed.
-- At each rule and location, as many violations are new as there are more violations than allowances, and as many allowances are fixed as there are fewer. The fixed ones are the baseline's own, in order, and no finding names them as its allowance.
-- Until it expires, an allowance is inherited by a violation of just its excess if there's one that needs it. So an unchanged record shows nothing new, improved, worsened or fixed.
+- Each status is true. An inherited, improved, worsened or changed violation has an unexpired allowance of its own, whose excess is the one that's shown. An inherited one's is unpinned or has its pin, and a changed one's has another. An expired one shows its allowance's last day, which has passed.
+- At each rule and location, as many violations are new as there are more violations than allowances, and as many allowances are fixed as there are fewer. The fixed ones are the baseline's own, in order, and none of them is a finding's allowance.
+- Until it expires, an allowance is inherited by a violation of just its excess and pin if there's one that needs it. So a record whose violations are just its allowances shows nothing new, improved, worsened, changed or fixed.
 
 **Keys**
 - A pointer only gets a location if each keyed item on its way has every part of its key that isn't optional, and no part holds a keyed list or is inside one. A key is refused for no other reason.
@@ -129,7 +161,7 @@ The proofs cover calls that return, and trust your validator to report every vio
 
 **Reordering**
 - A locator gives a value the same location wherever its keyed items move, as long as they keep their keys, and a pointer that's refused stays refused. That holds for any record and any declarations, whatever the locator was asked before. Reordering a keyed list inside an item never changes that item's key, or whether it can be read.
-- So if you tolerate a record's violations, reorder its keyed lists, and your validator reports the same violations at the items' new places, the edit is accepted while the term lasts. Everything is inherited, and nothing is fixed.
+- So if you tolerate a record's violations, reorder its keyed lists, and your validator reports the same violations, with the same values, at the items' new places, the edit is accepted while the term lasts. Everything is inherited, and nothing is fixed.
 - This proof starts from the tokens of each pointer and declaration. It doesn't reach locations that you build by hand, where it's for you to use `item` and not `position`.
 
 **Saving**
@@ -143,8 +175,9 @@ The proofs cover calls that return, and trust your validator to report every vio
 
 - Splitting a pointer into its tokens, what `Keys.add` makes of a declaration and its optional parts, and which error a refused pointer gets. Tests shuffle generated records of any shape under generated declarations, and compare each location or error with one made by hand.
 - How a location is spelled: that different paths and different keys get different locations, that 1 and 1.0 are one key, and how a long key or path is hashed.
-- Which allowance each violation gets, where several that have changed or expired share a rule and a location: that as many as possible count as improved, and that the later of two equal ones is the new one. Tests also compare generated histories of every call with a slow model.
-- The exact text of a saved baseline, and that other kinds of damage to it are refused.
+- How a value becomes a pin: that values which are equal as JSON get the same one, and that others don't.
+- Which allowance each violation gets, where several share a rule and a location: that as many as possible are covered, that the earlier of two equal ones is inherited first, and which of the old pins an audit keeps. Tests also compare generated histories of every call with a slow model.
+- The exact text of a saved baseline, and that other kinds of damage to it, such as a malformed pin, are refused.
 - `count`, and the wording of findings and errors.
-- That calls don't panic. One known case does: a key whose JSON takes 1 GiB or more.
-- Speed. test/large.stet locates, twice tolerates, saves, reads and twice reviews 200,000 violations in one or two seconds, whether they're in 20,000 records or in one.
+- That calls don't panic. One known case does: a key or a value whose JSON takes 1 GiB or more.
+- Speed. test/large.stet locates, twice tolerates, saves, reads and twice reviews 200,000 violations in one or two seconds, whether they're in 20,000 records or in one. It does the like in about two seconds for 200,000 different values at one location.
