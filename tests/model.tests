@@ -260,10 +260,10 @@ fn try_edit(edit baseline: Baseline, edit model: List<Allowance>, found: [Violat
   if expected is some(used) { model = used }
 }
 
-test "a record's history agrees with the model" (first: Samples, steps: List<Step>) {
+fn follow_history(steps: [Step]) {
   var baseline = Baseline.new(), model = List<Allowance>(), days = 0
   var earlier = List<List<Violation>>()
-  for step in [Step.tolerate(first, 2)] + steps {
+  for step in steps {
     match step {
       :tolerate(samples, last_day) => {
         baseline.tolerate(violations_of(samples), term_of(last_day))
@@ -297,4 +297,32 @@ test "a record's history agrees with the model" (first: Samples, steps: List<Ste
     expect baseline.allowances() == in_order(model) and baseline.count() == model.size
     earlier.push(changed(model, []))
   }
+}
+
+test "a record's history agrees with the model" (first: Samples, steps: List<Step>) {
+  follow_history([Step.tolerate(first, 2)] + steps)
+}
+
+fn valueless_samples(samples: Samples) -> Samples {
+  samples.map(sample => Sample { ..sample, value: none })
+}
+
+fn valueless_changes(changes: [Change]) -> List<Change> {
+  changes.map(change => match change {
+    :swap(_) => Change.leave
+    :improve_to(_) => Change.improve
+    else => change
+  })
+}
+
+// Few generated histories would have no values by chance.
+test "so does a history with no values" (first: Samples, steps: List<Step>) {
+  follow_history(([Step.tolerate(first, 2)] + steps).map(step => match step {
+    :tolerate(samples, last_day) => Step.tolerate(valueless_samples(samples), last_day)
+    :tolerate_again(changes, last_day) => Step.tolerate_again(valueless_changes(changes), last_day)
+    :rewrite(samples) => Step.rewrite(valueless_samples(samples))
+    :keep(changes) => Step.keep(valueless_changes(changes))
+    :audit(changes, samples) => Step.audit(valueless_changes(changes), valueless_samples(samples))
+    :undo(_) | :reschedule(_, _) | :save_and_read | :wait => step
+  }))
 }
