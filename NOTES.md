@@ -1,14 +1,14 @@
 # Notes
 
 ## Open questions
-- Should a value that holds a keyed list ignore that list's order? The ticket says that a list's order matters, and a value comes without its record's keys. So if a validator gives a whole keyed list as the value, reordering it is reported as changed. README.md says to sort such a list first, or to give no value.
+- Did you pin, by hand, any object that holds a keyed list that wasn't sorted by its keys? Reordering mustn't create a violation (rule 5), so a locator sorts the keyed lists in a value before it pins it. One pin can't both ignore the order and match a hand-made pin of each order. So a hand-made pin of such a value only keeps working if the list was sorted, as README.md advised, and otherwise the value is reported as changed until it's tolerated again. Values that hold no keyed list aren't affected.
 
 ## Rules that must always hold
 1. An edit that adds a violation, makes one worse, swaps a pinned value for another that's as bad, or keeps a violation past its last day is refused. Any other edit is accepted.
 2. Neither an accepted edit nor an audit enlarges or loosens the baseline: no more allowances, no larger excess, no later last day, and nothing accepted that would have been refused before.
 3. A violation that was fixed can't return under its old allowance, and one that was improved can't slip back.
 4. One allowance covers only one occurrence.
-5. Reordering keyed list items creates no new violations. It changes neither a violation's location nor whether its pointer is refused.
+5. Reordering keyed list items creates no new violations. It changes neither a violation's location, nor whether its pointer is refused, nor the pin that a locator gives it.
 6. A baseline that's saved reads back as it was.
 7. Each status is true of its violation, and each allowance either goes to one violation or is reported as fixed.
 8. A locator never reads a part of a key as null unless it is null, or is optional and missing.
@@ -16,6 +16,10 @@
 10. At its full excess, a pinned allowance covers no value but its own.
 11. With no values and no pins, every answer and every baseline that's saved as JSON is as it was before there were pins.
 12. A baseline, a listed allowance and a finding's text never show a value.
+13. A violation that a locator makes never lets a tolerated value be swapped for another that's as bad. The same value with its keyed lists reordered isn't another.
+14. A locator never takes an absent value for null. It gives a pin exactly when the pointer leads to a value.
+15. A locator gives a value that holds no keyed list the pin that `Pin.of` gives it.
+16. A value that a program supplies itself is pinned just as it's given, keyed lists included, so violations that are made by hand get the same answers and saved baselines as before locators gave pins.
 
 ## Other rules
 - A refused edit doesn't shrink the baseline, even if it also fixes something, since the record still has that violation.
@@ -30,6 +34,10 @@
 - Where an audit finds that a location's violations aren't all covered, the unchanged ones keep their allowances, and the rest meet the other allowances from the worst down. One that's covered by the allowance it meets gives it its own excess and pin. Otherwise that allowance stays as it was.
 - In Stet's binary format, an unpinned allowance is written with a pin of none. Baselines from before there were pins still open, but a build from then can't read new ones.
 - A saved pin that's null is refused, so that a pin that's lost isn't read as no pin.
+- Before a locator pins a value, it sorts each keyed list in it by its key's parts, in turn. Numbers come first, by size, then texts, by their bytes, and then other values, by their JSON. A part that can't be read counts as null for this, and items with equal keys go by their own JSON.
+- A pointer to a value that holds an item whose key can't be read isn't refused, and that item is pinned with the rest.
+- An optional part of a key that's missing has no value, though it counts as null in the location.
+- Declaring a list as keyed, or changing its key, can change the pin that a locator gives a value that holds it, so that violation has to be tolerated again.
 - Keys are compared as JSON values: 1 is 1.0, but isn't "1". Text is compared exactly, with no folding of case or accents.
 - The order of an unkeyed list in a key matters, and that of an object's members doesn't. With no parts, all of a list's items share a location.
 - A part is missing if its pointer leads to nothing, as /product/id does where the product is null, and /members/0 does where there's no such list.
