@@ -1,10 +1,12 @@
 // Turns a validator's /lines/2/quantity into $.lines["A-1"].quantity, by looking at the record.
 
-part proofs/keys
+part values, proofs/keys
 
 import json { Tree }
 import ./location { Location }
+import ./pin { Pin }
 import ./pointer { PointerError }
+import ./ratchet { Excess, Violation }
 
 // Says which of a record's lists are keyed, and by what. Any other list is followed by position.
 pub type Keys { lists: List<KeyedList> }
@@ -45,7 +47,7 @@ pub fn Keys.add(edit self, list: Str, parts: [Str], optional: [Str] = []) fails 
   @lists.push(KeyedList { pattern, is_at_any_depth, parts: key_parts })
 }
 
-// Finds locations in one version of a record.
+// Finds locations and values in one version of a record.
 pub type Locator {
   lists: List<KeyedList>,
   record: Tree,

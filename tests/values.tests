@@ -1,0 +1,121 @@
+// A locator makes a whole violation, pinned to what the record has at its pointer.
+
+import json { Json, Tree }
+import ratchet { Baseline, Keys, Location, Locator, Pin, PointerError, Status, Violation }
+import ../helpers { broken, day }
+
+const two_lines = `{"lines":[{"sku":"A","code":"x y"},{"sku":"B","code":"p q"}]}`
+
+fn locator_for(record: Str) -> Locator {
+  var keys = Keys.new()
+  keys.add("/lines", ["/sku"])
+  keys.add("/parcels", ["/box"], optional: ["/box"])
+  keys.locator(json.parse(record).tree())
+}
+
+fn reported(rule: Str, at: Str, record: Str) -> Violation {
+  var locator = locator_for(record)
+  locator.violation(rule, at, 1)
+}
+
+fn pin_at(at: Str, record: Str) -> Pin? { reported("format", at, record).pin }
+
+fn tolerating(violation: Violation) -> Baseline {
+  var baseline = Baseline.new()
+  baseline.tolerate([violation], :forever)
+  baseline
+}
+
+fn status(baseline: Baseline, violation: Violation) -> Status {
+  baseline.review([violation], day("2027-01-07")).findings[0].status
+}
+
+test "a tolerated value can be kept, but not swapped" {
+  baseline = tolerating(reported("format", "/email", `{"email":"bob at x"}`))
+  expect json.encode(baseline)
+    == `[{"rule":"format","location":"$.email","excess":1,"term":"forever",`
+      + `"pin":"sha256:da122860642d03e63e852049ef57b15f95ad16ee79b32fdd955ba2cf0b19c3e6"}]`
+  expect status(baseline, reported("format", "/email", `{"name":"Bob","email":"bob at x"}`))
+    == :inherited
+
+  swapped = reported("format", "/email", `{"email":"<script>"}`)
+  review = baseline.review([swapped], day("2027-01-07"))
+  expect review.verdict is :refused
+  expect review.objections().map(finding => "{finding}") == ["format at $.email, excess 1: changed"]
+}
+
+test "a value in a keyed item follows that item" {
+  violation = reported("pattern", "/lines/1/code", two_lines)
+  location = Location.root().member("lines").item("B").member("code")
+  expect violation == Violation { rule: "pattern", location, excess: 1, pin: Pin.of("p q") }
+
+  (code, expected) = each(("p q", Status.inherited), ("x y", Status.changed))
+  edited = `{"lines":[{"sku":"B","code":"` + code + `"}]}`
+  expect status(tolerating(violation), reported("pattern", "/lines/0/code", edited)) == expected
+}
+
+test "a null that's present is a value" {
+  expect pin_at("/email", `{"email":null}`)
+    == Pin.read("sha256:74234e98afe7498fb5daf1f36ac2d78acc339464f950703b8c019892f982b90b")
+  expect pin_at("/parcels/0/box", `{"parcels":[{"box":null}]}`) == Pin.of(Tree.null)
+
+  baseline = tolerating(reported("required", "/email", `{"email":null}`))
+  expect status(baseline, reported("required", "/email", "\{}")) == :changed
+}
+
+test "a pointer that leads to nothing gives no value" {
+  (at, record, location) = each(
+    ("/email", "\{}", "$.email"),
+    ("/email/host", `{"email":"x"}`, "$.email.host"),
+    ("/email/host", `{"email":null}`, "$.email.host"),
+    ("/steps/2", `{"steps":[7]}`, "$.steps[#2]"),
+    ("/lines/0", "\{}", "$.lines.0"),
+    ("/parcels/0/box", `{"parcels":[{}]}`, "$.parcels[null].box"),
+  )
+  violation = reported("required", at, record)
+  expect violation.pin is none and "{violation.location}" == location
+}
+
+test "a pointer may lead to an object, or to the whole record" {
+  pin = Pin.read("sha256:43258cff783fe7036d8a43033f830adfc60ec037382473548ac742b888292777")
+  expect pin_at("/size", `{"size":{"b":2.0,"a":1}}`) == pin
+  expect reported("format", "", `{"a":1,"b":2}`)
+    == Violation { rule: "format", location: Location.root(), excess: 1, pin }
+}
+
+test "a pointer's escapes are followed" {
+  record = `{"a/b":"x","a":{"b":"y"},"a~1b":"z","":"empty"}`
+  expect pin_at("/a~1b", record) == Pin.of("x") and pin_at("/a/b", record) == Pin.of("y")
+  expect pin_at("/a~01b", record) == Pin.of("z") and pin_at("/", record) == Pin.of("empty")
+}
+
+test "an unkeyed list is pinned in its order" {
+  baseline = tolerating(reported("ascending", "/steps", `{"steps":[9,1,5]}`))
+  expect status(baseline, reported("ascending", "/steps", `{"steps":[9,1,5]}`)) == :inherited
+
+  edited = each(`{"steps":[8,1,5]}`, `{"steps":[5,9,1]}`)
+  expect status(baseline, reported("ascending", "/steps", edited)) == :changed
+}
+
+test "a pointer that has no location is refused" {
+  expect reported("pattern", "email", two_lines) fails PointerError.malformed("email")
+  expect reported("pattern", "/lines/2/code", two_lines) fails PointerError.no_such_item(
+    "/lines/2/code"
+  )
+  expect reported(
+    "pattern",
+    "/lines/0/code",
+    `{"lines":[{"code":"x y"}]}`,
+  ) fails PointerError.missing_key_part("/lines/0/code", "/sku")
+}
+
+data Parcel is Json { label: Text, count: Int, weight: F64 }
+
+test "pins that were made by hand keep working" (parcel: Parcel, excess: Size) {
+  var locator = locator_for(json.object().put("parcel", parcel).finish())
+  expect locator.violation("odd", "/parcel", excess)
+    == Violation { ..broken("odd", "parcel", excess), pin: Pin.of(parcel) }
+  expect locator.violation("odd", "/parcel/label", excess).pin == Pin.of(parcel.label)
+  expect locator.violation("odd", "/parcel/count", excess).pin == Pin.of(parcel.count)
+  expect locator.violation("odd", "/parcel/weight", excess).pin == Pin.of(parcel.weight)
+}
