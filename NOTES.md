@@ -34,7 +34,7 @@
 - Where an audit finds that a location's violations aren't all covered, the unchanged ones keep their allowances, and the rest meet the other allowances from the worst down. One that's covered by the allowance it meets gives it its own excess and pin. Otherwise that allowance stays as it was.
 - In Stet's binary format, an unpinned allowance is written with a pin of none. Baselines from before there were pins still open, but a build from then can't read new ones.
 - A saved pin that's null is refused, so that a pin that's lost isn't read as no pin.
-- Before a locator pins a value, it sorts each keyed list in it by its key's parts, in turn. Numbers come first, by size, then texts, by their bytes, and then other values, by their JSON. A part that can't be read counts as null for this, and items with equal keys go by their own JSON.
+- Before a locator pins a value, it sorts each keyed list in it by its key's parts, in turn. Numbers come first, by their nearest floats and then their JSON. Texts follow, by their bytes, and then any other values, by their JSON. A missing part counts as null for this, and items with equal keys go by their own JSON.
 - A pointer to a value that holds an item whose key can't be read isn't refused, and that item is pinned with the rest.
 - An optional part of a key that's missing has no value, though it counts as null in the location.
 - Declaring a list as keyed, or changing its key, can change the pin that a locator gives a value that holds it, so that violation has to be tolerated again.

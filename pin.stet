@@ -23,10 +23,14 @@ pub Pin is Shown, FromText {
 // Values that are equal as JSON have the same pin: 1 is 1.0 but isn't "1", and a list's order
 // matters but that of an object's members doesn't.
 pub fn Pin.of<V: Json>(value: V) -> Pin {
-  spelled = json.normalize(json.encode(value)) catch _ { panic("a value is JSON of under 1 GiB") }
-  digest = sha256.sha256(spelled)
+  digest = sha256.sha256(spelled(value))
   proof codec.hex_digits_match_bytes(digest)
   Pin { spelling: Frozen.of(prefix + codec.hex(digest)) }
+}
+
+// The one text that all values which are equal as JSON share.
+pub fn spelled<V: Json>(value: V) -> Text {
+  json.normalize(json.encode(value)) catch _ { panic("a value is JSON of under 1 GiB") }
 }
 
 fn is_well_formed(text: Str) -> Bool {

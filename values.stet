@@ -3,15 +3,76 @@
 part of keys
 
 // Makes the violation that a validator reports, at the location that `locate` gives, and pins it to
-// the value that's there. It has no pin if the pointer leads to nothing.
+// the value that's there. It has no pin if the pointer leads to nothing. Reordering a keyed list
+// inside the value doesn't change the pin.
 pub fn Locator.violation(edit self, rule: Str, at: Str, excess: Excess) -> Violation
     fails PointerError {
   location = @locate(at)
-  Violation { rule, location, excess, pin: @pin(pointer.tokens(at)) }
+  Violation { rule, location, excess, pin: @pin_at(pointer.tokens(at)) }
 }
 
-fn Locator.pin(self, tokens: [Text]) -> Pin? {
-  var value: read Tree = @record
-  for token in tokens { value = try child(value, token) }
-  Pin.of(value)
+fn Locator.pin_at(self, tokens: [Text]) -> Pin? {
+  var value: read Tree = @record, trail = List<Text?>()
+  for token in tokens {
+    trail.push(if is_keyed(@lists, value, trail) { none } else { token })
+    value = try child(value, token)
+  }
+
+  pin_of(@lists, value, trail)
+}
+
+fn pin_of(lists: [KeyedList], value: Tree, trail: [Text?]) -> Pin {
+  var inner_trail = copy trail
+  if not holds_keyed_list(lists, value, edit inner_trail) { return Pin.of(value) }
+  Pin.of(in_key_order(lists, value, edit inner_trail))
+}
+
+// Returns the value with each keyed list in it sorted, so that the order they came in is lost.
+fn in_key_order(lists: [KeyedList], value: Tree, edit trail: List<Text?>) -> Tree {
+  match value {
+    :list(items) => {
+      keyed = lists.first_where(list => list.matches(trail))
+      var sorted = List<Tree>()
+      for index, item in items {
+        trail.push(if keyed is none { "{index}" } else { none })
+        sorted.push(in_key_order(lists, item, edit trail))
+        _ = trail.pop()
+      }
+
+      if keyed is some(list) { list.sort(edit sorted) }
+      :list(sorted)
+    }
+    :object(fields) => {
+      var members = List<(Str, Tree)>()
+      for index, name in fields.names {
+        trail.push(name)
+        members.push((name, in_key_order(lists, fields.values[index], edit trail)))
+        _ = trail.pop()
+      }
+
+      json.from_members(members)
+    }
+    else => value
+  }
+}
+
+// Sorts items as a program would by hand, by their keys, so that its pins still match. Keys may be
+// equal or missing, so the whole item settles a tie. Saved baselines depend on this order.
+fn KeyedList.sort(self, edit items: List<Tree>) {
+  items.sort_by(
+    item => (@parts.map(part => rank(descendant(item, part.tokens) else :null)), pin.spelled(item))
+  )
+}
+
+// Numbers come first, then texts, and then the rest. JSON's own order would put 10 before 9.
+fn rank(part: Tree) -> (Int, F64, Text) {
+  if part is :text(text) { return (1, 0.0, text) }
+  spelled = pin.spelled(part)
+  if spelled.to_float() is some(number) { (0, number, spelled) } else { (2, 0.0, spelled) }
+}
+
+fn descendant(value: Tree, tokens: [Text]) -> read Tree? {
+  var inner: read Tree = value
+  for token in tokens { inner = try child(inner, token) }
+  inner
 }

@@ -9,6 +9,7 @@ const two_lines = `{"lines":[{"sku":"A","code":"x y"},{"sku":"B","code":"p q"}]}
 fn locator_for(record: Str) -> Locator {
   var keys = Keys.new()
   keys.add("/lines", ["/sku"])
+  keys.add("/lines/*/taxes", ["/region", "/year"])
   keys.add("/parcels", ["/box"], optional: ["/box"])
   keys.locator(json.parse(record).tree())
 }
@@ -118,4 +119,70 @@ test "pins that were made by hand keep working" (parcel: Parcel, excess: Size) {
   expect locator.violation("odd", "/parcel/label", excess).pin == Pin.of(parcel.label)
   expect locator.violation("odd", "/parcel/count", excess).pin == Pin.of(parcel.count)
   expect locator.violation("odd", "/parcel/weight", excess).pin == Pin.of(parcel.weight)
+}
+
+// Tolerates a violation in one record, and reviews the same report in another.
+fn status_after(at: Str, before: Str, after: Str) -> Status {
+  status(tolerating(reported("total", at, before)), reported("total", at, after))
+}
+
+test "a keyed list in a value can be reordered, but not changed" {
+  at = each("/lines", "")
+  reordered = `{"lines":[{"code":"p q","sku":"B"},{"sku":"A","code":"x y"}]}`
+  expect status_after(at, two_lines, reordered) == :inherited
+
+  edited = each(
+    `{"lines":[{"sku":"A","code":"p q"},{"sku":"B","code":"x y"}]}`,
+    `{"lines":[{"sku":"A","code":"x y"},{"sku":"C","code":"p q"}]}`,
+    `{"lines":[{"sku":"A","code":"x y"}]}`,
+    `{"lines":[{"sku":"A","code":"x y"},{"sku":"B","code":"p q"},{"sku":"B","code":"p q"}]}`,
+  )
+  expect status_after(at, two_lines, edited) == :changed
+}
+
+test "inside a keyed item, only the lists that are keyed can be reordered" {
+  at = each("/lines/0", "/lines", "")
+  before = `{"lines":[{"sku":"A","taxes":[{"year":1},{"year":2}],"steps":[1,2]}]}`
+  taxes_moved = `{"lines":[{"sku":"A","taxes":[{"year":2},{"year":1}],"steps":[1,2]}]}`
+  steps_moved = `{"lines":[{"sku":"A","taxes":[{"year":1},{"year":2}],"steps":[2,1]}]}`
+  expect status_after(at, before, taxes_moved) == :inherited
+  expect status_after(at, before, steps_moved) == :changed
+}
+
+test "items can be reordered even if their keys are equal or can't be read" {
+  (a, b) = each(
+    (`{"sku":"A","code":1}`, `{"sku":"A","code":2}`),
+    (`{"sku":1,"code":2}`, `{"sku":1.0,"code":1}`),
+    (`{"code":1}`, `{"code":2}`),
+    (`{"sku":null}`, "\{}"),
+    (`{"sku":1e400}`, `{"sku":1e99999999999999999999}`),
+    (`{"sku":9007199254740993}`, `{"sku":9007199254740992}`),
+    ("7", "null"),
+  )
+  before = "\{\"lines\":[{a},{b}]}"
+  expect status_after("/lines", before, "\{\"lines\":[{b},{a}]}") == :inherited
+  expect status_after("/lines", before, "\{\"lines\":[{a},{a}]}") == :changed
+  expect status_after("/lines", before, "\{\"lines\":[{b},{b}]}") == :changed
+}
+
+test "keyed items are pinned in an order that saved baselines depend on" {
+  skus = ["-1", "2.5", "9", "10", `"10"`, `"9"`, `"A"`, `"A B"`, "[1]", "false", "null", "true"]
+  lines = skus.map(sku => `{"code":` + "{100 - sku.size}" + `,"sku":` + sku + "}")
+  expect pin_at("/lines", `{"lines":[` + lines.reversed().join(",") + "]}")
+    == Pin.of(json.parse("[{lines.join(",")}]").tree())
+}
+
+data Tax { amount: Int, region: Text, year: i32 }
+data Line is Json { sku: Text, taxes: List<Tax> }
+
+test "a pin that was made by hand keeps working if its keyed list was sorted" (line: Line) {
+  taxes = Map.of(line.taxes, tax => ((tax.region, tax.year), tax)).values()
+  record = json.object().put("lines", [Line { ..line, taxes }]).finish()
+  sorted = Line { ..line, taxes: taxes.sorted_by(tax => (tax.region[..], tax.year)) }
+  expect pin_at("/lines/0", record) == Pin.of(sorted)
+}
+
+test "a value that's given by hand is still pinned in the order that it's given" {
+  reordered = `{"lines":[{"sku":"B","code":"p q"},{"sku":"A","code":"x y"}]}`
+  expect Pin.of(json.parse(reordered).tree()) != Pin.of(json.parse(two_lines).tree())
 }
