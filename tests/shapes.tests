@@ -3,7 +3,7 @@
 
 import json
 import random { Rng }
-import ratchet { Baseline, Keys, Location, PointerError, Violation }
+import ratchet { Baseline, Keys, Location, Locator, Pin, PointerError, Violation }
 import ../helpers { day }
 
 data Value { serial: Size, shape: Shape }
@@ -192,27 +192,38 @@ fn Value.shuffle(edit self, path: List<Text>, declarations: [Declaration], edit 
   }
 }
 
-// Asks one locator for every value, in no order, and checks it against the locations made by hand.
-// A value whose pointer is refused has no violation.
-fn validate(record: Value, declarations: [Declaration], edit rng: Rng) -> List<Violation> {
+fn Value.locator(self, declarations: [Declaration]) -> Locator {
   var keys = Keys.new()
   for each in declarations {
     (parts, optional) = (each.parts.map(pointer_to), each.optional.map(pointer_to))
     keys.add(pointer_to(each.list), parts.map(part => part[..]), optional.map(part => part[..]))
   }
 
-  var locator = keys.locator(json.parse(record.text()).tree())
-  var places = record.places(top(), declarations)
+  keys.locator(json.parse(@text()).tree())
+}
+
+// Asks one locator for every value, in no order, and checks it against the locations made by hand.
+// A value whose pointer is refused has no violation.
+fn validate(record: Value, declarations: [Declaration], edit rng: Rng) -> List<Violation> {
+  var locator = record.locator(declarations), places = record.places(top(), declarations)
   rng.shuffle(edit places)
   places.filter_map(((serial, place)) => {
     at = pointer_to(place.tokens)
     location = locator.locate(at) catch error {
       expect place.refusal?.error(at) == error
-      return none
+      _ = locator.violation("serial", at, serial) catch same_error {
+        expect same_error == error
+        return none
+      }
+
+      panic("a violation should be refused if its location is")
     }
 
     expect place.refusal is none and location == place.location
-    Violation { rule: "serial", location, excess: serial }
+    violation = locator.violation("serial", at, serial)
+    expect violation == Violation { rule: "serial", location, excess: serial, pin: violation.pin }
+    expect violation.pin is not none
+    violation
   })
 }
 
@@ -248,6 +259,60 @@ test "a good share of the generated records have items that move" {
   }
 
   expect moved >= 60
+}
+
+// A text that two values share just if they're equal, apart from the order of their keyed lists.
+fn Value.meaning(self, path: List<Text>, declarations: [Declaration]) -> Text {
+  var inner = List<Text>()
+  match @shape {
+    :plain(text) => return text.replace("1.0", "1")
+    :list(items) => for index, item in items {
+      step: Text = if @is_keyed(path, declarations) { "?" } else { "{index}" }
+      inner.push("{step}:{item.meaning(path + [step], declarations)}")
+    }
+    :object(members) => for name, member in members {
+      inner.push("{name}:{member.meaning(path + [name], declarations)}")
+    }
+  }
+
+  kind = if @shape is :list(_) { "list" } else { "object" }
+  "{kind}({inner.sorted().join(",")})"
+}
+
+fn Value.at(self, tokens: [Text]) -> Value {
+  token = tokens.first() else return self
+  match @shape {
+    :list(items) => items[token.to_int() else panic("it's an index")].at(tokens[1..])
+    :object(members) => members[token].at(tokens[1..])
+    :plain(_) => panic("the tokens lead to a value")
+  }
+}
+
+// The second version has other lists shuffled too, so some of its values are new and some aren't.
+test "values have the same pin just if they differ only in the order of keyed lists" (seed: Int) {
+  var rng = random.new(seed), serial: Size = 0
+  record = any_value(4, edit serial, edit rng)
+  declarations = List.filled_by(1 + rng.below(4), _ => any_declaration(edit rng))
+  var shuffled = copy record
+  shuffled.shuffle([], declarations + [any_declaration(edit rng)], edit rng)
+
+  var pins = Map<(List<Text>, Text), Pin>(), meanings = Map<(List<Text>, Pin), Text>()
+  for version in [record, shuffled] {
+    var locator = version.locator(declarations)
+    for (_, place) in version.places(top(), declarations) {
+      if place.refusal is not none { continue }
+      value = version.at(place.tokens)
+      meaning = value.meaning(place.path, declarations)
+      pin = locator.violation("any", pointer_to(place.tokens), 1).pin else panic("it has a value")
+      expect pins.get_or_insert((place.path, meaning), pin) == pin
+      expect meanings.get_or_insert((place.path, pin), meaning) == meaning
+
+      contents = value.contents(place.path, declarations)
+      if not contents.any(((path, inner)) => inner.is_keyed(path, declarations)) {
+        expect pin == Pin.of(json.parse(value.text()).tree())
+      }
+    }
+  }
 }
 
 // No list inside these items is keyed, so nothing in a key is free to move.
