@@ -55,6 +55,9 @@ pub type Locator {
   // The keyed items that were met so far, by their pointers' tokens. It keeps a long key from being
   // read again for each of its item's violations.
   known_items: Map<List<Text>, KnownItem> = Map(),
+
+  // Pins by their pointers, so that a large value isn't hashed again for each of its violations.
+  known_pins: Map<Text, Pin> = Map(),
 }
   claim every tokens, known in @known_items {
     location_at(@lists, @record, tokens) == known.location()

@@ -106,3 +106,15 @@ test "a long path isn't copied into each violation that's under it" {
   )
   expect located(record, at).size < 2_000
 }
+
+test "a locator doesn't mix up the values that it has pinned, and only remembers large ones" {
+  record = `{"a/b":"a long text","a":{"b":"another long text"},"a long name":[1,2]}`
+  var locator = Keys.new().locator(json.parse(record).tree())
+  for _ in 0..2 {
+    expect ["/a~1b", "/a/b", "/a long name/0", "/a/c"].map(
+      at => locator.violation("bad", at, 1).pin
+    ) == [Pin.of("a long text"), Pin.of("another long text"), Pin.of(1), none]
+  }
+
+  expect locator.known_pins.keys() == ["/a~1b", "/a/b"]
+}

@@ -8,17 +8,22 @@ part of keys
 pub fn Locator.violation(edit self, rule: Str, at: Str, excess: Excess) -> Violation
     fails PointerError {
   location = @locate(at)
-  Violation { rule, location, excess, pin: @pin_at(pointer.tokens(at)) }
+  Violation { rule, location, excess, pin: @pin_at(at) }
 }
 
-fn Locator.pin_at(self, tokens: [Text]) -> Pin? {
+fn Locator.pin_at(edit self, at: Str) -> Pin? {
+  if @known_pins.get(at) is some(known) { return known }
   var value: read Tree = @record, trail = List<Text?>()
-  for token in tokens {
+  for token in pointer.tokens(at) {
     trail.push(if is_keyed(@lists, value, trail) { none } else { token })
     value = try child(value, token)
   }
 
-  pin_of(@lists, value, trail)
+  // A value that's no longer than its pointer is quick to hash again. To keep its pin would copy a
+  // long name for each small value under it, which could take the square of the record's size.
+  found = pin_of(@lists, value, trail)
+  if not value.is_within(max_bytes: at.size, levels: at.size) { @known_pins[at] = found }
+  found
 }
 
 fn pin_of(lists: [KeyedList], value: Tree, trail: [Text?]) -> Pin {

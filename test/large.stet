@@ -137,6 +137,59 @@ fn measure_huge_value() {
   Console.print("One value of 100 MB: {(Clock.monotonic() - start).ms()} ms")
 }
 
+// Makes the same reports with two locators, tolerates the first's violations and reviews the rest.
+fn measure_reports(title: Str, before: Str, after: Str, pointers: [Text]) {
+  start = Clock.monotonic()
+  today = Date.of(2027, 1, 7) else panic("that's a date")
+  var keys = Keys.new()
+  keys.add("/**/children", ["/id"])
+  var earlier = keys.locator(json.parse(before).tree())
+  var later = keys.locator(json.parse(after).tree())
+  var baseline = Baseline.new()
+  baseline.tolerate(pointers.map(at => earlier.violation("banned_word", at, 1)), :forever)
+
+  review = baseline.review(pointers.map(at => later.violation("banned_word", at, 1)), today)
+  inherited = review.findings.count(finding => finding.status is :inherited)
+  if inherited != pointers.size { panic("each should be inherited") }
+  Console.print("{title}: {(Clock.monotonic() - start).ms()} ms")
+}
+
+fn parent_of(children: [Text]) -> Text { `{"id":0,"children":[` + children.join(",") + "]}" }
+
+fn measure_located_values() {
+  notes = json.object().put("notes", "x".repeat(1_000_000)).finish()
+  measure_reports("20,000 violations at one long text", notes, notes, List.filled(20_000, "/notes"))
+
+  children = List.filled_by(100_000, id => json.object().put("id", id).finish())
+  (before, after) = (parent_of(children), parent_of(children.reversed()))
+  measure_reports(
+    "20,000 violations at or above a keyed list of 100,000",
+    before,
+    after,
+    List.filled_by(20_000, index => if index % 2 == 0 { "/children" } else { "" }),
+  )
+  measure_reports(
+    "100,000 violations at different values",
+    before,
+    after,
+    List.filled_by(100_000, index => "/children/{index}"),
+  )
+
+  name = json.quote("x".repeat(500_000))
+  measure_reports("A keyed list under one long name", "\{{name}:{before}}", "\{{name}:{after}}", [
+    "",
+  ])
+
+  var nested = notes
+  for _ in 0..49 { nested = parent_of([nested] + children[1..20]) }
+  measure_reports(
+    "A violation at each of 49 nested keyed lists, around one long text",
+    nested,
+    nested,
+    List.filled_by(49, depth => "/children/0".repeat(depth) + "/children"),
+  )
+}
+
 fn main() {
   measure_long_key()
   measure_long_refused_key()
@@ -146,4 +199,5 @@ fn main() {
   measure("200,000 violations at one location", 1, 200_000, 1)
   measure_pins()
   measure_huge_value()
+  measure_located_values()
 }

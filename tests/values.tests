@@ -165,6 +165,15 @@ test "items can be reordered even if their keys are equal or can't be read" {
   expect status_after("/lines", before, "\{\"lines\":[{b},{b}]}") == :changed
 }
 
+test "how items with equal keys are spelled doesn't change their order" {
+  before = `{"lines":[{"sku":"A","a":1,"b":2},{"sku":"A","a":2,"b":1}]}`
+  after = each(
+    `{"lines":[{"sku":"A","b":2,"a":1},{"sku":"A","b":1,"a":2}]}`,
+    `{"lines":[{"sku":"A","a":1,"b":2},{"sku":"A","a":0.2e1,"b":1}]}`,
+  )
+  expect status_after("/lines", before, after) == :inherited
+}
+
 test "keyed items are pinned in an order that saved baselines depend on" {
   skus = ["-1", "2.5", "9", "10", `"10"`, `"9"`, `"A"`, `"A B"`, "[1]", "false", "null", "true"]
   lines = skus.map(sku => `{"code":` + "{100 - sku.size}" + `,"sku":` + sku + "}")
