@@ -1,6 +1,6 @@
 // Turns a validator's /lines/2/quantity into $.lines["A-1"].quantity, by looking at the record.
 
-part values, proofs/keys
+part values, proofs/keys, proofs/values
 
 import json { Tree }
 import ./location { Location }
@@ -62,6 +62,8 @@ pub type Locator {
   claim every tokens, known in @known_items {
     location_at(@lists, @record, tokens) == known.location()
   }
+
+  claim every at, known in @known_pins { find_pin(@lists, @record, at) == known }
 
 // A keyed item's location, or the part that keeps it from having one.
 type KnownItem = located(Location) | missing(part: Text) | meets_keyed_list(part: Text)

@@ -3,7 +3,7 @@
 
 import json { Tree }
 import time { Date }
-import ./keys { moving_keeps_location }
+import ./keys { find_value, moving_keeps_location }
 import ./pairing
 import ./ratchet {
   Baseline, Excess, Keys, Level, Mark, Pin, Site, Term, Violation, found_at, occurrences,
@@ -285,6 +285,32 @@ pub proof fn unchanged_is_inherited(baseline: Baseline, violations: [Violation],
   if baseline.review(violations, today) returns review {
     ratchet.nothing_changed(baseline, violations, review, today)
   }
+}
+
+// Once a locator's violation is tolerated, the same rule and excess is accepted again only for a
+// value with the same pin, so never for one that's absent. That's unless there was no value to pin.
+pub fn accepts_located(
+  keys: Keys,
+  rule: Str,
+  excess: Excess,
+  before: Tree,
+  was_at: Str,
+  after: Tree,
+  now_at: Str,
+  today: Date,
+) -> Bool {
+  claim if succeeds and result and find_value(before, was_at) is not none {
+    find_value(after, now_at) is not none
+      and keys.pin_of(after, now_at) == keys.pin_of(before, was_at)
+  }
+
+  var earlier = keys.locator(before), later = keys.locator(after), baseline = Baseline.new()
+  baseline.tolerate([earlier.violation(rule, was_at, excess)], :forever)
+  accepts_value(
+    baseline,
+    Edit { violations: [later.violation(rule, now_at, excess)], day: today },
+    0,
+  )
 }
 
 // What a validator reports, with a JSON Pointer.

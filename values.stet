@@ -7,14 +7,39 @@ part of keys
 // inside the value doesn't change the pin.
 pub fn Locator.violation(edit self, rule: Str, at: Str, excess: Excess) -> Violation
     fails PointerError {
+  claim identical(@lists, old @lists) and identical(@record, old @record)
+  claim fails == (find(@lists, @record, at) is none)
+  claim if succeeds {
+    result.rule == rule
+      and result.excess == excess
+      and find(@lists, @record, at) == result.location
+      and find_pin(@lists, @record, at) == result.pin
+  }
+
+  // An absent value is never taken for null, nor one that's present for absent.
+  claim if succeeds { (result.pin is none) == (find_value(@record, at) is none) }
+
   location = @locate(at)
   Violation { rule, location, excess, pin: @pin_at(at) }
 }
 
 fn Locator.pin_at(edit self, at: Str) -> Pin? {
+  claim identical(@lists, old @lists) and identical(@record, old @record)
+  claim fails == (known_tokens(at) is none)
+  claim if succeeds {
+    result == find_pin(@lists, @record, at)
+      and (result is none) == (find_value(@record, at) is none)
+  }
+
   if @known_pins.get(at) is some(known) { return known }
   var value: read Tree = @record, trail = List<Text?>()
-  for token in pointer.tokens(at) {
+  tokens = pointer.tokens(at)
+  for depth, token in tokens {
+    invariant value_at(@record, tokens[..depth]) is some(reached) and identical(reached, value)
+    invariant trail == trail_to(@lists, @record, tokens[..depth])
+
+    prove tokens[..depth + 1][..depth] == tokens[..depth]
+    proof stays_absent(@record, tokens, depth + 1)
     trail.push(if is_keyed(@lists, value, trail) { none } else { token })
     value = try child(value, token)
   }
@@ -27,6 +52,11 @@ fn Locator.pin_at(edit self, at: Str) -> Pin? {
 }
 
 fn pin_of(lists: [KeyedList], value: Tree, trail: [Text?]) -> Pin {
+  claim has_keyed_list(lists, value, trail) or result == Pin.of(value)
+  claim result == Pin.of(value) or any sorted: Tree {
+    is_reordering(lists, value, sorted, trail) and result == Pin.of(sorted)
+  }
+
   var inner_trail = copy trail
   if not holds_keyed_list(lists, value, edit inner_trail) { return Pin.of(value) }
   Pin.of(in_key_order(lists, value, edit inner_trail))
@@ -34,11 +64,24 @@ fn pin_of(lists: [KeyedList], value: Tree, trail: [Text?]) -> Pin {
 
 // Returns the value with each keyed list in it sorted, so that the order they came in is lost.
 fn in_key_order(lists: [KeyedList], value: Tree, edit trail: List<Text?>) -> Tree {
+  claim trail == old trail and is_reordering(lists, value, result, trail)
+  decreases value.weight()
+
   match value {
     :list(items) => {
       keyed = lists.first_where(list => list.matches(trail))
       var sorted = List<Tree>()
       for index, item in items {
+        invariant trail == old trail and sorted.size == index
+        invariant every i in 0..index {
+          is_reordering(
+            lists,
+            items[i],
+            sorted[i],
+            trail + [if keyed is none { "{i}" } else { none }],
+          )
+        }
+
         trail.push(if keyed is none { "{index}" } else { none })
         sorted.push(in_key_order(lists, item, edit trail))
         _ = trail.pop()
@@ -50,6 +93,12 @@ fn in_key_order(lists: [KeyedList], value: Tree, edit trail: List<Text?>) -> Tre
     :object(fields) => {
       var members = List<(Str, Tree)>()
       for index, name in fields.names {
+        invariant trail == old trail and members.size == index
+        invariant every i in 0..index {
+          members[i].0 == fields.names[i]
+            and is_reordering(lists, fields.values[i], members[i].1, trail + [fields.names[i]])
+        }
+
         trail.push(name)
         members.push((name, in_key_order(lists, fields.values[index], edit trail)))
         _ = trail.pop()
@@ -64,6 +113,8 @@ fn in_key_order(lists: [KeyedList], value: Tree, edit trail: List<Text?>) -> Tre
 // Sorts items as a program would by hand, by their keys, so that its pins still match. Keys may be
 // equal or missing, so the whole item settles a tie. Saved baselines depend on this order.
 fn KeyedList.sort(self, edit items: List<Tree>) {
+  claim is_permutation(items, old items)
+
   items.sort_by(
     item => (@parts.map(part => rank(descendant(item, part.tokens) else :null)), pin.spelled(item))
   )

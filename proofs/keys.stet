@@ -71,6 +71,8 @@ spec fn declaration(lists: [KeyedList], value: Tree?, trail: [Text?]) -> KeyedLi
 
 // The tokens, with none in place of each keyed item's index.
 spec fn trail_to(lists: [KeyedList], record: Tree, tokens: [Text]) -> [Text?] {
+  claim result.size == tokens.size and every i, step in result { step is none or step == tokens[i] }
+
   token = tokens.last() else return []
   parent = tokens[..tokens.size - 1]
   trail = trail_to(lists, record, parent)

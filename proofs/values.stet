@@ -1,0 +1,65 @@
+// Says which pin a locator gives, with no cache, for the claims about it.
+
+part of keys
+
+pub spec fn find_value(record: Tree, at: Str) -> Tree? { value_at(record, try known_tokens(at)) }
+
+// The pin that a locator gives for this pointer, if it leads to a value.
+pub spec fn Keys.pin_of(self, record: Tree, at: Str) -> Pin? { find_pin(@lists, record, at) }
+
+spec fn find_pin(lists: [KeyedList], record: Tree, at: Str) -> Pin? {
+  tokens = try known_tokens(at)
+  known_pin(lists, try value_at(record, tokens), trail_to(lists, record, tokens))
+}
+
+fn known_pin(lists: [KeyedList], value: Tree, trail: [Text?]) -> Pin? {
+  pin_of(lists, value, trail)
+}
+
+// A locator's pin is that of the value at the pointer, with only its keyed lists reordered. If it
+// has none, that's the pin that a program would make by hand.
+pub proof fn pins_own_value(lists: [KeyedList], record: Tree, at: Str) {
+  claim if find_pin(lists, record, at) is some(found) {
+    known_tokens(at) is some(tokens)
+      and value_at(record, tokens) is some(value)
+      and (found == Pin.of(value)
+        or (has_keyed_list(lists, value, trail_to(lists, record, tokens)) and any sorted: Tree {
+          is_reordering(lists, value, sorted, trail_to(lists, record, tokens))
+            and found == Pin.of(sorted)
+        }))
+  }
+}
+
+// The second value is the first, except that a keyed list's items may be anywhere in that list.
+spec fn is_reordering(lists: [KeyedList], a: Tree, b: Tree, trail: [Text?]) -> Bool {
+  decreases a.weight()
+
+  match a {
+    :list(items) => b is :list(moved)
+      and moved.size == items.size
+      and if declaration(lists, a, trail) is none {
+        every i, item in items { is_reordering(lists, item, moved[i], trail + ["{i}"]) }
+      } else {
+        (every item in items {
+          any each in moved { is_reordering(lists, item, each, trail + [none]) }
+        })
+          and every each in moved {
+            any item in items { is_reordering(lists, item, each, trail + [none]) }
+          }
+      }
+    :object(fields) => b is :object(others)
+      and others.names == fields.names
+      and every i, name in fields.names {
+        is_reordering(lists, fields.values[i], others.values[i], trail + [name])
+      }
+    else => identical(a, b)
+  }
+}
+
+proof fn stays_absent(record: Tree, tokens: [Text], depth: Int) {
+  require 0 <= depth <= tokens.size
+  claim value_at(record, tokens[..depth]) is not none or value_at(record, tokens) is none
+  decreases tokens.size - depth
+
+  if depth < tokens.size { stays_absent(record, tokens, depth + 1) }
+}
