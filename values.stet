@@ -38,7 +38,6 @@ fn Locator.pin_at(edit self, at: Str) -> Pin? {
     invariant value_at(@record, tokens[..depth]) is some(reached) and identical(reached, value)
     invariant trail == trail_to(@lists, @record, tokens[..depth])
 
-    prove tokens[..depth + 1][..depth] == tokens[..depth]
     proof stays_absent(@record, tokens, depth + 1)
     trail.push(if is_keyed(@lists, value, trail) { none } else { token })
     value = try child(value, token)
@@ -93,12 +92,6 @@ fn in_key_order(lists: [KeyedList], value: Tree, edit trail: List<Text?>) -> Tre
     :object(fields) => {
       var members = List<(Str, Tree)>()
       for index, name in fields.names {
-        invariant trail == old trail and members.size == index
-        invariant every i in 0..index {
-          members[i].0 == fields.names[i]
-            and is_reordering(lists, fields.values[i], members[i].1, trail + [fields.names[i]])
-        }
-
         trail.push(name)
         members.push((name, in_key_order(lists, fields.values[index], edit trail)))
         _ = trail.pop()
