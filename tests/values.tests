@@ -165,6 +165,13 @@ test "items can be reordered even if their keys are equal or can't be read" {
   expect status_after("/lines", before, "\{\"lines\":[{b},{b}]}") == :changed
 }
 
+test "it matters how often a keyed item is repeated" {
+  (a, b) = (`{"sku":"A"}`, `{"sku":"B"}`)
+  before = "\{\"lines\":[{a},{a},{b}]}"
+  expect status_after("/lines", before, "\{\"lines\":[{a},{b},{a}]}") == :inherited
+  expect status_after("/lines", before, "\{\"lines\":[{a},{b},{b}]}") == :changed
+}
+
 test "how items with equal keys are spelled doesn't change their order" {
   before = `{"lines":[{"sku":"A","a":1,"b":2},{"sku":"A","a":2,"b":1}]}`
   after = each(
