@@ -82,13 +82,13 @@ fn validate(email: Str) -> List<Violation> {
 }
 ```
 
-Import `Pin` along with `Violation`. Once "bob at x" is tolerated, an edit may keep it or fix it, but one that replaces it with "\<script>" is refused:
+Import `Pin` along with `Violation`. If your validator reports JSON Pointers, [let a locator find the value](#let-a-locator-find-the-value) instead. Once "bob at x" is tolerated, an edit may keep it or fix it, but one that replaces it with "\<script>" is refused:
 
     format at $.email, excess 1: changed
 
 A pinned allowance covers less excess whatever the value, and its full excess only with its own value. An accepted edit pins each allowance to the value that's there now, or unpins it if the violation gives none. So stored baselines gain pins as their records are edited, and until then they cover any value. If `tightened` finds a changed value, the allowance keeps its old pin, so you can restore the old value.
 
-`Pin.of` takes any value that can be written as JSON, including a `json.Tree`, and values are compared as JSON: 1 is 1.0 but isn't "1", and a list's order matters but that of an object's members doesn't. Null is a value, and differs from giving none. **If a value holds a keyed list, sort that list by its keys first,** or give no value. Otherwise reordering the list changes the value.
+`Pin.of` takes any value that can be written as JSON, including a `json.Tree`, and values are compared as JSON: 1 is 1.0 but isn't "1", and a list's order matters but that of an object's members doesn't. Null is a value, and differs from giving none. A value is pinned just as you give it. So **if it holds a keyed list, let a locator pin it,** or sort that list by its keys first, or give no value. Otherwise reordering the list changes the value.
 
 A pin is the SHA-256 of the value's JSON, and the value isn't kept:
 
@@ -128,9 +128,29 @@ These limits remain:
 - **A misspelled optional part isn't noticed.** It counts as null in every item, so look out for a `null` in your locations.
 - **A list whose own path is misspelled is followed by position,** like any list that isn't declared. Its locations look like `$.lines[#0]`, and its allowances stay at those positions when the items move.
 
+## Let a locator find the value
+
+Give a locator the rule, the pointer and the excess, and it returns the whole violation, pinned to what the record has at that pointer:
+
+```stet
+var keys = Keys.new()
+keys.add("/lines", ["/sku"])
+
+var locator = keys.locator(json.parse(`{"lines":[{"sku":"B","code":"p q"}]}`).tree())
+violation = locator.violation("pattern", "/lines/0/code", 1)  // At $.lines["B"].code, pinned to "p q".
+```
+
+Its location is the one that `locate` gives, and the same pointers are refused, with the same errors. For a rule that you don't want pinned, keep using `locate`. Use one locator for all of a record's violations, so that a large value is only hashed once.
+
+The pointer may lead to any value, and the empty pointer means the whole record. A null that's present is a value. If the pointer leads to nothing, as for a missing required field, the violation has no value, so its allowance is unpinned and covers any.
+
+**Pinning an object pins every field in it,** at any depth. While the violation lasts, an edit to any of those fields is refused as changed unless it lowers the excess, even if the field has nothing to do with the rule. With the empty pointer, that's every field of the record. Some validators report a missing field at its parent's pointer, so use `locate` for such a rule, or point at the field itself.
+
+A locator gives a value the same pin as `Pin.of` does, so the pins that you made by hand keep working. The exception is a value that is or holds a keyed list. A locator sorts those lists by their keys first, with numbers by size and texts by their bytes, so reordering them changes nothing. **A hand-made pin of such a value only matches if you sorted it the same way.** If you didn't, or if you later change how those lists are keyed, give `tolerate` the stored record's violations at that rule and location again. A term of `:forever` leaves their deadline as it was.
+
 ## What's proved
 
-The proofs cover calls that return, and trust your validator to report every violation. They tell violations apart only by rule, location, excess and pin, so items that share a location can trade them, and they start from a value's pin and not the value. The laws about several calls are in [proved.stet](proved.stet).
+The proofs cover calls that return, and trust your validator to report every violation. They tell violations apart only by rule, location, excess and pin, so items that share a location can trade them, and they don't look at how `Pin.of` hashes a value. The laws about several calls are in [proved.stet](proved.stet).
 
 **Verdicts**
 - An edit is accepted exactly when each violation can have its own unexpired allowance that covers it, at its rule and location. The order of the violations doesn't matter, and a record with none is always accepted.
@@ -159,6 +179,13 @@ The proofs cover calls that return, and trust your validator to report every vio
 - Each part of a key is the item's own value there. It's only read as null if it is null, or is optional and missing.
 - These proofs start from the tokens of each pointer and declaration, and end before the key is spelled in a location.
 
+**A locator's violations**
+- `violation` refuses just the pointers that `locate` does, and otherwise gives that location, with your rule and excess. Its answer doesn't depend on what the locator was asked before.
+- It has a pin exactly when the pointer leads to a value, so an absent value is never taken for null.
+- If the value holds no keyed list, the pin is `Pin.of` that value. Otherwise it's the pin of a copy that only differs in the order of its keyed lists, each of which keeps its size, loses no item and gains none. That repeated items keep their counts is only tested.
+- If a new baseline tolerates one such violation that has a value, it accepts that rule and excess again only for a value with the same pin, and never for an absent one. For other baselines, the rules under Pins apply.
+- These proofs start from the tokens of each pointer and declaration.
+
 **Reordering**
 - A locator gives a value the same location wherever its keyed items move, as long as they keep their keys, and a pointer that's refused stays refused. That holds for any record and any declarations, whatever the locator was asked before. Reordering a keyed list inside an item never changes that item's key, or whether it can be read.
 - So if you tolerate a record's violations, reorder its keyed lists, and your validator reports the same violations, with the same values, at the items' new places, the edit is accepted while the term lasts. Everything is inherited, and nothing is fixed.
@@ -176,8 +203,9 @@ The proofs cover calls that return, and trust your validator to report every vio
 - Splitting a pointer into its tokens, what `Keys.add` makes of a declaration and its optional parts, and which error a refused pointer gets. Tests shuffle generated records of any shape under generated declarations, and compare each location or error with one made by hand.
 - How a location is spelled: that different paths and different keys get different locations, that 1 and 1.0 are one key, and how a long key or path is hashed.
 - How a value becomes a pin: that values which are equal as JSON get the same one, and that others don't.
+- That reordering the keyed lists in a value never changes the pin that a locator gives it, the order that they're sorted in, and that `violation` fails with the same error as `locate`. Tests compare the pins of generated records with a slow model.
 - Which allowance each violation gets, where several share a rule and a location: that as many as possible are covered, that the earlier of two equal ones is inherited first, and which of the old pins an audit keeps. Tests also compare generated histories of every call with a slow model.
 - The exact text of a saved baseline, and that other kinds of damage to it, such as a malformed pin, are refused.
 - `count`, and the wording of findings and errors.
 - That calls don't panic. One known case does: a key or a value whose JSON takes 1 GiB or more.
-- Speed. test/large.stet locates, twice tolerates, saves, reads and twice reviews 200,000 violations in one or two seconds, whether they're in 20,000 records or in one. It does the like in about two seconds for 200,000 different values at one location.
+- Speed. test/large.stet locates, twice tolerates, saves, reads and twice reviews 200,000 violations in one or two seconds, whether they're in 20,000 records or in one. It does the like in about two seconds for 200,000 different values at one location. A locator makes 20,000 violations at one text of a million letters, twice, and they're tolerated and reviewed, in under a tenth of a second. Values that are inside one another are each hashed in full, so the same with a violation at each of 49 nested keyed lists around that text takes three or four seconds.
