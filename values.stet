@@ -108,13 +108,22 @@ fn in_key_order(lists: [KeyedList], value: Tree, edit trail: List<Text?>) -> Tre
 fn KeyedList.sort(self, edit items: List<Tree>) {
   claim is_permutation(items, old items)
 
-  items.sort_by(
-    item => (@parts.map(part => rank(descendant(item, part.tokens) else :null)), pin.spelled(item))
-  )
+  // Spelling whole items is slow where keyed lists are nested, so it waits until there's a tie.
+  items.sort_by(item => @ranks(item))
+  ranks = items.map(item => @ranks(item))
+  if any i in 1..ranks.size { ranks[i - 1] == ranks[i] } {
+    items.sort_by(item => (@ranks(item), pin.spelled(item)))
+  }
+}
+
+fn KeyedList.ranks(self, item: Tree) -> List<Rank> {
+  @parts.map(part => rank(descendant(item, part.tokens) else :null))
 }
 
 // Numbers come first, then texts, and then the rest. JSON's own order would put 10 before 9.
-fn rank(part: Tree) -> (Int, F64, Text) {
+type Rank = (Int, F64, Text)
+
+fn rank(part: Tree) -> Rank {
   if part is :text(text) { return (1, 0.0, text) }
   spelled = pin.spelled(part)
   if spelled.to_float() is some(number) { (0, number, spelled) } else { (2, 0.0, spelled) }
