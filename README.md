@@ -150,46 +150,50 @@ A locator gives a value the same pin as `Pin.of` does, so the pins that you made
 
 ## What's proved
 
-The proofs cover calls that return, and trust your validator to report every violation. They tell violations apart only by rule, location, excess and pin, so items that share a location can trade them, and they don't look at how `Pin.of` hashes a value. The laws about several calls are in [proved.stet](proved.stet).
+The proofs cover calls that return, and trust your validator to report every violation. The laws about several calls are in [proved.stet](proved.stet). Three gaps apply throughout:
+- **Violations of one rule at one location can stand in for each other,** as happens when items have equal keys. An edit that fixes one may add another, if the freed allowance covers it. If the new one is less bad, it may have any value, even one that was fixed before.
+- **The proofs compare pins and locations, and not values and keys.** That different values get different pins, and different keys get different locations, is only tested.
+- **Reading the text of a pointer or a declaration is only tested.** The proofs about locators start from what was read.
 
 **Verdicts**
 - An edit is accepted exactly when each violation can have its own unexpired allowance that covers it, at its rule and location. The order of the violations doesn't matter, and a record with none is always accepted.
 - The baseline that an accepted edit returns has one allowance for each remaining violation, of just its excess and pin. No series of edits adds an allowance, raises one or changes its term, and nor does `tightened`.
 - `tolerate` grants just the violations that it's given, with their pins, and puts off no deadline. A new baseline accepts those violations while their term lasts.
-- `tolerate` leaves the term alone at each rule and location whose violations were all covered already, and gives the others the shorter term. So an edit that would have been accepted still is, on whatever day, if each rule and location that it leaves broken has just the violations that were tolerated there.
+- At each rule and location, `tolerate` leaves the term alone if the violations there were all covered already. Otherwise it gives them the shorter of the old term and the new.
+- Tolerating takes nothing back. An edit that would have been accepted still is, if at each rule and location it has either no violations or just those that were tolerated.
 - `reschedule` gives all of one rule's allowances the new term, and changes nothing else.
 
 **Pins**
-- At its full excess, a pinned allowance covers no pin but its own. Where a rule and location's allowances are all unpinned, values make no difference to whether they cover its violations.
+- At its full excess, a pinned allowance covers no pin but its own. Where no allowance at a rule and location is pinned, the values there make no difference to the verdict.
 - No series of accepted edits and audits lets in an edit that would have been refused before them.
-- The excesses that `tightened` keeps don't depend on pins. Where a rule and location's violations are all covered, it leaves one allowance for each, of just its excess and pin. Elsewhere an unchanged violation keeps its allowance, and each allowance that's left is either an old one or a violation's own excess and pin.
+- Where the violations at a rule and location are all covered, `tightened` leaves one allowance for each, of just its excess and pin. Where they aren't, an unchanged violation keeps its allowance, and each other allowance that's left is an old one or matches a violation. Pins never affect which excesses are kept.
 
 **Histories,** made of edits, `tightened`, `tolerate`, `reschedule`, and saving and reading JSON, in any order
-- What an accepted edit or `tightened` found to be fixed can't return, and what it found improved can't slip back, unless you `tolerate` that rule at that location again. Until then, nor can a value that an accepted edit gave be swapped for another that's as bad. That holds for `tightened` too, where the violations that it found were all covered.
-- A violation that's past its last day is refused, unless you `reschedule` its rule or `tolerate` it again.
+- What an accepted edit or `tightened` found to be fixed can't return, and what it found improved can't slip back, unless you `tolerate` that rule at that location again.
+- With the same exception, a value that an accepted edit pinned can't be swapped for another that's as bad. Nor can one that `tightened` pinned, if the violations at that rule and location were all covered.
+- A violation that's past its last day is refused until you `reschedule` its rule. Tolerating it again only helps once its old allowance is gone.
 
 **What a user is shown**
 - There's one finding for each violation, in order. The edit is accepted exactly when all of them are inherited or improved, and `objections` lists the others.
 - Each status is true. An inherited, improved, worsened or changed violation has an unexpired allowance of its own, whose excess is the one that's shown. An inherited one's is unpinned or has its pin, and a changed one's has another. An expired one shows its allowance's last day, which has passed.
-- At each rule and location, as many violations are new as there are more violations than allowances, and as many allowances are fixed as there are fewer. The fixed ones are the baseline's own, in order, and none of them is a finding's allowance.
-- Until it expires, an allowance is inherited by a violation of just its excess and pin if there's one that needs it. So a record whose violations are just its allowances shows nothing new, improved, worsened, changed or fixed.
+- At each rule and location, if there are more violations than allowances, just the extra ones are new. If there are fewer, just the extra allowances are fixed. The fixed ones are the baseline's own, in order, and none of them is a finding's allowance.
+- A violation with just the excess and pin of an allowance has first claim on it. So a record whose violations are just its allowances shows each as inherited or expired, and nothing as fixed.
 
 **Keys**
 - A pointer only gets a location if each keyed item on its way has every part of its key that isn't optional, and no part holds a keyed list or is inside one. A key is refused for no other reason.
 - Each part of a key is the item's own value there. It's only read as null if it is null, or is optional and missing.
-- These proofs start from the tokens of each pointer and declaration, and end before the key is spelled in a location.
 
 **A locator's violations**
 - `violation` refuses just the pointers that `locate` does, and otherwise gives that location, with your rule and excess. Its answer doesn't depend on what the locator was asked before.
-- It has a pin exactly when the pointer leads to a value, so an absent value is never taken for null.
-- If the value holds no keyed list, the pin is `Pin.of` that value. Otherwise it's the pin of a copy that only differs in the order of its keyed lists, each of which keeps its size, loses no item and gains none. That repeated items keep their counts is only tested.
+- The violation has a pin exactly when the pointer leads to a value, so an absent value never gets null's pin. Its allowance is unpinned, though, and covers null or any other value.
+- If the value holds no keyed list, the pin is `Pin.of` that value. Otherwise it's the pin of a copy whose keyed lists are reordered, and have the same sizes and the same items. That a repeated item keeps its count is only tested.
 - If a new baseline tolerates one such violation that has a value, it accepts that rule and excess again only for a value with the same pin, and never for an absent one. For other baselines, the rules under Pins apply.
-- These proofs start from the tokens of each pointer and declaration.
 
 **Reordering**
 - A locator gives a value the same location wherever its keyed items move, as long as they keep their keys, and a pointer that's refused stays refused. That holds for any record and any declarations, whatever the locator was asked before. Reordering a keyed list inside an item never changes that item's key, or whether it can be read.
-- So if you tolerate a record's violations, reorder its keyed lists, and your validator reports the same violations, with the same values, at the items' new places, the edit is accepted while the term lasts. Everything is inherited, and nothing is fixed.
-- This proof starts from the tokens of each pointer and declaration. It doesn't reach locations that you build by hand, where it's for you to use `item` and not `position`.
+- So if a new baseline tolerates a record's violations, an edit that only reorders its keyed lists is accepted while the term lasts, with everything inherited and nothing fixed. That's as long as the same violations are reported at the items' new places, with the same pins.
+- **That the pins do stay the same is only tested** where a locator pins a value that is or holds a keyed list.
+- These proofs don't reach locations that you build by hand, where it's for you to use `item` and not `position`.
 
 **Saving**
 - Every baseline that `json.encode` writes is read back as an equal one by `json.decode` and `json.try_decode`.
@@ -200,7 +204,7 @@ The proofs cover calls that return, and trust your validator to report every vio
 
 ## What's only tested
 
-- Splitting a pointer into its tokens, what `Keys.add` makes of a declaration and its optional parts, and which error a refused pointer gets. Tests shuffle generated records of any shape under generated declarations, and compare each location or error with one made by hand.
+- Splitting a pointer into its steps, what `Keys.add` makes of a declaration and its optional parts, and which error a refused pointer gets. Tests shuffle generated records of any shape under generated declarations, and compare each location or error with one made by hand.
 - How a location is spelled: that different paths and different keys get different locations, that 1 and 1.0 are one key, and how a long key or path is hashed.
 - How a value becomes a pin: that values which are equal as JSON get the same one, and that others don't.
 - That reordering the keyed lists in a value never changes the pin that a locator gives it, the order that they're sorted in, and that `violation` fails with the same error as `locate`. Tests compare the pins of generated records with a slow model.
@@ -208,4 +212,4 @@ The proofs cover calls that return, and trust your validator to report every vio
 - The exact text of a saved baseline, and that other kinds of damage to it, such as a malformed pin, are refused.
 - `count`, and the wording of findings and errors.
 - That calls don't panic. One known case does: a key or a value whose JSON takes 1 GiB or more.
-- Speed. test/large.stet locates, twice tolerates, saves, reads and twice reviews 200,000 violations in one or two seconds, whether they're in 20,000 records or in one. It does the like in about two seconds for 200,000 different values at one location. A locator makes 20,000 violations at one text of a million letters, twice, and they're tolerated and reviewed, in under a tenth of a second. Values that are inside one another are each hashed in full, so the same with a violation at each of 49 nested keyed lists around that text takes half a second, or about four if each list has equal keys.
+- Speed. test/large.stet locates, twice tolerates, saves, reads and twice reviews 200,000 violations in one or two seconds, whether they're in 20,000 records or in one. It does the like in about two seconds for 200,000 different values at one location. A locator makes 20,000 violations at one text of a million letters, twice, and they're tolerated and reviewed, in under a tenth of a second. Values that are inside one another are each hashed in full, so the same with a violation at each of 49 nested keyed lists around that text takes half a second. **Nested keyed lists with equal keys can be far slower:** one such record of 200 KB takes three minutes, as [REVIEWS.md](REVIEWS.md) shows.
