@@ -1,7 +1,7 @@
 # Notes
 
 ## Open questions
-- Did you pin, by hand, any object that holds a keyed list that wasn't sorted by its keys? Reordering mustn't create a violation (rule 5), so a locator sorts the keyed lists in a value before it pins it. One pin can't both ignore the order and match a hand-made pin of each order. So a hand-made pin of such a value only keeps working if the list was sorted, as README.md advised, and otherwise the value is reported as changed until it's tolerated again. Values that hold no keyed list aren't affected.
+None.
 
 ## Rules that must always hold
 1. An edit that adds a violation, makes one worse, swaps a pinned value for another that's as bad, or keeps a violation past its last day is refused. Any other edit is accepted.
@@ -35,6 +35,7 @@
 - In Stet's binary format, an unpinned allowance is written with a pin of none. Baselines from before there were pins still open, but a build from then can't read new ones.
 - A saved pin that's null is refused, so that a pin that's lost isn't read as no pin.
 - Before a locator pins a value, it sorts each keyed list in it by its key's parts, in turn. Numbers come first, by their nearest floats and then their JSON. Texts follow, by their bytes, and then any other values, by their JSON. A missing part counts as null for this, and items with equal keys go by their own JSON.
+- A hand-made pin of a value that holds a keyed list only matches a locator's if the list was sorted that way, since rule 5 comes first. Otherwise the value is reported as changed until it's tolerated again.
 - A pointer to a value that holds an item whose key can't be read isn't refused, and that item is pinned with the rest.
 - An optional part of a key that's missing has no value, though it counts as null in the location.
 - Declaring a list as keyed, or changing its key, can change the pin that a locator gives a value that holds it, so that violation has to be tolerated again.
