@@ -397,3 +397,10 @@ pub fn accepts_reordered(
     and review.findings.all(finding => finding.status is :inherited)
     and review.fixed.is_empty()
 }
+
+// README.md's steps for changing a key. `violations` are the stored record's, under the new keys.
+pub fn rekeyed(stored: Baseline, violations: [Violation]) -> Baseline {
+  var baseline = copy stored
+  baseline.tolerate(violations, :forever)
+  baseline
+}
