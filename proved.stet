@@ -8,6 +8,7 @@ import ./pairing
 import ./ratchet {
   Baseline, Excess, Keys, Level, Mark, Pin, Site, Term, Violation, found_at, occurrences,
 }
+import ./term
 
 // The days needn't be in order.
 pub data Edit { violations: List<Violation>, day: Date }
@@ -400,6 +401,33 @@ pub fn accepts_reordered(
 
 // README.md's steps for changing a key. `violations` are the stored record's, under the new keys.
 pub fn rekeyed(stored: Baseline, violations: [Violation]) -> Baseline {
+  // Wherever a violation has moved to, it's allowed on no day that its old allowance wasn't.
+  claim every was: Site {
+    every now: Site {
+      if was.rule == now.rule
+          and stored.term_at(was) is some(before)
+          and result.term_at(now) is some(after) {
+        every day: Date { term.lasts(before, day) or not term.lasts(after, day) }
+      }
+    }
+  }
+
+  // Nor is a term made up.
+  claim every now: Site {
+    result.term_at(now) is none or any was: Site {
+      was.rule == now.rule and stored.term_at(was) == result.term_at(now)
+    }
+  }
+
+  // The allowances are just the violations of the rules that had any, so no old one is left.
+  claim every now: Site {
+    if any was: Site { was.rule == now.rule and stored.term_at(was) is not none } {
+      is_permutation(result.allowed(now), found_at(violations, now))
+    } else {
+      result.allowed(now).size == 0
+    }
+  }
+
   var baseline = copy stored
   baseline.tolerate(violations, :forever)
   baseline
