@@ -12,7 +12,7 @@ None.
 6. A baseline that's saved reads back as it was.
 7. Each status is true of its violation, and each allowance either goes to one violation or is reported as fixed.
 8. A locator never reads a part of a key as null unless it is null, or is optional and missing.
-9. Tolerating never puts off a deadline, and never changes the term at a rule and location whose violations were all covered already.
+9. Tolerating never puts off the deadline at a rule and location that has allowances, and never changes the term at one whose violations were all covered already. Anywhere else it gives just the term that it's given, even if the location is an old one renamed.
 10. At its full excess, a pinned allowance covers no value but its own.
 11. With no values and no pins, every answer and every baseline that's saved as JSON is as it was before there were pins.
 12. A baseline, a listed allowance and a finding's text never show a value.
@@ -20,6 +20,7 @@ None.
 14. A locator never takes an absent value for null. It gives a pin exactly when the pointer leads to a value.
 15. A locator gives a value that holds no keyed list the pin that `Pin.of` gives it.
 16. A value that a program supplies itself is pinned just as it's given, keyed lists included, so violations that are made by hand get the same answers and saved baselines as before locators gave pins.
+17. Following README.md's steps for changing a key never puts off a deadline, and leaves no old allowance behind.
 
 ## Other rules
 - A refused edit doesn't shrink the baseline, even if it also fixes something, since the record still has that violation.
@@ -38,13 +39,12 @@ None.
 - A hand-made pin of a value that holds a keyed list only matches a locator's if the list was sorted that way, since rule 5 comes first. Otherwise the value is reported as changed until it's tolerated again.
 - A pointer to a value that holds an item whose key can't be read isn't refused, and that item is pinned with the rest.
 - An optional part of a key that's missing has no value, though it counts as null in the location.
-- Declaring a list as keyed, or changing its key, can change the pin that a locator gives a value that holds it, so that violation has to be tolerated again.
 - Keys are compared as JSON values: 1 is 1.0, but isn't "1". Text is compared exactly, with no folding of case or accents.
 - The order of an unkeyed list in a key matters, and that of an object's members doesn't. With no parts, all of a list's items share a location.
 - A part is missing if its pointer leads to nothing, as /product/id does where the product is null, and /members/0 does where there's no such list.
 - If a pointer's way has several parts that can't be read, the error names the first one of the outermost item.
 - `Keys.add` refuses an optional part that isn't one of the key's parts.
-- Changing a list's declared key changes its locations, so their violations have to be tolerated again. Marking a part as optional changes none.
+- Marking a part of a key as optional changes no location.
 - `Location.item` takes a tuple, a list or a set as a key's parts, in its order. So `["a"]` is the same key as `"a"`, and a set has to be sorted first.
 - A key of more than 256 bytes, counting its brackets and quotes, is written as its SHA-256 hash. So is the start of a location of more than 1,024 bytes, and one that was saved in full is shortened as it's read.
 - If several declarations match a list, the first applies. An item of a keyed list is only matched by `*`, and never by its index.

@@ -57,7 +57,7 @@ The first edit is accepted, and the second can't undo it:
 | `tightened(violations)` | Drops what's fixed and lowers what's improved, with no verdict. It's for an audit of data that has already changed. |
 | `allowances()`, `count()` | List and count the allowances. |
 
-You can give `tolerate` all that your validator reports. At each rule and location that it's given, it replaces the allowances with just those violations, pins included. If each of them could already have its own allowance that covers it, the term there is left alone, whether or not it has passed. Otherwise the shorter of the two terms applies. To move the deadline of what's already covered, or to lengthen any term, use `reschedule`.
+You can give `tolerate` all that your validator reports. At each rule and location that it's given, it replaces the allowances with just those violations, pins included. If each of them could already have its own allowance that covers it, the term there is left alone, whether or not it has passed. Otherwise the shorter of the two terms applies. To move the deadline of what's already covered, or to lengthen any term, use `reschedule`. **A rule and location that has no allowance gets just the term that you give,** since the package can't know that a new location is an old one renamed. So see [Changing a key](#changing-a-key) before you change one.
 
 | Status | The violation | The edit |
 |-|-|-|
@@ -146,7 +146,39 @@ The pointer may lead to any value, and the empty pointer means the whole record.
 
 **Pinning an object pins every field in it,** at any depth. While the violation lasts, an edit to any of those fields is refused as changed unless it lowers the excess, even if the field has nothing to do with the rule. With the empty pointer, that's every field of the record. Some validators report a missing field at its parent's pointer, so use `locate` for such a rule, or point at the field itself.
 
-A locator gives a value the same pin as `Pin.of` does, so the pins that you made by hand keep working. The exception is a value that is or holds a keyed list. A locator sorts those lists by their keys first, with numbers by size and texts by their bytes, so reordering them changes nothing. **A hand-made pin of such a value only matches if you sorted it the same way.** If you didn't, or if you later change how those lists are keyed, give `tolerate` the stored record's violations at that rule and location again. A term of `:forever` leaves their deadline as it was.
+A locator gives a value the same pin as `Pin.of` does, so the pins that you made by hand keep working. The exception is a value that is or holds a keyed list. A locator sorts those lists by their keys first, with numbers by size and texts by their bytes, so reordering them changes nothing. **A hand-made pin of such a value only matches if you sorted it the same way.** If you didn't, tolerate it again by the steps below.
+
+## Changing a key
+
+Declaring a list as keyed, or changing its key, can change the locations inside it and the pins of the values that hold it. **Don't just tolerate those violations again.** At a new location the old deadline doesn't apply, so `:forever` would mean forever, and the old allowance would stay behind. Instead, for each stored record, in one transaction:
+
+1. Validate the stored record under the new keys, for all of its violations.
+2. Give those and its baseline to the function below, which you can copy. Import `Term` for it.
+3. Save the result in place of the baseline.
+
+```stet
+fn rekeyed(stored: Baseline, violations: [Violation]) -> Baseline {
+  var shortest = Map<Text, Term>()
+  for each in stored.allowances() {
+    if shortest.get(each.rule) is some(:through(last_day)) and each.term.covers(last_day) {
+      continue
+    }
+
+    shortest[each.rule] = each.term
+  }
+
+  var baseline = Baseline.new()
+  for rule, lasting in shortest {
+    baseline.tolerate(violations.filter(each => each.rule == rule), lasting)
+  }
+
+  baseline
+}
+```
+
+It starts from a new baseline, and gives each rule's violations the shortest term that the rule had in the old one, even if that has passed. So where a rule had several terms, some deadlines come sooner. A rule that had no allowance gets none.
+
+**Do this before any edit, audit or `tolerate` of that record under the new keys.** An edit or an audit takes an allowance at an old location for fixed, and its deadline is dropped with it. Like any `tolerate`, these steps accept the record as it stands, so first restore any value that an audit found changed.
 
 ## What's proved
 
@@ -158,10 +190,11 @@ The proofs cover calls that return, and trust your validator to report every vio
 **Verdicts**
 - An edit is accepted exactly when each violation can have its own unexpired allowance that covers it, at its rule and location. The order of the violations doesn't matter, and a record with none is always accepted.
 - The baseline that an accepted edit returns has one allowance for each remaining violation, of just its excess and pin. No series of edits adds an allowance, raises one or changes its term, and nor does `tightened`.
-- `tolerate` grants just the violations that it's given, with their pins, and puts off no deadline. A new baseline accepts those violations while their term lasts.
+- `tolerate` grants just the violations that it's given, with their pins, and puts off no deadline at a rule and location that has one. A new baseline accepts those violations while their term lasts.
 - At each rule and location, `tolerate` leaves the term alone if the violations there were all covered already. Otherwise it gives them the shorter of the old term and the new.
 - Tolerating takes nothing back. An edit that would have been accepted still is, if at each rule and location it has either no violations or just those that were tolerated.
 - `reschedule` gives all of one rule's allowances the new term, and changes nothing else.
+- `rekeyed`, from [Changing a key](#changing-a-key), gives each allowance the shortest term that its rule had, wherever that was. Its allowances are just the violations that it's given, of the rules that had any.
 
 **Pins**
 - At its full excess, a pinned allowance covers no pin but its own. Where no allowance at a rule and location is pinned, the values there make no difference to the verdict.
@@ -171,7 +204,7 @@ The proofs cover calls that return, and trust your validator to report every vio
 **Histories,** made of edits, `tightened`, `tolerate`, `reschedule`, and saving and reading JSON, in any order
 - What an accepted edit or `tightened` found to be fixed can't return, and what it found improved can't slip back, unless you `tolerate` that rule at that location again.
 - With the same exception, a value that an accepted edit pinned can't be swapped for another that's as bad. Nor can one that `tightened` pinned, if the violations at that rule and location were all covered.
-- A violation that's past its last day is refused until you `reschedule` its rule. Tolerating it again only helps once its old allowance is gone.
+- A violation that's past its last day is refused until you `reschedule` its rule. Tolerating it again only helps once its old allowance is gone, or at another location.
 
 **What a user is shown**
 - There's one finding for each violation, in order. The edit is accepted exactly when all of them are inherited or improved, and `objections` lists the others.

@@ -6,7 +6,7 @@ import time { Date }
 import ./keys { find_value, moving_keeps_location }
 import ./pairing
 import ./ratchet {
-  Baseline, Excess, Keys, Level, Mark, Pin, Site, Term, Violation, found_at, occurrences,
+  Baseline, Excess, Keys, Level, Mark, Pin, Site, Term, Violation, found_at, marks_at, occurrences,
 }
 import ./term
 
@@ -399,7 +399,8 @@ pub fn accepts_reordered(
     and review.fixed.is_empty()
 }
 
-// README.md's steps for changing a key. `violations` are the stored record's, under the new keys.
+// README.md's steps for changing a key, so keep the two alike. `violations` are the stored
+// record's, under the new keys.
 pub fn rekeyed(stored: Baseline, violations: [Violation]) -> Baseline {
   // Wherever a violation has moved to, it's allowed on no day that its old allowance wasn't.
   claim every was: Site {
@@ -428,7 +429,55 @@ pub fn rekeyed(stored: Baseline, violations: [Violation]) -> Baseline {
     }
   }
 
-  var baseline = copy stored
-  baseline.tolerate(violations, :forever)
+  var shortest = Map<Text, Term>()
+  allowances = stored.allowances()
+  for done, each in allowances {
+    invariant every seen in allowances[..done] {
+      shortest.get(seen.rule) is some(kept)
+        and every day: Date { term.lasts(seen.term, day) or not term.lasts(kept, day) }
+    }
+
+    invariant every rule, kept in shortest {
+      any seen in allowances { seen.rule == rule and seen.term == kept }
+    }
+
+    if shortest.get(each.rule) is some(:through(last_day)) and each.term.covers(last_day) {
+      continue
+    }
+
+    shortest[each.rule] = each.term
+  }
+
+  var baseline = Baseline.new()
+  for rule, lasting in shortest {
+    invariant every site: Site {
+      if shortest.has(site.rule) and not _rest.has(site.rule) {
+        is_permutation(baseline.allowed(site), found_at(violations, site))
+          and (baseline.term_at(site) is none or baseline.term_at(site) == shortest.get(site.rule))
+      } else {
+        baseline.term_at(site) is none
+      }
+    }
+
+    proof one_rule_found(violations, rule)
+    baseline.tolerate(violations.filter(each => each.rule == rule), lasting)
+  }
+
+  prove every site: Site {
+    stored.term_at(site) is none
+      or any each in allowances { each.rule == site.rule and stored.term_at(site) == each.term }
+  } by {
+    prove stored.term_at(site) is none or marks_at(allowances, site).size > 0
+  }
+
   baseline
+}
+
+proof fn one_rule_found(violations: [Violation], rule: Str) {
+  claim every site: Site {
+    found_at(violations.filter(each => each.rule == rule), site)
+      == if site.rule == rule { found_at(violations, site) } else { [] }
+  }
+
+  if violations.size > 0 { one_rule_found(violations[..violations.size - 1], rule) }
 }

@@ -1,6 +1,6 @@
 // Changing a list's key by README.md's steps keeps the deadlines, and leaves no old allowance.
 
-import ./helpers { day }
+import ./helpers { broken, day }
 
 const family =
   `{"children":[{"id":1,"name":"a","children":[{"id":2,"name":"z"},{"id":3,"name":"y"}]}]}`
@@ -33,4 +33,35 @@ test "a new key keeps the deadline, whether or not the location changes" {
   expect findings(baseline, violation, "2027-04-01")
     == ["max_items at {location}, excess 1: expired after 2027-03-31"]
   expect baseline.review([violation], day("2027-04-01")).verdict is :refused
+}
+
+test "each rule gets its own shortest term, and one that had no allowance gets none" {
+  var stored = Baseline.new()
+  stored.tolerate([broken("long", "a", 1), broken("ascii", "a", 1)], :forever)
+  stored.tolerate([broken("long", each("b", "d"), 1)], :through(day("2026-12-31")))
+  stored.tolerate([broken("long", "c", 1)], march())
+
+  moved = [broken("ascii", "x", 1), broken("long", "x", 1), broken("blank", "x", 1)]
+  expect rekeyed(stored, moved).allowances().map(each => "{each.rule} {each.location} {each.term}")
+    == ["ascii $.x forever", "long $.x 2026-12-31"]
+}
+
+const readme: [u8] = embed "README.md"
+const source: [u8] = embed "proved.stet"
+
+fn lines_of_rekeyed(file: [u8]) -> List<Text> {
+  from_start = file.utf8_lossy().cut_text("fn rekeyed").1 else panic("it has the function")
+  from_start.cut_text("\n}\n").0.lines().map(line => Text(line))
+}
+
+test "README.md shows the steps that are proved, without their proof" {
+  // Only the proof needs a name for the list.
+  proved = lines_of_rekeyed(source)
+    .map(line => line.replace("done, each in allowances", "each in stored.allowances()"))
+  var next = 0
+  for line in lines_of_rekeyed(readme) {
+    next += 1 + (proved[next..].find(line) else panic("proved.stet lacks {line}"))
+  }
+
+  expect next == proved.size
 }

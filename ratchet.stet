@@ -122,6 +122,7 @@ pub fn Baseline.new() -> Baseline {
 // These replace any allowances for the same rule and location, pins included, so a second call adds
 // nothing. If the earlier allowances already cover them, the term is left alone, even if it has
 // passed. If not, the shorter of the two terms applies, so a second call can't put off a deadline.
+// A rule and location that had no allowance gets just this term, even if a new key has renamed it.
 pub fn Baseline.tolerate(edit self, violations: [Violation], wanted: Term) {
   claim every site: Site {
     every level: Level {
