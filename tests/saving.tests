@@ -1,5 +1,5 @@
 import json { Json }
-import ratchet { Baseline, Location, Term, Violation }
+import ratchet { Baseline, Location, Pin, Status, Term, Violation }
 import ../helpers { broken, day }
 
 // Users keep this text in their databases, so it has to stay readable.
@@ -49,4 +49,24 @@ test "a damaged baseline is refused, and isn't read as a looser one" {
     ("$.title", "/title"),
   )
   expect json.decode<Baseline>(saved.replace(good, bad)) fails json.Error { .. }
+}
+
+// As README.md says to read a baseline.
+fn read_saved(text: Str) -> Baseline { json.decode<Baseline>(text) }
+
+const pin_member =
+  `,"pin":"sha256:da122860642d03e63e852049ef57b15f95ad16ee79b32fdd955ba2cf0b19c3e6"`
+
+fn saved_email(members: Str) -> Text {
+  `[{"rule":"format","location":"$.email","excess":1,"term":"forever"` + members + "}]"
+}
+
+test "a pin whose name is damaged is refused, and one that's left out is no pin" {
+  script = Violation { ..broken("format", "email", 1), pin: Pin.of("<script>") }
+  (members, status) = each((pin_member, Status.changed), ("", Status.inherited))
+  review = read_saved(saved_email(members)).review([script], day("2027-01-07"))
+  expect review.findings.map(finding => finding.status) == [status]
+
+  damaged = saved_email(pin_member.replace("pin", each("pim", "Pin")))
+  expect read_saved(damaged) fails json.Error { .. }
 }
