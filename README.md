@@ -70,6 +70,18 @@ You can give `tolerate` all that your validator reports. At each rule and locati
 
 An excess is a whole number from 0 up, in any unit, such as characters or cents. For a rule with no degrees, always use 1. Give a lower and an upper limit different rule names, or "2 too short" could become "2 too long".
 
+## Saving and reading
+
+Save a baseline with `json.encode`, and **read it with `json.decode_strict`,** which refuses an allowance that has any member but `rule`, `location`, `excess`, `term` and `pin`:
+
+```stet
+baseline = json.decode_strict<Baseline>(saved)
+```
+
+If it's a field of your own record, read that record strictly, or just the field, with `json.parse(saved).at("baseline").decode_strict<Baseline>()`.
+
+**`json.decode` and `json.try_decode` skip a member that they don't know,** and the package can't stop them without giving up its binary form or the proof that a baseline reads back. They take a pin whose name is damaged, such as `"pim"`, for no pin, and that allowance then covers any value. So does any other reader that ignores unknown names. No reader can notice a pin that's been removed whole, since that's how an unpinned allowance is saved.
+
 ## Pins
 
 An excess can't tell one bad email from another. So give a violation the value that broke the rule, and its allowance is *pinned* to that value:
@@ -229,7 +241,7 @@ The proofs cover calls that return, and trust your validator to report every vio
 - These proofs don't reach locations that you build by hand, where it's for you to use `item` and not `position`.
 
 **Saving**
-- Every baseline that `json.encode` writes is read back as an equal one by `json.decode` and `json.try_decode`.
+- Every baseline that `json.encode` writes is read back as an equal one by `json.decode_strict`, `json.decode` and `json.try_decode`.
 - `allowances` lists just the baseline's allowances, sorted. Reading such a list, in any order, adds, loses and changes none, and a list with two terms for one rule and location is refused.
 
 **Size**
@@ -242,7 +254,7 @@ The proofs cover calls that return, and trust your validator to report every vio
 - How a value becomes a pin: that values which are equal as JSON get the same one, and that others don't.
 - That reordering the keyed lists in a value never changes the pin that a locator gives it, the order that they're sorted in, and that `violation` fails with the same error as `locate`. Tests compare the pins of generated records with a slow model.
 - Which allowance each violation gets, where several share a rule and a location: that as many as possible are covered, that the earlier of two equal ones is inherited first, and which of the old pins an audit keeps. Tests also compare generated histories of every call with a slow model.
-- The exact text of a saved baseline, and that other kinds of damage to it, such as a malformed pin, are refused.
+- The exact text of a saved baseline, and that other kinds of damage to it, such as a malformed pin or an unknown member, are refused by `json.decode_strict`.
 - `count`, and the wording of findings and errors.
 - That calls don't panic. One known case does: a key or a value whose JSON takes 1 GiB or more.
 - Speed. test/large.stet locates, twice tolerates, saves, reads and twice reviews 200,000 violations in one or two seconds, whether they're in 20,000 records or in one. It does the like in about two seconds for 200,000 different values at one location. A locator makes 20,000 violations at one text of a million letters, twice, and they're tolerated and reviewed, in under a tenth of a second. Values that are inside one another are each hashed in full, so the same with a violation at each of 49 nested keyed lists around that text takes half a second. **Nested keyed lists with equal keys can be far slower:** one such record of 200 KB takes three minutes, as [REVIEWS.md](REVIEWS.md) shows.

@@ -275,6 +275,11 @@ pub proof fn decodes(baseline: Baseline) {
   claim json.decode<Baseline>(json.encode(baseline)) == baseline
 }
 
+// And for `decode_strict`, which README.md says to use.
+pub proof fn decodes_strictly(baseline: Baseline) {
+  claim json.decode_strict<Baseline>(json.encode(baseline)) == baseline
+}
+
 // A record that's unchanged is shown as unchanged, in whatever order its violations are reported.
 pub proof fn unchanged_is_inherited(baseline: Baseline, violations: [Violation], today: Date) {
   require baseline.holds_just(violations)

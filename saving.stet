@@ -4,7 +4,9 @@ part of ratchet
 
 import json { Json }
 
-// A pin that's been blanked mustn't be read as no pin, which would cover any value.
+// A pin that's been blanked mustn't be read as no pin, which would cover any value. Only
+// `json.decode_strict` refuses one whose name is damaged. No option makes `json.decode` do that,
+// and a reader of our own would lose the proof that a baseline reads back.
 pub Allowance is Json { null_is_none = false }
 
 // It's saved as its sorted list of allowances, so equal baselines are saved as the same text.

@@ -52,7 +52,7 @@ test "a damaged baseline is refused, and isn't read as a looser one" {
 }
 
 // As README.md says to read a baseline.
-fn read_saved(text: Str) -> Baseline { json.decode<Baseline>(text) }
+fn read_saved(text: Str) -> Baseline { json.decode_strict<Baseline>(text) }
 
 const pin_member =
   `,"pin":"sha256:da122860642d03e63e852049ef57b15f95ad16ee79b32fdd955ba2cf0b19c3e6"`
@@ -70,3 +70,25 @@ test "a pin whose name is damaged is refused, and one that's left out is no pin"
   damaged = saved_email(pin_member.replace("pin", each("pim", "Pin")))
   expect read_saved(damaged) fails json.Error { .. }
 }
+
+test "an allowance with any other member is refused, wherever it's read from" (name: Text) {
+  if name is "rule" | "location" | "excess" | "term" | "pin" { return }
+  other = ",{json.quote(name)}:{each("null", "1", `"x"`)}"
+  damaged = saved_email(each(other, other + pin_member, pin_member + other))
+  expect read_saved(damaged) fails json.Error { .. }
+
+  record = `{"title":"Tea","baseline":` + damaged + "}"
+  expect json.decode_strict<Stored>(record) fails json.Error { .. }
+  expect json.parse(record).at("baseline").decode_strict<Baseline>() fails json.Error { .. }
+}
+
+test "no damage to one byte of a saved pin makes it no pin" (byte: u8) {
+  for index in 0..pin_member.size {
+    var member = copy pin_member.bytes
+    member[index] = byte
+    baseline = read_saved(saved_email(member.utf8_lossy())) catch _ { continue }
+    expect baseline.allowances().all(allowance => allowance.pin is not none)
+  }
+}
+
+test "what was saved before there were pins is still read" { expect read_saved(saved) == sample() }
