@@ -33,7 +33,6 @@ None.
 - An expired allowance stays until its violation is fixed, so it works again if it's rescheduled, or if a review is given an earlier date.
 - Among occurrences at one location, an unchanged one is inherited, and as many others as possible are covered. It's unchanged if it has an allowance's excess and pin, or neither has a pin.
 - Of two occurrences that are equal, the earlier one is inherited first, and the later one is the new one. Two that differ only in value take turns in the order of their pins, so the order that they're reported in changes nothing.
-- Where an audit finds that a location's violations aren't all covered, the unchanged ones keep their allowances, and the rest meet the other allowances from the worst down. One that's covered by the allowance it meets gives it its own excess and pin. Otherwise that allowance stays as it was.
 - In Stet's binary format, an unpinned allowance is written with a pin of none. Baselines from before there were pins still open, but a build from then can't read new ones.
 - A saved pin that's null is refused, so that a pin that's lost isn't read as no pin.
 - Before a locator pins a value, it sorts each keyed list in it by its key's parts, in turn. Numbers come first, by their nearest floats and then their JSON. Texts follow, by their bytes, and then any other values, by their JSON. A missing part counts as null for this, and items with equal keys go by their own JSON.

@@ -98,7 +98,11 @@ Import `Pin` along with `Violation`. If your validator reports JSON Pointers, [l
 
     format at $.email, excess 1: changed
 
-A pinned allowance covers less excess whatever the value, and its full excess only with its own value. An accepted edit pins each allowance to the value that's there now, or unpins it if the violation gives none. So stored baselines gain pins as their records are edited, and until then they cover any value. If `tightened` finds a changed value, the allowance keeps its old pin, so you can restore the old value.
+A pinned allowance covers less excess whatever the value, and its full excess only with its own value. An accepted edit pins each allowance to the value that's there now, or unpins it if the violation gives none. So stored baselines gain pins as their records are edited, and until then they cover any value.
+
+If `tightened` finds a changed value, the allowance keeps its old pin, so you can restore the old value while the term lasts. **That's only sure if the value has its rule and location to itself,** or if those that share them are all pinned and none was removed or improved. An audit can't tell which of several values became which. The unchanged ones keep their allowances. For each other violation it keeps one of the other allowances, in the order that `allowances()` lists them: the largest excess first, then the unpinned, and then by the text of their pins. It drops the rest. Those that it keeps meet those violations from the worst down, and one that covers its violation takes on that excess and pin.
+
+So say that "bob at x" and "ann at y" are tolerated at `$.emails`, and an audit finds only "bob at z". It keeps Ann's pin, `sha256:d644…`, since that's listed before Bob's, `sha256:da12…`. Restoring Bob's address is then refused, and bringing back Ann's is accepted. To avoid this, give each value a location of its own, such as `$.bob` and `$.ann`, or a keyed item's.
 
 `Pin.of` takes any value that can be written as JSON, including a `json.Tree`, and values are compared as JSON: 1 is 1.0 but isn't "1", and a list's order matters but that of an object's members doesn't. Null is a value, and differs from giving none. A value is pinned just as you give it. So **if it holds a keyed list, let a locator pin it,** or sort that list by its keys first, or give no value. Otherwise reordering the list changes the value.
 
@@ -253,7 +257,7 @@ The proofs cover calls that return, and trust your validator to report every vio
 - How a location is spelled: that different paths and different keys get different locations, that 1 and 1.0 are one key, and how a long key or path is hashed.
 - How a value becomes a pin: that values which are equal as JSON get the same one, and that others don't.
 - That reordering the keyed lists in a value never changes the pin that a locator gives it, the order that they're sorted in, and that `violation` fails with the same error as `locate`. Tests compare the pins of generated records with a slow model.
-- Which allowance each violation gets, where several share a rule and a location: that as many as possible are covered, that the earlier of two equal ones is inherited first, and which of the old pins an audit keeps. Tests also compare generated histories of every call with a slow model.
+- Which allowance each violation gets, where several share a rule and a location: that as many as possible are covered, that the earlier of two equal ones is inherited first, which of the old pins an audit keeps, and when the old values can then be restored. Tests also compare generated histories of every call with a slow model.
 - The exact text of a saved baseline, and that other kinds of damage to it, such as a malformed pin or an unknown member, are refused by `json.decode_strict`.
 - `count`, and the wording of findings and errors.
 - That calls don't panic. One known case does: a key or a value whose JSON takes 1 GiB or more.

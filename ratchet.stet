@@ -257,7 +257,8 @@ pub fn Baseline.allowances(self) -> List<Allowance> {
 // Returns the baseline without the allowances that these violations no longer need, and with the
 // others cut down to the excess that remains. `review` does this for an edit that it accepts, so
 // only call it for a record that has changed whatever the verdict, as an audit finds. An allowance
-// whose value has changed keeps its pin, so the old value can be restored.
+// whose value has changed keeps its pin, so the old value can be restored. But where values share a
+// rule and a location, and one was removed or improved, the pin that's kept may be another's.
 pub fn Baseline.tightened(self, violations: [Violation]) -> Baseline {
   claim every site: Site {
     pairing.is_tightened(result.allowed(site), found_at(violations, site), @allowed(site))

@@ -175,3 +175,51 @@ test "an audit doesn't pin a changed value because a worse one has freed a large
   expect baseline.tightened([title(9, "X"), title(2, "C")])
     == tolerating([title(8, "A"), title(2, "C")])
 }
+
+fn address(field: Str, value: Str) -> Violation {
+  Violation { ..broken("format", field, 1), pin: Pin.of(value) }
+}
+
+test "an audit can't tell which of two values at one location was mistyped" {
+  (bob, ann) = (address("emails", "bob at x"), address("emails", "ann at y"))
+  audited = tolerating([bob, ann]).tightened([address("emails", "bob at z")])
+  expect audited.allowances().map(each => each.pin)
+    == [Pin.read("sha256:d644de269c2771960314aad07d9175a653cf01f1d817e84388a790094d671192")]
+  expect statuses(audited, [bob]) == [:changed] and statuses(audited, [ann]) == [:inherited]
+}
+
+test "a value that has a location of its own can be restored after an audit" {
+  (bob, ann) = (address("bob", "bob at x"), address("ann", "ann at y"))
+  audited = tolerating([bob, ann]).tightened([address("bob", "bob at z")])
+  expect statuses(audited, [bob]) == [:inherited] and statuses(audited, [ann]) == [:new]
+}
+
+// There are few of each, so that they tie.
+type Few = Int where 0 <= it <= 3
+
+fn titles(marks: [(Few, Few)]) -> List<Violation> {
+  marks.map(((excess, value)) => title(excess, "{value}"))
+}
+
+test "old values can be restored if an audit finds none removed or improved" (
+  changes: List<((Few, Few), Few, Few)>,
+  added: List<(Few, Few)>,
+) {
+  stored = titles(changes.map(((was, _, _)) => was))
+  found = changes.map(((was, worse_by, value)) => title(was.0 + worse_by, "{value}"))
+  expect after_edit(tolerating(stored).tightened(found + titles(added)), stored) is not none
+}
+
+test "an audit keeps the unchanged pins, and then those that are listed first" (
+  unchanged: List<(Few, Few)>,
+  others: List<(Few, Few)>,
+  changed: Few,
+) {
+  found = titles(unchanged) + List.filled(changed, title(3, "another"))
+  audited = tolerating(titles(unchanged + others)).tightened(found)
+  first = tolerating(titles(others))
+    .allowances()
+    .first_items(changed)
+    .map(each => Violation { ..unknown_title(each.excess), pin: each.pin })
+  expect audited == tolerating(titles(unchanged) + first)
+}
