@@ -22,6 +22,7 @@ None.
 16. A value that a program supplies itself is pinned just as it's given, keyed lists included, so violations that are made by hand get the same answers and saved baselines as before locators gave pins.
 17. Following README.md's steps for changing a key never puts off a deadline, and leaves no old allowance behind.
 18. A pin whose name is damaged is never taken for no pin, when a baseline is read as README.md says.
+19. What a locator holds stays in proportion to its record, however long the record's names are.
 
 ## Other rules
 - A refused edit doesn't shrink the baseline, even if it also fixes something, since the record still has that violation.

@@ -261,4 +261,5 @@ The proofs cover calls that return, and trust your validator to report every vio
 - The exact text of a saved baseline, and that other kinds of damage to it, such as a malformed pin or an unknown member, are refused by `json.decode_strict`.
 - `count`, and the wording of findings and errors.
 - That calls don't panic. One known case does: a key or a value whose JSON takes 1 GiB or more.
+- Memory. What a locator holds stays in proportion to its record. With 20,000 keyed items under a name of 100,000 letters, and a violation in each, test/memory.stet takes about 11 MB.
 - Speed. test/large.stet locates, twice tolerates, saves, reads and twice reviews 200,000 violations in one or two seconds, whether they're in 20,000 records or in one. It does the like in about two seconds for 200,000 different values at one location. A locator makes 20,000 violations at one text of a million letters, twice, and they're tolerated and reviewed, in under a tenth of a second. Values that are inside one another are each hashed in full, so the same with a violation at each of 49 nested keyed lists around that text takes half a second. **Nested keyed lists with equal keys can be far slower:** one such record of 200 KB takes three minutes, as [REVIEWS.md](REVIEWS.md) shows.

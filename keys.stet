@@ -3,8 +3,9 @@
 part values, proofs/keys, proofs/values
 
 import json { Tree }
-import ./location { Location }
+import ./location { Location, item_step }
 import ./pin { Pin }
+import ./places { Place, Places }
 import ./pointer { PointerError }
 import ./ratchet { Excess, Violation }
 
@@ -52,21 +53,25 @@ pub type Locator {
   lists: List<KeyedList>,
   record: Tree,
 
-  // The keyed items that were met so far, by their pointers' tokens. It keeps a long key from being
-  // read again for each of its item's violations.
-  known_items: Map<List<Text>, KnownItem> = Map(),
+  places: Places = Places.new(),
 
-  // Pins by their pointers, so that a large value isn't hashed again for each of its violations.
-  known_pins: Map<Text, Pin> = Map(),
+  // The keyed items that were met so far. It keeps a long key from being read again for each of its
+  // item's violations.
+  known_items: Map<Place, KnownItem> = Map(),
+
+  // It keeps a large value from being hashed again for each of its violations.
+  known_pins: Map<Place, Pin> = Map(),
 }
-  claim every tokens, known in @known_items {
-    location_at(@lists, @record, tokens) == known.location()
+  claim every place, known in @known_items {
+    @places.route(place) is some(route) and step_to(@lists, @record, route.tokens) == known.step()
   }
 
-  claim every at, known in @known_pins { find_pin(@lists, @record, at) == known }
+  claim every place, known in @known_pins {
+    @places.route(place) is some(route) and pin_for(@lists, @record, route.tokens) == known
+  }
 
-// A keyed item's location, or the part that keeps it from having one.
-type KnownItem = located(Location) | missing(part: Text) | meets_keyed_list(part: Text)
+// What a keyed item adds to its list's location, or the part that keeps it from having one.
+type KnownItem = keyed(step: Text) | missing(part: Text) | meets_keyed_list(part: Text)
 
 // `record` has to be the version that was validated.
 pub fn Keys.locator(self, take record: Tree) -> Locator {
@@ -88,13 +93,19 @@ pub fn Locator.locate(edit self, at: Str) -> Location fails PointerError {
   }
 
   var location = Location.root(), trail = List<Text?>(), value: read Tree? = @record
+  var place = places.top, place_depth = 0
   tokens = pointer.tokens(at)
   for depth, token in tokens {
     invariant identical(@lists, old @lists) and identical(@record, old @record)
-    invariant every path, known in @known_items {
-      location_at(@lists, @record, path) == known.location()
+    invariant every each, known in @known_items {
+      @places.route(each) is some(route) and step_to(@lists, @record, route.tokens) == known.step()
     }
 
+    invariant every each, known in @known_pins {
+      @places.route(each) is some(route) and pin_for(@lists, @record, route.tokens) == known
+    }
+
+    invariant 0 <= place_depth <= depth and @places.route(place)?.tokens == tokens[..place_depth]
     invariant identical(value, value_at(@record, tokens[..depth]))
     invariant trail == trail_to(@lists, @record, tokens[..depth])
     invariant location_at(@lists, @record, tokens[..depth]) == location
@@ -112,12 +123,11 @@ pub fn Locator.locate(edit self, at: Str) -> Location fails PointerError {
     if @lists.first_where(list => list.matches(trail)) is some(list) {
       item = items.get(index) else fail :no_such_item(at)
       trail.push(none)
-      known = @known_items.get_or_insert_by(
-        tokens[..depth + 1],
-        () => list.locate_item(location, @lists, item, trail),
-      )
+      place = @places.add(tokens[..depth + 1], place, place_depth)
+      place_depth = depth + 1
+      known = @known_items.get_or_insert_by(place, () => list.read_key(@lists, item, trail))
       location = match known {
-        :located(found) => found
+        :keyed(step) => location.then(step)
         :missing(part) => fail :missing_key_part(at, part)
         :meets_keyed_list(part) => fail :keyed_list_in_key(at, part)
       }
@@ -149,15 +159,8 @@ fn is_keyed(lists: [KeyedList], value: Tree, trail: [Text?]) -> Bool {
 }
 
 // Here and below, `trail` leads to the item or the value that comes with it.
-fn KeyedList.locate_item(
-  self,
-  list_location: Location,
-  lists: [KeyedList],
-  item: Tree,
-  trail: [Text?],
-) -> KnownItem {
-  claim result.location()
-    == if @key(lists, item, trail) is some(key) { known_item(list_location, key) } else { none }
+fn KeyedList.read_key(self, lists: [KeyedList], item: Tree, trail: [Text?]) -> KnownItem {
+  claim result.step() == if @key(lists, item, trail) is some(key) { known_step(key) } else { none }
 
   var values = List<Tree>()
   for part in @parts {
@@ -169,7 +172,7 @@ fn KeyedList.locate_item(
     })
   }
 
-  :located(list_location.item(values))
+  :keyed(item_step(values))
 }
 
 // A part that holds a keyed list or is inside one has no value, since reordering would change it.

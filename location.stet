@@ -34,18 +34,22 @@ pub fn Location.root() -> Location { Location { path: "$" } }
 
 // Steps into a field of an object.
 pub fn Location.member(self, name: Str) -> Location {
-  is_plain = not name.is_empty() and name.bytes.all(byte => plain_name_bytes.has(byte))
+  is_plain = not name.is_empty() and name.bytes.skip(0, plain_name_bytes) == name.size
   shortened(if is_plain { "{@path}.{name}" } else { "{@path}.{json.quote(name)}" })
 }
 
 // Steps into the list item that has this key, wherever in the list it is. The key is usually a text
 // or a number. For a key of several parts, pass a tuple or a list.
-pub fn Location.item<K: Json>(self, key: K) -> Location {
+pub fn Location.item<K: Json>(self, key: K) -> Location { @then(item_step(key)) }
+
+// What `item` adds to a location.
+internal fn item_step<K: Json>(key: K) -> Text {
   value = json.normalize(json.encode(key)) catch _ { panic("a key is JSON of less than 1 GiB") }
   step = if value.starts_with("[") { value } else { "[{value}]" }
-  if step.size <= max_spelled_key { return shortened(@path + step) }
-  shortened("{@path}[{hash(step)}]")
+  if step.size <= max_spelled_key { step } else { "[{hash(step)}]" }
 }
+
+internal fn Location.then(self, step: Str) -> Location { shortened(@path + step) }
 
 // Steps into a list whose items have no key. An item that moves gets a different location.
 pub fn Location.position(self, index: Size) -> Location { shortened("{@path}[#{index}]") }

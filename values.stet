@@ -31,9 +31,9 @@ fn Locator.pin_at(edit self, at: Str) -> Pin? {
       and (result is none) == (find_value(@record, at) is none)
   }
 
-  if @known_pins.get(at) is some(known) { return known }
-  var value: read Tree = @record, trail = List<Text?>()
   tokens = pointer.tokens(at)
+  if @places.find(tokens) is some(place) and @known_pins.get(place) is some(known) { return known }
+  var value: read Tree = @record, trail = List<Text?>()
   for depth, token in tokens {
     invariant value_at(@record, tokens[..depth]) is some(reached) and identical(reached, value)
     invariant trail == trail_to(@lists, @record, tokens[..depth])
@@ -43,10 +43,13 @@ fn Locator.pin_at(edit self, at: Str) -> Pin? {
     value = try child(value, token)
   }
 
-  // A value that's no longer than its pointer is quick to hash again. To keep its pin would copy a
-  // long name for each small value under it, which could take the square of the record's size.
+  // A value that's no longer than its pointer is quick to hash again.
   found = pin_of(@lists, value, trail)
-  if not value.is_within(max_bytes: at.size, levels: at.size) { @known_pins[at] = found }
+  if not value.is_within(max_bytes: at.size, levels: at.size) {
+    place = @places.add(tokens)
+    @known_pins[place] = found
+  }
+
   found
 }
 

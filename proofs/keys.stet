@@ -43,8 +43,8 @@ spec fn PartValue.or_null(self) -> Tree {
   if self is :found(value) { value } else { :null }
 }
 
-spec fn KnownItem.location(self) -> Location? {
-  if self is :located(location) { location } else { none }
+spec fn KnownItem.step(self) -> Text? {
+  if self is :keyed(step) { step } else { none }
 }
 
 // The value is a keyed list, or has one somewhere inside it.
@@ -89,14 +89,19 @@ spec fn location_at(lists: [KeyedList], record: Tree, tokens: [Text]) -> Locatio
   parent = tokens[..tokens.size - 1]
   location = try location_at(lists, record, parent)
   if value_at(record, parent) is not some(:list(_)) { return known_member(location, token) }
-  if declaration(lists, value_at(record, parent), trail_to(lists, record, parent)) is some(list) {
-    known_item(
-      location,
-      try list.key(lists, try value_at(record, tokens), trail_to(lists, record, tokens)),
-    )
+  if declaration(lists, value_at(record, parent), trail_to(lists, record, parent)) is not none {
+    known_item(location, try step_to(lists, record, tokens))
   } else {
     known_position(location, try pointer.index(token))
   }
+}
+
+// What the keyed item that these tokens lead to adds to its list's location.
+spec fn step_to(lists: [KeyedList], record: Tree, tokens: [Text]) -> Text? {
+  if tokens.size == 0 { return none }
+  parent = tokens[..tokens.size - 1]
+  list = try declaration(lists, value_at(record, parent), trail_to(lists, record, parent))
+  known_step(try list.key(lists, try value_at(record, tokens), trail_to(lists, record, tokens)))
 }
 
 spec fn find(lists: [KeyedList], record: Tree, at: Str) -> Location? {
@@ -106,7 +111,8 @@ spec fn find(lists: [KeyedList], record: Tree, at: Str) -> Location? {
 // A spec can only call code that allocates through a function whose result is optional. To a proof,
 // that's none if the call doesn't return.
 fn known_member(location: Location, name: Str) -> Location? { location.member(name) }
-fn known_item(location: Location, key: List<Tree>) -> Location? { location.item(key) }
+fn known_step(key: List<Tree>) -> Text? { item_step(key) }
+fn known_item(location: Location, step: Str) -> Location? { location.then(step) }
 fn known_position(location: Location, index: Size) -> Location? { location.position(index) }
 
 fn known_tokens(at: Str) -> List<Text>? {

@@ -8,7 +8,10 @@ pub spec fn find_value(record: Tree, at: Str) -> Tree? { value_at(record, try kn
 pub spec fn Keys.pin_of(self, record: Tree, at: Str) -> Pin? { find_pin(@lists, record, at) }
 
 spec fn find_pin(lists: [KeyedList], record: Tree, at: Str) -> Pin? {
-  tokens = try known_tokens(at)
+  pin_for(lists, record, try known_tokens(at))
+}
+
+spec fn pin_for(lists: [KeyedList], record: Tree, tokens: [Text]) -> Pin? {
   known_pin(lists, try value_at(record, tokens), trail_to(lists, record, tokens))
 }
 
