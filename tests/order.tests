@@ -1,0 +1,132 @@
+// Saved baselines depend on the order of a pinned value's keyed items. This compares a locator's
+// pins with those of a slow model of NOTES.md's rule for that order.
+
+import json { Tree }
+import random { Rng }
+import ratchet { Keys, Pin }
+
+// Many are the start of another, or sort differently once they're quoted or escaped.
+const names: List<Text> = ["a", "a b", "a\n", "aZ", "0", "id"]
+
+const plain_values: List<Text> = [
+  "1",
+  "1.0",
+  "10",
+  "1.5",
+  "9",
+  "-0",
+  "1e21",
+  "1e400",
+  "-1e-400",
+  "9007199254740993",
+  "9007199254740992",
+  `"a"`,
+  `"a b"`,
+  `"a\n"`,
+  `"aZ"`,
+  `"1"`,
+  `"\u00e9"`,
+  "true",
+  "null",
+]
+
+// With no name, every list is keyed.
+data Declaration { name: Text?, parts: List<List<Text>> }
+
+fn any_of(choices: [Text], edit rng: Rng) -> Text { choices[rng.below(choices.size)] }
+
+// It has about this many values. Some of its parts are alike, so that their order is hard to tell.
+fn any_value(size: Int, edit rng: Rng) -> Tree {
+  if size <= 1 { return json.parse(any_of(plain_values, edit rng)).tree() }
+  (count, seed) = (rng.below(5), rng.below(1000))
+  inner = List.filled_by(count, index => {
+    var own = random.new(seed + rng.below(3))
+    any_value((size - 1) / count + if index == 0 { 0 } else { rng.below(2) }, edit own)
+  })
+
+  if rng.below(2) == 0 { return :list(inner) }
+  var object = json.from_members([])
+  for each in inner { _ = object.put(any_of(names, edit rng), each) }
+  object
+}
+
+fn any_declaration(edit rng: Rng) -> Declaration {
+  name: Text? = if rng.below(4) == 0 { none } else { any_of(names, edit rng) }
+  parts = List.filled_by(
+    rng.below(3),
+    _ => List.filled_by(rng.below(4), _ => any_of(["0", "1", "a", "id"], edit rng)),
+  )
+  Declaration { name, parts }
+}
+
+fn spelled(value: Tree) -> Text { json.normalize(value.json()) }
+
+fn part_of(value: Tree, tokens: [Text]) -> Tree {
+  token = tokens.first() else return value
+  inner: Tree? = match value {
+    :list(items) => if token.to_int() is some(index) { items.get(index) } else { none }
+    else => value.get(token)
+  }
+
+  part_of(inner else return :null, tokens[1..])
+}
+
+fn rank(part: Tree) -> (Int, F64, Text) {
+  match part {
+    :number(_) => (0, spelled(part).to_float() else panic("it's a number"), spelled(part))
+    :text(text) => (1, 0.0, text)
+    else => (2, 0.0, spelled(part))
+  }
+}
+
+// Returns the value in order, and notes the pin of it and of all that's inside it. `name` is its
+// name or its index, unless it's a keyed item.
+fn in_order(
+  value: Tree,
+  at: Str,
+  name: Text?,
+  declarations: [Declaration],
+  edit pins: List<(Text, Pin)>,
+) -> Tree {
+  var sorted = copy value
+  if value is :list(items) {
+    keyed = declarations.first_where(each => each.name is none or each.name == name)
+    var inner = List.filled_by(items.size, index => {
+      step: Text? = if keyed is none { "{index}" } else { none }
+      in_order(items[index], "{at}/{index}", step, declarations, edit pins)
+    })
+
+    if keyed is some(list) {
+      inner.sort_by(item => (list.parts.map(part => rank(part_of(item, part))), spelled(item)))
+    }
+
+    sorted = :list(inner)
+  } else if value is :object(fields) {
+    for index, each in fields.names {
+      member = in_order(fields.values[index], "{at}/{each}", each, declarations, edit pins)
+      _ = sorted.put(each, member)
+    }
+  }
+
+  pins.push((at, Pin.of(sorted)))
+  sorted
+}
+
+test "keyed items are pinned in order of their keys, and then of their JSON" (seed: Int) {
+  var rng = random.new(seed), keys = Keys.new(), pins = List<(Text, Pin)>()
+  declarations = List.filled_by(1 + rng.below(4), _ => any_declaration(edit rng))
+  for each in declarations {
+    parts = each.parts.map(part => part.map(token => "/{token}").join(""))
+    list = if each.name is some(name) { "/**/{name}" } else { "/**" }
+    keys.add(list, parts.map(part => part[..]), optional: parts.map(part => part[..]))
+  }
+
+  record = any_value(rng.below(400), edit rng)
+  _ = in_order(record, "", none, declarations, edit pins)
+  rng.shuffle(edit pins)
+  var locator = keys.locator(record)
+  for (at, pin) in pins {
+    violation = locator.violation("any", at, 1) catch :keyed_list_in_key(_, _) { continue }
+    expect violation.pin == pin
+  }
+}
