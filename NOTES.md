@@ -36,7 +36,7 @@ None.
 - Of two occurrences that are equal, the earlier one is inherited first, and the later one is the new one. Two that differ only in value take turns in the order of their pins, so the order that they're reported in changes nothing.
 - In Stet's binary format, an unpinned allowance is written with a pin of none. Baselines from before there were pins still open, but a build from then can't read new ones.
 - A saved pin that's null is refused, so that a pin that's lost isn't read as no pin.
-- Before a locator pins a value, it sorts each keyed list in it by its key's parts, in turn. Numbers come first, by their nearest floats and then their JSON. Texts follow, by their bytes, and then any other values, by their JSON. A missing part counts as null for this, and items with equal keys go by their own JSON.
+- Before a locator pins a value, it sorts each keyed list in it by its key's parts, in turn. Numbers come first, by their nearest floats and then their JSON. Texts follow, by their bytes, and then any other values, by their JSON, including numbers too large for a float. A missing part counts as null for this, and items with equal keys go by their own JSON.
 - A hand-made pin of a value that holds a keyed list only matches a locator's if the list was sorted that way, since rule 5 comes first. Otherwise the value is reported as changed until it's tolerated again.
 - A pointer to a value that holds an item whose key can't be read isn't refused, and that item is pinned with the rest.
 - An optional part of a key that's missing has no value, though it counts as null in the location.

@@ -72,11 +72,11 @@ fn part_of(value: Tree, tokens: [Text]) -> Tree {
 }
 
 fn rank(part: Tree) -> (Int, F64, Text) {
-  match part {
-    :number(_) => (0, spelled(part).to_float() else panic("it's a number"), spelled(part))
-    :text(text) => (1, 0.0, text)
-    else => (2, 0.0, spelled(part))
+  if part is :number(_) and spelled(part).to_float() is some(number) {
+    return (0, number, spelled(part))
   }
+
+  if part is :text(text) { (1, 0.0, text) } else { (2, 0.0, spelled(part)) }
 }
 
 // Returns the value in order, and notes the pin of it and of all that's inside it. `name` is its
