@@ -23,6 +23,7 @@ None.
 17. Following README.md's steps for changing a key never puts off a deadline, and leaves no old allowance behind.
 18. A pin whose name is damaged is never taken for no pin, when a baseline is read as README.md says.
 19. What a locator holds stays in proportion to its record, however long the record's names are.
+20. No choice of keys makes a record slow to pin: the time stays close to that of hashing the values that are reported.
 
 ## Other rules
 - A refused edit doesn't shrink the baseline, even if it also fixes something, since the record still has that violation.

@@ -256,10 +256,11 @@ The proofs cover calls that return, and trust your validator to report every vio
 - Splitting a pointer into its steps, what `Keys.add` makes of a declaration and its optional parts, and which error a refused pointer gets. Tests shuffle generated records of any shape under generated declarations, and compare each location or error with one made by hand.
 - How a location is spelled: that different paths and different keys get different locations, that 1 and 1.0 are one key, and how a long key or path is hashed.
 - How a value becomes a pin: that values which are equal as JSON get the same one, and that others don't.
-- That reordering the keyed lists in a value never changes the pin that a locator gives it, the order that they're sorted in, and that `violation` fails with the same error as `locate`. Tests compare the pins of generated records with a slow model.
+- That reordering the keyed lists in a value never changes the pin that a locator gives it, the order that they're sorted in, and that `violation` fails with the same error as `locate`. Tests compare the pins of generated records with slow models.
 - Which allowance each violation gets, where several share a rule and a location: that as many as possible are covered, that the earlier of two equal ones is inherited first, which of the old pins an audit keeps, and when the old values can then be restored. Tests also compare generated histories of every call with a slow model.
 - The exact text of a saved baseline, and that other kinds of damage to it, such as a malformed pin or an unknown member, are refused by `json.decode_strict`.
 - `count`, and the wording of findings and errors.
 - That calls don't panic. One known case does: a key or a value whose JSON takes 1 GiB or more.
 - Memory. What a locator holds stays in proportion to its record. With 20,000 keyed items under a name of 100,000 letters, and a violation in each, test/memory.stet takes about 11 MB.
-- Speed. test/large.stet locates, twice tolerates, saves, reads and twice reviews 200,000 violations in one or two seconds, whether they're in 20,000 records or in one. It does the like in about two seconds for 200,000 different values at one location. A locator makes 20,000 violations at one text of a million letters, twice, and they're tolerated and reviewed, in under a tenth of a second. Values that are inside one another are each hashed in full, so the same with a violation at each of 49 nested keyed lists around that text takes half a second. **Nested keyed lists with equal keys can be far slower:** one such record of 200 KB takes three minutes, as [REVIEWS.md](REVIEWS.md) shows.
+- Speed. test/large.stet locates, twice tolerates, saves, reads and twice reviews 200,000 violations in one or two seconds, whether they're in 20,000 records or in one. It does the like in about two seconds for 200,000 different values at one location. A locator makes 20,000 violations at one text of a million letters, twice, and they're tolerated and reviewed, in under a tenth of a second.
+- The speed of nested keyed lists, in test/nested.stet and test/nested_shapes.stet. Whatever its keys are, a record of 1 MB that's 100 levels deep is sorted and pinned in under a second. A locator does that sorting once, and keeps the sorted copy, as soon as it pins any value that holds a keyed list and is more than six levels deep. But values that are inside one another are each hashed in full, keyed or not. So with a violation at each of 48 nested lists, 1 MB takes two to five seconds, and with 96 it takes three to eight.

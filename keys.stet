@@ -1,6 +1,6 @@
 // Turns a validator's /lines/2/quantity into $.lines["A-1"].quantity, by looking at the record.
 
-part values, proofs/keys, proofs/values
+part values, layout, proofs/keys, proofs/values
 
 import json { Tree }
 import ./location { Location, item_step }
@@ -61,7 +61,11 @@ pub type Locator {
 
   // It keeps a large value from being hashed again for each of its violations.
   known_pins: Map<Place, Pin> = Map(),
+
+  // The record with its keyed lists sorted, once a deeply nested value has needed that.
+  sorted: Sorted? = none,
 }
+  claim @sorted is none or identical(@sorted, known_sorted(@lists, @record, []))
   claim every place, known in @known_items {
     @places.route(place) is some(route) and step_to(@lists, @record, route.tokens) == known.step()
   }
@@ -208,14 +212,15 @@ fn holds_keyed_list(lists: [KeyedList], value: Tree, edit trail: List<Text?>) ->
   decreases value.weight()
 
   if is_keyed(lists, value, trail) { return true }
-  tokens = child_tokens(value)
-  for done, token in tokens {
-    invariant every each in tokens[..done] {
-      if child_at(value, each) is some(seen) { not has_keyed_list(lists, seen, trail + [each]) }
+  values = children(value)
+  for index, inner in values {
+    invariant trail == old trail
+    invariant every done in 0..index {
+      not has_keyed_list(lists, values[done], trail + [token_of(value, done)])
     }
 
-    inner = child(value, token) else panic("each token names a child")
-    trail.push(token)
+    if inner is not :list(_) | :object(_) { continue }
+    trail.push(token_at(value, index))
 
     // allow(deep-input): It goes no deeper than the record, which JSON's reader limits.
     is_found = holds_keyed_list(lists, inner, edit trail)
@@ -226,14 +231,24 @@ fn holds_keyed_list(lists: [KeyedList], value: Tree, edit trail: List<Text?>) ->
   false
 }
 
-fn child_tokens(value: Tree) -> List<Text> {
-  claim every token: Text { child_at(value, token) is none or result.has(token) }
+fn children(value: Tree) -> [Tree] {
+  claim every index, inner in result { identical(child_at(value, token_of(value, index)), inner) }
+  claim every token: Text {
+    child_at(value, token) is none
+      or any index in 0..result.size { token == token_of(value, index) }
+  }
 
   match value {
-    :list(items) => List.filled_by(items.size, index => "{index}")
-    :object(fields) => fields.names
+    :list(items) => items
+    :object(fields) => fields.values
     else => []
   }
+}
+
+fn token_at(value: Tree, index: Size) -> Text {
+  claim result == token_of(value, index)
+
+  if value is :object(fields) { fields.names[index] } else { "{index}" }
 }
 
 // The claims about reordering are written in terms of these definitions, which are never compiled.

@@ -43,8 +43,16 @@ fn Locator.pin_at(edit self, at: Str) -> Pin? {
     value = try child(value, token)
   }
 
+  found = if not holds_keyed_list(@lists, value, edit trail) {
+    Pin.of(value)
+  } else if is_sorted_alone(value) {
+    Pin.of(Sorted.of(@lists, value, trail).value)
+  } else {
+    if @sorted is none { @sorted = Sorted.of(@lists, @record, []) }
+    @sorted?.pin_at(@lists, @record, tokens) else panic("it has been sorted")
+  }
+
   // A value that's no longer than its pointer is quick to hash again.
-  found = pin_of(@lists, value, trail)
   if not value.is_within(max_bytes: at.size, levels: at.size) {
     place = @places.add(tokens)
     @known_pins[place] = found
@@ -53,51 +61,97 @@ fn Locator.pin_at(edit self, at: Str) -> Pin? {
   found
 }
 
-fn pin_of(lists: [KeyedList], value: Tree, trail: [Text?]) -> Pin {
-  claim has_keyed_list(lists, value, trail) or result == Pin.of(value)
-  claim result == Pin.of(value) or any sorted: Tree {
-    is_reordering(lists, value, sorted, trail) and result == Pin.of(sorted)
-  }
+// A value that's nested no deeper than this is sorted by itself. A deeper one is looked up in the
+// sorted record, so that no list is sorted again for each of many values around it.
+const max_levels_sorted_alone = 6
 
-  var inner_trail = copy trail
-  if not holds_keyed_list(lists, value, edit inner_trail) { return Pin.of(value) }
-  Pin.of(in_key_order(lists, value, edit inner_trail))
+fn is_sorted_alone(value: Tree) -> Bool {
+  value.is_within(max_bytes: json.max_size, levels: max_levels_sorted_alone)
 }
 
-// Returns the value with each keyed list in it sorted, so that the order they came in is lost.
-fn in_key_order(lists: [KeyedList], value: Tree, edit trail: List<Text?>) -> Tree {
-  claim trail == old trail and is_reordering(lists, value, result, trail)
-  decreases value.weight()
+// A copy of a value with each keyed list in it sorted, so that the order they came in is lost.
+data Sorted { value: Tree, layout: Layout }
 
+fn Sorted.of(lists: [KeyedList], value: Tree, trail: [Text?]) -> Sorted {
+  claim is_laid_out(lists, value, result.value, result.layout, trail)
+
+  var inner_trail = copy trail
+  layout = lay_out(lists, value, edit inner_trail) else panic("the value holds a keyed list")
+  Sorted { value: in_key_order(lists, value, layout, edit inner_trail), layout }
+}
+
+// The pin of the value that was at `tokens` before the record was sorted, which has to hold a keyed
+// list. Only the claim needs `lists` and `record`.
+fn Sorted.pin_at(self, lists: [KeyedList], record: Tree, tokens: [Text]) -> Pin {
+  claim if is_laid_out(lists, record, @value, @layout, [])
+      and value_at(record, tokens) is some(own) {
+    any sorted: Tree {
+      is_reordering(lists, own, sorted, trail_to(lists, record, tokens))
+        and result == Pin.of(sorted)
+    }
+  }
+
+  var value: read Tree = @value, layout: read Layout = @layout
+  for depth, token in tokens {
+    invariant if is_laid_out(lists, record, @value, @layout, [])
+        and value_at(record, tokens[..depth]) is some(own) {
+      is_laid_out(lists, own, value, layout, trail_to(lists, record, tokens[..depth]))
+    }
+
+    prove tokens[..depth + 1][..depth] == tokens[..depth]
+    value = layout.moved_child(value, token) else panic("the pointer leads to a value")
+    layout = layout.inner.get(token) else panic("the value holds a keyed list")
+  }
+
+  Pin.of(value)
+}
+
+fn in_key_order(lists: [KeyedList], value: Tree, layout: Layout, edit trail: List<Text?>) -> Tree {
+  claim trail == old trail and is_laid_out(lists, value, result, layout, trail)
+  decreases 2 * value.weight()
+
+  // Whatever the layout says, it can only move the items of a keyed list.
+  size: Size? = if is_keyed(lists, value, trail) { children(value).size } else { none }
+  if layout.order?.indexes.size != size { panic("the layout is the value's own") }
   match value {
     :list(items) => {
-      keyed = lists.first_where(list => list.matches(trail))
       var sorted = List<Tree>()
-      for index, item in items {
-        invariant trail == old trail and sorted.size == index
-        invariant every i in 0..index {
-          is_reordering(
-            lists,
-            items[i],
-            sorted[i],
-            trail + [if keyed is none { "{i}" } else { none }],
-          )
+      for position in 0..items.size {
+        invariant trail == old trail and sorted.size == position
+        invariant every done in 0..position {
+          items.get(layout.index_at(done)) is some(item)
+            and is_moved(lists, item, sorted[done], layout, "{layout.index_at(done)}", trail)
         }
 
-        trail.push(if keyed is none { "{index}" } else { none })
-        sorted.push(in_key_order(lists, item, edit trail))
-        _ = trail.pop()
+        index = layout.index_at(position)
+        sorted.push(child_in_key_order(lists, items[index], layout, "{index}", edit trail))
       }
 
-      if keyed is some(list) { list.sort(edit sorted) }
+      prove every index, item in items {
+        sorted.get(layout.position_of(index)) is some(now)
+          and is_moved(lists, item, now, layout, "{index}", trail)
+      }
+
       :list(sorted)
     }
     :object(fields) => {
       var members = List<(Str, Tree)>()
       for index, name in fields.names {
-        trail.push(name)
-        members.push((name, in_key_order(lists, fields.values[index], edit trail)))
-        _ = trail.pop()
+        invariant trail == old trail and members.size == index
+        invariant every done in 0..index {
+          members[done].0 == fields.names[done]
+            and is_moved(
+              lists,
+              fields.values[done],
+              members[done].1,
+              layout,
+              fields.names[done],
+              trail,
+            )
+        }
+
+        member = child_in_key_order(lists, fields.values[index], layout, name, edit trail)
+        members.push((name, member))
       }
 
       json.from_members(members)
@@ -106,34 +160,20 @@ fn in_key_order(lists: [KeyedList], value: Tree, edit trail: List<Text?>) -> Tre
   }
 }
 
-// Sorts items as a program would by hand, by their keys, so that its pins still match. Keys may be
-// equal or missing, so the whole item settles a tie. Saved baselines depend on this order.
-fn KeyedList.sort(self, edit items: List<Tree>) {
-  claim is_permutation(items, old items)
+fn child_in_key_order(
+  lists: [KeyedList],
+  value: Tree,
+  parent: Layout,
+  token: Str,
+  edit trail: List<Text?>,
+) -> Tree {
+  claim trail == old trail and is_moved(lists, value, result, parent, token, trail)
+  decreases 2 * value.weight() + 1
 
-  // Spelling whole items is slow where keyed lists are nested, so it waits until there's a tie.
-  items.sort_by(item => @ranks(item))
-  ranks = items.map(item => @ranks(item))
-  if any i in 1..ranks.size { ranks[i - 1] == ranks[i] } {
-    items.sort_by(item => (@ranks(item), pin.spelled(item)))
-  }
-}
-
-fn KeyedList.ranks(self, item: Tree) -> List<Rank> {
-  @parts.map(part => rank(descendant(item, part.tokens) else :null))
-}
-
-// Numbers come first, then texts, and then the rest. JSON's own order would put 10 before 9.
-type Rank = (Int, F64, Text)
-
-fn rank(part: Tree) -> Rank {
-  if part is :text(text) { return (1, 0.0, text) }
-  spelled = pin.spelled(part)
-  if spelled.to_float() is some(number) { (0, number, spelled) } else { (2, 0.0, spelled) }
-}
-
-fn descendant(value: Tree, tokens: [Text]) -> read Tree? {
-  var inner: read Tree = value
-  for token in tokens { inner = try child(inner, token) }
-  inner
+  proof is_own_reordering(lists, value, trail + [parent.step(token)])
+  layout = parent.inner.get(token) else return value
+  trail.push(if parent.order is none { token } else { none })
+  sorted = in_key_order(lists, value, layout, edit trail)
+  _ = trail.pop()
+  sorted
 }

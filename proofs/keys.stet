@@ -16,6 +16,10 @@ spec fn child_at(parent: Tree, token: Str) -> Tree? {
   if parent is :list(items) { items.get(try pointer.index(token)) } else { parent.get(token) }
 }
 
+spec fn token_of(parent: Tree, index: Int) -> Str {
+  if parent is :object(fields) and fields.names.get(index) is some(name) { name } else { "{index}" }
+}
+
 // This is none if the key can't be read.
 spec fn KeyedList.key(self, lists: [KeyedList], item: Tree, trail: [Text?]) -> [Tree]? {
   if any part in @parts { not part.accepts(part_at(lists, item, trail, part.tokens)) } {

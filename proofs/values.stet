@@ -12,11 +12,24 @@ spec fn find_pin(lists: [KeyedList], record: Tree, at: Str) -> Pin? {
 }
 
 spec fn pin_for(lists: [KeyedList], record: Tree, tokens: [Text]) -> Pin? {
-  known_pin(lists, try value_at(record, tokens), trail_to(lists, record, tokens))
+  (value, trail) = (try value_at(record, tokens), trail_to(lists, record, tokens))
+  if not has_keyed_list(lists, value, trail) { return known_pin(value) }
+  if try known_alone(value) {
+    return known_pin((try known_sorted(lists, value, trail)).value)
+  }
+
+  known_pin_at(try known_sorted(lists, record, []), lists, record, tokens)
 }
 
-fn known_pin(lists: [KeyedList], value: Tree, trail: [Text?]) -> Pin? {
-  pin_of(lists, value, trail)
+fn known_pin(value: Tree) -> Pin? { Pin.of(value) }
+fn known_alone(value: Tree) -> Bool? { is_sorted_alone(value) }
+
+fn known_sorted(lists: [KeyedList], value: Tree, trail: [Text?]) -> Sorted? {
+  Sorted.of(lists, value, trail)
+}
+
+fn known_pin_at(sorted: Sorted, lists: [KeyedList], record: Tree, tokens: [Text]) -> Pin? {
+  sorted.pin_at(lists, record, tokens)
 }
 
 // A locator's pin is that of the value at the pointer, with only its keyed lists reordered. If it
@@ -56,6 +69,69 @@ spec fn is_reordering(lists: [KeyedList], a: Tree, b: Tree, trail: [Text?]) -> B
         is_reordering(lists, fields.values[i], others.values[i], trail + [name])
       }
     else => identical(a, b)
+  }
+}
+
+// It's a reordering, in which the layout finds each value that holds a keyed list.
+spec fn is_laid_out(lists: [KeyedList], a: Tree, b: Tree, layout: Layout, trail: [Text?]) -> Bool {
+  decreases a.weight()
+
+  is_reordering(lists, a, b, trail) and every token, inner in layout.inner {
+    if child_at(a, token) is some(was) and layout.moved_child(b, token) is some(now) {
+      is_laid_out(
+        lists,
+        was,
+        now,
+        inner,
+        trail + [if declaration(lists, a, trail) is none { token } else { none }],
+      )
+    }
+  }
+}
+
+spec fn Layout.position_of(self, index: Int) -> Int { @order?.positions.get(index) else index }
+
+spec fn Layout.step(self, token: Str) -> Text? {
+  if @order is none { token } else { none }
+}
+
+// The same, for the child that was at `token` in the value that has this layout.
+spec fn is_moved(
+  lists: [KeyedList],
+  was: Tree,
+  now: Tree,
+  layout: Layout,
+  token: Str,
+  trail: [Text?],
+) -> Bool {
+  is_reordering(lists, was, now, trail + [layout.step(token)])
+    and if layout.inner.get(token) is some(inner) {
+      is_laid_out(lists, was, now, inner, trail + [layout.step(token)])
+    }
+}
+
+proof fn is_own_reordering(lists: [KeyedList], value: Tree, trail: [Text?]) {
+  claim is_reordering(lists, value, value, trail)
+  decreases value.weight()
+
+  match value {
+    :list(items) => {
+      prove every i, item in items {
+        is_reordering(lists, item, item, trail + ["{i}"])
+          and is_reordering(lists, item, item, trail + [none])
+      } by {
+        is_own_reordering(lists, item, trail + ["{i}"])
+        is_own_reordering(lists, item, trail + [none])
+      }
+    }
+    :object(fields) => {
+      prove every i, name in fields.names {
+        is_reordering(lists, fields.values[i], fields.values[i], trail + [name])
+      } by {
+        is_own_reordering(lists, fields.values[i], trail + [name])
+      }
+    }
+    else => {}
   }
 }
 

@@ -9,6 +9,9 @@ type Layer = name | keyed | keyless | unkeyed
 type Layers = List<Layer> where it.size <= 10
 type NameSize = Int where 1 <= it <= 2000
 
+// A name is in the record, its sorted copy, its layout, its JSON and the places, each rounded up.
+const max_growth = 8
+
 data Sample { record: Text, pointers: List<Text> }
 
 fn Sample.inside(self, layer: Layer, name: Str) -> Sample {
@@ -47,10 +50,13 @@ fn sizes(layers: [Layer], name: Str) -> (Int, Int) {
 test "longer names add to a locator in proportion" (layers: Layers, name_size: NameSize) {
   (short_record, short_locator) = sizes(layers, "x")
   (long_record, long_locator) = sizes(layers, "x".repeat(name_size))
-  expect long_locator - short_locator <= 4 * (long_record - short_record)
+
+  // One more byte may be enough to round up the room for that JSON, which is most of the record.
+  expect long_locator - short_locator
+    <= max_growth * (long_record - short_record) + short_record / 4
 }
 
 test "nor does a long name add to each of the large values that are under it" {
   layers = List.filled(30, Layer.unkeyed) + [Layer.name]
-  expect sizes(layers, "x".repeat(2001)).1 - sizes(layers, "x").1 <= 4 * 2000
+  expect sizes(layers, "x".repeat(2001)).1 - sizes(layers, "x").1 <= max_growth * 2000
 }

@@ -112,16 +112,14 @@ fn in_order(
   sorted
 }
 
-test "keyed items are pinned in order of their keys, and then of their JSON" (seed: Int) {
-  var rng = random.new(seed), keys = Keys.new(), pins = List<(Text, Pin)>()
-  declarations = List.filled_by(1 + rng.below(4), _ => any_declaration(edit rng))
+fn check_pins(record: Tree, declarations: [Declaration], edit rng: Rng) {
+  var keys = Keys.new(), pins = List<(Text, Pin)>()
   for each in declarations {
     parts = each.parts.map(part => part.map(token => "/{token}").join(""))
     list = if each.name is some(name) { "/**/{name}" } else { "/**" }
     keys.add(list, parts.map(part => part[..]), optional: parts.map(part => part[..]))
   }
 
-  record = any_value(rng.below(400), edit rng)
   _ = in_order(record, "", none, declarations, edit pins)
   rng.shuffle(edit pins)
   var locator = keys.locator(record)
@@ -129,4 +127,21 @@ test "keyed items are pinned in order of their keys, and then of their JSON" (se
     violation = locator.violation("any", at, 1) catch :keyed_list_in_key(_, _) { continue }
     expect violation.pin == pin
   }
+}
+
+test "keyed items are pinned in order of their keys, and then of their JSON" (seed: Int) {
+  var rng = random.new(seed)
+  declarations = List.filled_by(1 + rng.below(4), _ => any_declaration(edit rng))
+  check_pins(any_value(rng.below(400), edit rng), declarations, edit rng)
+}
+
+fn any_lists(levels: Int, edit rng: Rng) -> Tree {
+  if levels == 0 { return json.from_int(rng.below(2)) }
+  :list(List.filled_by(1 + rng.below(3), _ => any_lists(levels - 1, edit rng)))
+}
+
+test "a key may be deep inside items that another list has sorted already" (seed: Int) {
+  var rng = random.new(seed)
+  part = List.filled_by(2 + rng.below(2), _ => any_of(["0", "1"], edit rng))
+  check_pins(any_lists(7, edit rng), [Declaration { name: none, parts: [part] }], edit rng)
 }
