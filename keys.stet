@@ -214,7 +214,6 @@ fn holds_keyed_list(lists: [KeyedList], value: Tree, edit trail: List<Text?>) ->
   if is_keyed(lists, value, trail) { return true }
   values = children(value)
   for index, inner in values {
-    invariant trail == old trail
     invariant every done in 0..index {
       not has_keyed_list(lists, values[done], trail + [token_of(value, done)])
     }

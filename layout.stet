@@ -22,14 +22,7 @@ fn Order.of(take indexes: List<Size>) -> Order {
   proved require every index in 0..indexes.size { indexes.has(index) }
 
   var positions = List<Size>.filled(indexes.size, 0)
-  for position, index in indexes {
-    invariant positions.size == indexes.size
-    invariant every each in indexes[..position] {
-      each < positions.size and indexes.get(positions[each]) == each
-    }
-
-    positions[index] = position
-  }
+  for position, index in indexes { positions[index] = position }
 
   Order { indexes, positions }
 }

@@ -30,11 +30,7 @@ pub fn Places.find(self, tokens: [Text]) -> Place? {
   claim if result is some(found) { @route(found)?.tokens == tokens }
 
   var place = top
-  for done, token in tokens {
-    invariant @route(place)?.tokens == tokens[..done]
-
-    place = try @numbers.get((place, token))
-  }
+  for token in tokens { place = try @numbers.get((place, token)) }
 
   place
 }
@@ -48,8 +44,6 @@ pub fn Places.add(edit self, tokens: [Text], start: Place = top, depth: Size = 0
   var place = start
   for done in depth..tokens.size {
     invariant @route(place)?.tokens == tokens[..done]
-    invariant @routes.size >= old @routes.size
-      and every i, route in old @routes { @routes[i] == route }
     invariant @routes.size == @numbers.size + 1
     invariant every (parent, token), each in @numbers {
       parent < @routes.size

@@ -98,7 +98,6 @@ fn Sorted.pin_at(self, lists: [KeyedList], record: Tree, tokens: [Text]) -> Pin 
       is_laid_out(lists, own, value, layout, trail_to(lists, record, tokens[..depth]))
     }
 
-    prove tokens[..depth + 1][..depth] == tokens[..depth]
     value = layout.moved_child(value, token) else panic("the pointer leads to a value")
     layout = layout.inner.get(token) else panic("the value holds a keyed list")
   }
