@@ -9,21 +9,17 @@ None.
 3. A violation that was fixed can't return under its old allowance, and one that was improved can't slip back.
 4. One allowance covers only one occurrence.
 5. Reordering keyed list items creates no new violations. It changes neither a violation's location, nor whether its pointer is refused, nor the pin that a locator gives it.
-6. A baseline that's saved reads back as it was.
-7. Each status is true of its violation, and each allowance either goes to one violation or is reported as fixed.
-8. A locator never reads a part of a key as null unless it is null, or is optional and missing.
-9. Tolerating never puts off the deadline at a rule and location that has allowances, and never changes the term at one whose violations were all covered already. Anywhere else it gives just the term that it's given, even if the location is an old one renamed.
-10. At its full excess, a pinned allowance covers no value but its own.
-11. With no values and no pins, every answer and every baseline that's saved as JSON is as it was before there were pins.
+6. Each status is true of its violation, and each allowance either goes to one violation or is reported as fixed.
+7. Tolerating never puts off the deadline at a rule and location that has allowances, and never changes the term at one whose violations were all covered already. Anywhere else it gives just the term that it's given, even if the location is an old one renamed.
+8. Following README.md's steps for changing a key never puts off a deadline, and leaves no old allowance behind.
+9. At its full excess, a pinned allowance covers no value but its own, whether a program or a locator made the pin. To a locator, the same value with its keyed lists reordered isn't another.
+10. `Pin.of` pins a value just as it's given, keyed lists included, and a locator gives that same pin to a value that holds no keyed list.
+11. A locator never takes an absent value for null. It gives a pin exactly when the pointer leads to a value, and it reads a part of a key as null only if it is null, or is optional and missing.
 12. A baseline, a listed allowance and a finding's text never show a value.
-13. A violation that a locator makes never lets a tolerated value be swapped for another that's as bad. The same value with its keyed lists reordered isn't another.
-14. A locator never takes an absent value for null. It gives a pin exactly when the pointer leads to a value.
-15. A locator gives a value that holds no keyed list the pin that `Pin.of` gives it.
-16. A value that a program supplies itself is pinned just as it's given, keyed lists included, so violations that are made by hand get the same answers and saved baselines as before locators gave pins.
-17. Following README.md's steps for changing a key never puts off a deadline, and leaves no old allowance behind.
-18. A pin whose name is damaged is never taken for no pin, when a baseline is read as README.md says.
-19. What a locator holds stays in proportion to its record, however long the record's names are.
-20. No choice of keys makes a record slow to pin: the time stays close to that of hashing the values that are reported.
+13. A baseline that's saved reads back as it was, and one that an earlier version saved still opens, even if it's from before there were pins.
+14. A pin whose name is damaged is never taken for no pin, when a baseline is read as README.md says.
+15. What a locator holds stays in proportion to its record, however long the record's names are.
+16. No choice of keys makes a record slow to pin: the time stays close to that of hashing the values that are reported.
 
 ## Other rules
 - A refused edit doesn't shrink the baseline, even if it also fixes something, since the record still has that violation.
@@ -35,7 +31,7 @@ None.
 - An expired allowance stays until its violation is fixed, so it works again if it's rescheduled, or if a review is given an earlier date.
 - Among occurrences at one location, an unchanged one is inherited, and as many others as possible are covered. It's unchanged if it has an allowance's excess and pin, or neither has a pin.
 - Of two occurrences that are equal, the earlier one is inherited first, and the later one is the new one. Two that differ only in value take turns in the order of their pins, so the order that they're reported in changes nothing.
-- In Stet's binary format, an unpinned allowance is written with a pin of none. Baselines from before there were pins still open, but a build from then can't read new ones.
+- In Stet's binary format, an unpinned allowance is written with a pin of none, so a build from before there were pins can't read a new baseline.
 - A saved pin that's null is refused, so that a pin that's lost isn't read as no pin.
 - Before a locator pins a value, it sorts each keyed list in it by its key's parts, in turn. Numbers come first, by their nearest floats and then their JSON. Texts follow, by their bytes, and then any other values, by their JSON, including numbers too large for a float. A missing part counts as null for this, and items with equal keys go by their own JSON.
 - A hand-made pin of a value that holds a keyed list only matches a locator's if the list was sorted that way, since rule 5 comes first. Otherwise the value is reported as changed until it's tolerated again.
