@@ -71,8 +71,9 @@ fn after_edit(baseline: Baseline, violations: [Violation]) -> Baseline {
   next
 }
 
-test "a review sorts violations into five kinds, and lists what's fixed" {
+test "a review sorts violations into six kinds, and lists what's fixed" {
   var baseline = tolerating(["z", "a", "b", "c", "y"].map(field => broken("long", field, 5)))
+  baseline.tolerate([Violation { ..broken("format", "e", 1), pin: Pin.of("was") }], :forever)
   baseline.tolerate([broken("ascii", "d", 1)], :through(day("2027-01-06")))
   review = baseline.review(
     [
@@ -81,6 +82,7 @@ test "a review sorts violations into five kinds, and lists what's fixed" {
       broken("ascii", "a", 1),
       broken("long", "b", 4),
       broken("ascii", "d", 1),
+      Violation { ..broken("format", "e", 1), pin: Pin.of("now") },
     ],
     day("2027-01-07"),
   )
@@ -92,8 +94,9 @@ test "a review sorts violations into five kinds, and lists what's fixed" {
     "ascii at $.a, excess 1: new",
     "long at $.b, excess 4: improved from 5",
     "ascii at $.d, excess 1: expired after 2027-01-06",
+    "format at $.e, excess 1: changed",
   ]
-  expect review.objections() == [review.findings[0], review.findings[2], review.findings[4]]
+  expect review.objections() == [0, 2, 4, 5].map(index => review.findings[index])
   expect summary(review.fixed) == "long $.y 5, long $.z 5"
 }
 

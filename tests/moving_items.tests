@@ -1,10 +1,11 @@
-// Validates orders whose lines and taxes are keyed, with few enough keys that some are repeated.
+// An allowance follows its keyed item wherever that moves, and never passes to another item.
 
 import json { Json }
 import random
 import ratchet { Baseline, Keys, Status, Violation }
 import ../helpers { day }
 
+// There are few enough keys that some are repeated.
 type Code = a | b | c
 type Amount = Int where 0 <= it <= 5
 data Tax { code: Code?, rate: Amount }

@@ -1,5 +1,6 @@
-// Reorders records of any shape, under any declarations. Each value in a record has a violation
-// whose excess is that value's serial number, so no value can pass on another's allowance.
+// Compares a locator with a slow model, on records of any shape under any declarations, before and
+// after their keyed lists are shuffled. Each value in a record has a violation whose excess is that
+// value's serial number, so no value can pass on another's allowance.
 
 import json
 import random { Rng }
