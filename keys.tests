@@ -1,6 +1,7 @@
+import ./tests/helpers { keyed, locator_for }
+
 fn located(record: Str, at: Str) -> Text {
-  var keys = Keys.new()
-  keys.add("/lines", ["/sku"])
+  var keys = keyed("/lines", ["/sku"])
   keys.add("/lines/*/taxes", ["/region/code", "/year"])
   keys.add("/lines/0/notes", [""])
   keys.add("/pair/1", [""])
@@ -9,7 +10,7 @@ fn located(record: Str, at: Str) -> Text {
   keys.add("/notes", ["/id"], optional: ["/id"])
   keys.add("/**/children", ["/id"])
   keys.add("/children", ["/name"])
-  var locator = keys.locator(json.parse(record).tree())
+  var locator = locator_for(record, keys)
   "{locator.locate(at)}"
 }
 
@@ -90,9 +91,8 @@ test "a key is the same as one that's given by hand" (sku: Text, number: Int) {
 }
 
 test "a locator doesn't mix up the items that it has met" {
-  var keys = Keys.new()
-  keys.add("/**", ["/id"])
-  var locator = keys.locator(json.parse(`[{"id":1,"a":[{"id":2}]},{"id":1,"a":[{"id":3}]}]`).tree())
+  record = `[{"id":1,"a":[{"id":2}]},{"id":1,"a":[{"id":3}]}]`
+  var locator = locator_for(record, keyed("/**", ["/id"]))
   expect ["/0/a/0", "/1/a/0", "/0/a/0"].map(at => "{locator.locate(at)}")
     == ["$[1].a[2]", "$[1].a[3]", "$[1].a[2]"]
 }
@@ -109,7 +109,7 @@ test "a long path isn't copied into each violation that's under it" {
 
 test "a locator doesn't mix up the values that it has pinned, and only remembers large ones" {
   record = `{"a/b":"a long text","a":{"b":"another long text"},"a long name":[1,2]}`
-  var locator = Keys.new().locator(json.parse(record).tree())
+  var locator = locator_for(record, Keys.new())
   for _ in 0..2 {
     expect ["/a~1b", "/a/b", "/a long name/0", "/a/c"].map(
       at => locator.violation("bad", at, 1).pin

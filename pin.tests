@@ -1,11 +1,11 @@
 import json { Tree }
+import ./tests/helpers { bobs_pin }
 
-fn pin_of(source: Str) -> Pin { Pin.of(json.parse(source).tree()) }
+fn pin_of_json(source: Str) -> Pin { Pin.of(json.parse(source).tree()) }
 
 test "a pin is the hash of its value's JSON" {
-  expect "{Pin.of("bob at x")}"
-    == "sha256:da122860642d03e63e852049ef57b15f95ad16ee79b32fdd955ba2cf0b19c3e6"
-  expect "{pin_of(`{"b": 2.0, "a": 1}`)}"
+  expect "{Pin.of("bob at x")}" == bobs_pin
+  expect "{pin_of_json(`{"b": 2.0, "a": 1}`)}"
     == "sha256:43258cff783fe7036d8a43033f830adfc60ec037382473548ac742b888292777"
   expect "{Pin.of(Tree.null)}"
     == "sha256:74234e98afe7498fb5daf1f36ac2d78acc339464f950703b8c019892f982b90b"
@@ -14,9 +14,9 @@ test "a pin is the hash of its value's JSON" {
 test "values are compared as JSON" {
   expect Pin.of(1) == Pin.of(1.0) and Pin.of(1) != Pin.of("1")
   expect Pin.of([1, 2]) != Pin.of([2, 1]) and Pin.of(["a"]) != Pin.of("a")
-  expect pin_of(`[{"a":1,"b":{"c":2,"d":3}}]`) == pin_of(`[{"b":{"d":3,"c":2},"a":1}]`)
-  expect pin_of(`"\u00e9"`) == Pin.of("é")
-  expect pin_of("9007199254740993") != pin_of("9007199254740992")
+  expect pin_of_json(`[{"a":1,"b":{"c":2,"d":3}}]`) == pin_of_json(`[{"b":{"d":3,"c":2},"a":1}]`)
+  expect pin_of_json(`"\u00e9"`) == Pin.of("é")
+  expect pin_of_json("9007199254740993") != pin_of_json("9007199254740992")
 }
 
 test "a value may be nested deeply, or be any float" (number: F64) {

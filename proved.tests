@@ -1,43 +1,33 @@
 // Changing a list's key by README.md's steps keeps the deadlines, and leaves no old allowance.
 
-import ./helpers { broken, day }
+import ./tests/helpers { broken, day, findings, keyed, locator_for, march, tolerating }
 
 const family =
   `{"children":[{"id":1,"name":"a","children":[{"id":2,"name":"z"},{"id":3,"name":"y"}]}]}`
 
-fn march() -> Term { :through(day("2027-03-31")) }
-
 fn too_many(at: Str, key: Str) -> Violation {
-  var keys = Keys.new()
-  keys.add("/**/children", [key])
-  var locator = keys.locator(json.parse(family).tree())
+  var locator = locator_for(family, keyed("/**/children", [key]))
   locator.violation("max_items", at, 1)
-}
-
-fn findings(baseline: Baseline, violation: Violation, today: Str) -> List<Text> {
-  baseline.review([violation], day(today)).findings.map(finding => "{finding}")
 }
 
 test "a new key keeps the deadline, whether or not the location changes" {
   (at, location) =
     each(("/children/0/children", "$.children[1].children"), ("/children", "$.children"))
-  var stored = Baseline.new()
-  stored.tolerate([too_many(at, "/name")], march())
+  stored = tolerating([too_many(at, "/name")], march())
 
   violation = too_many(at, "/id")
   expect violation.pin != too_many(at, "/name").pin
   baseline = rekeyed(stored, [violation])
   expect baseline.allowances().map(each => ("{each.location}", each.term)) == [(location, march())]
-  expect findings(baseline, violation, "2027-03-31")
+  expect findings(baseline, [violation], day("2027-03-31"))
     == ["max_items at {location}, excess 1: inherited"]
-  expect findings(baseline, violation, "2027-04-01")
+  expect findings(baseline, [violation], day("2027-04-01"))
     == ["max_items at {location}, excess 1: expired after 2027-03-31"]
   expect baseline.review([violation], day("2027-04-01")).verdict is :refused
 }
 
 test "each rule gets its own shortest term, and one that had no allowance gets none" {
-  var stored = Baseline.new()
-  stored.tolerate([broken("long", "a", 1), broken("ascii", "a", 1)], :forever)
+  var stored = tolerating([broken("long", "a", 1), broken("ascii", "a", 1)])
   stored.tolerate([broken("long", each("b", "d"), 1)], :through(day("2026-12-31")))
   stored.tolerate([broken("long", "c", 1)], march())
 

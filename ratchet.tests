@@ -1,10 +1,4 @@
-import ./helpers { broken, day }
-
-fn tolerating(violations: [Violation], lasting: Term = :forever) -> Baseline {
-  var baseline = Baseline.new()
-  baseline.tolerate(violations, lasting)
-  baseline
-}
+import ./tests/helpers { after_edit, bobs_pin, broken, day, march, statuses, today, tolerating }
 
 fn summary(allowances: [Allowance]) -> Text {
   allowances.map(each => "{each.rule} {each.location} {each.excess}").join(", ")
@@ -24,8 +18,8 @@ test "each occurrence gets an allowance of its own" {
 }
 
 test "tolerating the same violations again adds nothing" (generated: List<Violation>) {
-  // Generated pins are taken from this literal.
-  pin = Pin.read("sha256:da122860642d03e63e852049ef57b15f95ad16ee79b32fdd955ba2cf0b19c3e6")
+  // Generated violations seldom share a rule and a location, so the first is given a pinned twin.
+  pin = Pin.read(bobs_pin)
   violations = generated + generated.first_items(1).map(first => Violation { ..first, pin })
   var baseline = tolerating(violations)
   baseline.tolerate(violations, :forever)
@@ -33,23 +27,22 @@ test "tolerating the same violations again adds nothing" (generated: List<Violat
 }
 
 test "tightening a rule again raises its allowances, but doesn't put off their deadline" {
-  (march, june) = (Term.through(day("2027-03-31")), Term.through(day("2027-06-30")))
-  var baseline = tolerating([broken("ascii", "title", 1), broken("long", "title", 2)], march)
+  june = Term.through(day("2027-06-30"))
+  var baseline = tolerating([broken("ascii", "title", 1), broken("long", "title", 2)], march())
   baseline.tolerate([broken("long", "title", 22), broken("long", "body", 9)], june)
   expect summary(baseline.allowances()) == "ascii $.title 1, long $.body 9, long $.title 22"
-  expect baseline.allowances().map(each => each.term) == [march, june, march]
+  expect baseline.allowances().map(each => each.term) == [march(), june, march()]
 }
 
 test "rescheduling moves one rule's deadline" {
-  (march, june) = (Term.through(day("2027-03-31")), Term.through(day("2027-06-30")))
-  var baseline = tolerating([broken("ascii", "title", 1), broken("long", "title", 2)], march)
+  june = Term.through(day("2027-06-30"))
+  var baseline = tolerating([broken("ascii", "title", 1), broken("long", "title", 2)], march())
   baseline.reschedule("long", june)
-  expect baseline.allowances().map(each => each.term) == [march, june]
+  expect baseline.allowances().map(each => each.term) == [march(), june]
 }
 
 test "tightening drops what's fixed and lowers what's improved, and grants nothing" {
-  march = Term.through(day("2027-03-31"))
-  baseline = tolerating(["a", "b", "c", "d"].map(field => broken("long", field, 5)), march)
+  baseline = tolerating(["a", "b", "c", "d"].map(field => broken("long", field, 5)), march())
   tighter = baseline.tightened([
     broken("long", "b", 3),
     broken("long", "c", 5),
@@ -59,21 +52,13 @@ test "tightening drops what's fixed and lowers what's improved, and grants nothi
   ])
 
   expect summary(tighter.allowances()) == "long $.b 3, long $.c 5, long $.d 5"
-  expect tighter.allowances().all(each => each.term == march)
+  expect tighter.allowances().all(each => each.term == march())
   expect baseline.tightened([]) == Baseline.new()
-}
-
-fn statuses(review: Review) -> List<Status> { review.findings.map(finding => finding.status) }
-
-fn after_edit(baseline: Baseline, violations: [Violation]) -> Baseline {
-  :accepted(next) =
-    baseline.review(violations, day("2027-01-07")).verdict else panic("the edit should be accepted")
-  next
 }
 
 test "a review sorts violations into six kinds, and lists what's fixed" {
   var baseline = tolerating(["z", "a", "b", "c", "y"].map(field => broken("long", field, 5)))
-  baseline.tolerate([Violation { ..broken("format", "e", 1), pin: Pin.of("was") }], :forever)
+  baseline.tolerate([broken("format", "e", 1, Pin.of("was"))], :forever)
   baseline.tolerate([broken("ascii", "d", 1)], :through(day("2027-01-06")))
   review = baseline.review(
     [
@@ -82,9 +67,9 @@ test "a review sorts violations into six kinds, and lists what's fixed" {
       broken("ascii", "a", 1),
       broken("long", "b", 4),
       broken("ascii", "d", 1),
-      Violation { ..broken("format", "e", 1), pin: Pin.of("now") },
+      broken("format", "e", 1, Pin.of("now")),
     ],
-    day("2027-01-07"),
+    today(),
   )
 
   expect review.verdict is :refused
@@ -102,14 +87,14 @@ test "a review sorts violations into six kinds, and lists what's fixed" {
 
 test "tolerating a second rule leaves the first one's term alone" {
   (title, email) = (broken("max_length", "title", 8), broken("format", "email", 1))
-  march = Term.through(day("2027-03-31"))
   var baseline = tolerating([title])
-  baseline.tolerate([title, email], march)
+  baseline.tolerate([title, email], march())
   expect baseline.allowances().map(each => (each.rule, each.term))
-    == [("format", march), ("max_length", :forever)]
+    == [("format", march()), ("max_length", :forever)]
 
   review = baseline.review([title], day("2027-04-01"))
-  expect review.verdict == :accepted(tolerating([title])) and statuses(review) == [:inherited]
+  expect review.verdict == :accepted(tolerating([title]))
+  expect statuses(baseline, [title], day("2027-04-01")) == [:inherited]
   expect summary(review.fixed) == "format $.email 1"
 }
 
@@ -121,7 +106,7 @@ fn long_titles(excesses: [Excess]) -> List<Violation> {
 // March.
 fn tolerated_again(excesses: [Excess]) -> Text {
   var baseline = tolerating(long_titles([8, 3]))
-  baseline.tolerate(long_titles(excesses), :through(day("2027-03-31")))
+  baseline.tolerate(long_titles(excesses), march())
   baseline.allowances().map(each => "{each.excess} {each.term}").join(", ")
 }
 
@@ -145,14 +130,15 @@ test "a term that has passed is neither put off nor brought forward" {
 test "a fixed violation can't return, and an improved one can't slip back" {
   (title, body) = (broken("long", "title", 5), broken("long", "body", 5))
   next = after_edit(tolerating([title, body]), [broken("long", "body", 2)])
+    else panic("it should be accepted")
   expect summary(next.allowances()) == "long $.body 2"
-  expect statuses(next.review([title, body], day("2027-01-07"))) == [:new, :worsened(2)]
+  expect statuses(next, [title, body]) == [:new, :worsened(2)]
 }
 
 test "one allowance covers one occurrence" {
   title = broken("long", "title", 5)
-  review = tolerating([title]).review([title, title], day("2027-01-07"))
-  expect review.verdict is :refused and statuses(review) == [:inherited, :new]
+  expect after_edit(tolerating([title]), [title, title]) is none
+  expect statuses(tolerating([title]), [title, title]) == [:inherited, :new]
   expect after_edit(tolerating([title, title]), [title]) == tolerating([title])
 }
 
@@ -162,14 +148,13 @@ test "after its last day, a violation has to go" {
   edited = [broken("long", "title", each(4, 5, 6))]
   expect (baseline.review(edited, last_day).verdict is :refused) == (edited[0].excess == 6)
 
-  late = baseline.review(edited, day("2027-01-07"))
-  expect late.verdict is :refused and statuses(late) == [:expired(last_day)]
+  expect after_edit(baseline, edited) is none and statuses(baseline, edited) == [:expired(last_day)]
   expect after_edit(baseline, []) == Baseline.new()
 }
 
 test "the smallest and largest excesses are compared like any others" {
   (least, most) = (broken("low", "age", 0), broken("low", "age", Int.max_value()))
-  expect statuses(Baseline.new().review([least], day("2027-01-07"))) == [:new]
-  expect statuses(tolerating([least]).review([most], day("2027-01-07"))) == [:worsened(0)]
+  expect statuses(Baseline.new(), [least]) == [:new]
+  expect statuses(tolerating([least]), [most]) == [:worsened(0)]
   expect after_edit(tolerating([least, most]), [least]) == tolerating([least])
 }

@@ -1,4 +1,4 @@
-import ./helpers { day }
+import ./tests/helpers { day }
 
 test "a term includes its last day" {
   term = Term.through(day("2027-12-31"))

@@ -1,46 +1,35 @@
 // A locator makes a whole violation, pinned to what the record has at its pointer.
 
 import json { Json, Tree }
-import ratchet { Baseline, Keys, Location, Locator, Pin, PointerError, Status, Violation }
-import ../helpers { broken, day }
+import ratchet { Keys, Location, Pin, PointerError, Status, Violation }
+import ./helpers { bobs_pin, broken, keyed, locator_for, statuses, today, tolerating }
 
 const two_lines = `{"lines":[{"sku":"A","code":"x y"},{"sku":"B","code":"p q"}]}`
 
-fn locator_for(record: Str) -> Locator {
-  var keys = Keys.new()
-  keys.add("/lines", ["/sku"])
+fn order_keys() -> Keys {
+  var keys = keyed("/lines", ["/sku"])
   keys.add("/lines/*/taxes", ["/region", "/year"])
   keys.add("/parcels", ["/box"], optional: ["/box"])
-  keys.locator(json.parse(record).tree())
+  keys
 }
 
 fn reported(rule: Str, at: Str, record: Str) -> Violation {
-  var locator = locator_for(record)
+  var locator = locator_for(record, order_keys())
   locator.violation(rule, at, 1)
 }
 
-fn pin_at(at: Str, record: Str) -> Pin? { reported("format", at, record).pin }
-
-fn tolerating(violation: Violation) -> Baseline {
-  var baseline = Baseline.new()
-  baseline.tolerate([violation], :forever)
-  baseline
-}
-
-fn status(baseline: Baseline, violation: Violation) -> Status {
-  baseline.review([violation], day("2027-01-07")).findings[0].status
-}
+fn reported_pin(at: Str, record: Str) -> Pin? { reported("format", at, record).pin }
 
 test "a tolerated value can be kept, but not swapped" {
-  baseline = tolerating(reported("format", "/email", `{"email":"bob at x"}`))
+  baseline = tolerating([reported("format", "/email", `{"email":"bob at x"}`)])
   expect json.encode(baseline)
     == `[{"rule":"format","location":"$.email","excess":1,"term":"forever",`
-      + `"pin":"sha256:da122860642d03e63e852049ef57b15f95ad16ee79b32fdd955ba2cf0b19c3e6"}]`
-  expect status(baseline, reported("format", "/email", `{"name":"Bob","email":"bob at x"}`))
-    == :inherited
+      + "\"pin\":\"{bobs_pin}\"}]"
+  expect statuses(baseline, [reported("format", "/email", `{"name":"Bob","email":"bob at x"}`)])
+    == [:inherited]
 
   swapped = reported("format", "/email", `{"email":"<script>"}`)
-  review = baseline.review([swapped], day("2027-01-07"))
+  review = baseline.review([swapped], today())
   expect review.verdict is :refused
   expect review.objections().map(finding => "{finding}") == ["format at $.email, excess 1: changed"]
 }
@@ -52,16 +41,17 @@ test "a value in a keyed item follows that item" {
 
   (code, expected) = each(("p q", Status.inherited), ("x y", Status.changed))
   edited = `{"lines":[{"sku":"B","code":"` + code + `"}]}`
-  expect status(tolerating(violation), reported("pattern", "/lines/0/code", edited)) == expected
+  expect statuses(tolerating([violation]), [reported("pattern", "/lines/0/code", edited)])
+    == [expected]
 }
 
 test "a null that's present is a value" {
-  expect pin_at("/email", `{"email":null}`)
+  expect reported_pin("/email", `{"email":null}`)
     == Pin.read("sha256:74234e98afe7498fb5daf1f36ac2d78acc339464f950703b8c019892f982b90b")
-  expect pin_at("/parcels/0/box", `{"parcels":[{"box":null}]}`) == Pin.of(Tree.null)
+  expect reported_pin("/parcels/0/box", `{"parcels":[{"box":null}]}`) == Pin.of(Tree.null)
 
-  baseline = tolerating(reported("required", "/email", `{"email":null}`))
-  expect status(baseline, reported("required", "/email", "\{}")) == :changed
+  baseline = tolerating([reported("required", "/email", `{"email":null}`)])
+  expect statuses(baseline, [reported("required", "/email", "\{}")]) == [:changed]
 }
 
 test "a pointer that leads to nothing gives no value" {
@@ -79,23 +69,25 @@ test "a pointer that leads to nothing gives no value" {
 
 test "a pointer may lead to an object, or to the whole record" {
   pin = Pin.read("sha256:43258cff783fe7036d8a43033f830adfc60ec037382473548ac742b888292777")
-  expect pin_at("/size", `{"size":{"b":2.0,"a":1}}`) == pin
+  expect reported_pin("/size", `{"size":{"b":2.0,"a":1}}`) == pin
   expect reported("format", "", `{"a":1,"b":2}`)
     == Violation { rule: "format", location: Location.root(), excess: 1, pin }
 }
 
 test "a pointer's escapes are followed" {
   record = `{"a/b":"x","a":{"b":"y"},"a~1b":"z","":"empty"}`
-  expect pin_at("/a~1b", record) == Pin.of("x") and pin_at("/a/b", record) == Pin.of("y")
-  expect pin_at("/a~01b", record) == Pin.of("z") and pin_at("/", record) == Pin.of("empty")
+  expect reported_pin("/a~1b", record) == Pin.of("x")
+    and reported_pin("/a/b", record) == Pin.of("y")
+  expect reported_pin("/a~01b", record) == Pin.of("z")
+    and reported_pin("/", record) == Pin.of("empty")
 }
 
 test "an unkeyed list is pinned in its order" {
-  baseline = tolerating(reported("ascending", "/steps", `{"steps":[9,1,5]}`))
-  expect status(baseline, reported("ascending", "/steps", `{"steps":[9,1,5]}`)) == :inherited
+  baseline = tolerating([reported("ascending", "/steps", `{"steps":[9,1,5]}`)])
+  expect statuses(baseline, [reported("ascending", "/steps", `{"steps":[9,1,5]}`)]) == [:inherited]
 
   edited = each(`{"steps":[8,1,5]}`, `{"steps":[5,9,1]}`)
-  expect status(baseline, reported("ascending", "/steps", edited)) == :changed
+  expect statuses(baseline, [reported("ascending", "/steps", edited)]) == [:changed]
 }
 
 test "a pointer that has no location is refused" {
@@ -113,9 +105,9 @@ test "a pointer that has no location is refused" {
 data Parcel is Json { label: Text, count: Int, weight: F64 }
 
 test "pins that were made by hand keep working" (parcel: Parcel, excess: Size) {
-  var locator = locator_for(json.object().put("parcel", parcel).finish())
+  var locator = locator_for(json.object().put("parcel", parcel).finish(), order_keys())
   expect locator.violation("odd", "/parcel", excess)
-    == Violation { ..broken("odd", "parcel", excess), pin: Pin.of(parcel) }
+    == broken("odd", "parcel", excess, Pin.of(parcel))
   expect locator.violation("odd", "/parcel/label", excess).pin == Pin.of(parcel.label)
   expect locator.violation("odd", "/parcel/count", excess).pin == Pin.of(parcel.count)
   expect locator.violation("odd", "/parcel/weight", excess).pin == Pin.of(parcel.weight)
@@ -123,7 +115,7 @@ test "pins that were made by hand keep working" (parcel: Parcel, excess: Size) {
 
 // Tolerates a violation in one record, and reviews the same report in another.
 fn status_after(at: Str, before: Str, after: Str) -> Status {
-  status(tolerating(reported("total", at, before)), reported("total", at, after))
+  statuses(tolerating([reported("total", at, before)]), [reported("total", at, after)])[0]
 }
 
 test "a keyed list in a value can be reordered, but not changed" {
@@ -184,7 +176,7 @@ test "how items with equal keys are spelled doesn't change their order" {
 test "keyed items are pinned in an order that saved baselines depend on" {
   skus = ["-1", "2.5", "9", "10", `"10"`, `"9"`, `"A"`, `"A B"`, "[1]", "false", "null", "true"]
   lines = skus.map(sku => `{"code":` + "{100 - sku.size}" + `,"sku":` + sku + "}")
-  expect pin_at("/lines", `{"lines":[` + lines.reversed().join(",") + "]}")
+  expect reported_pin("/lines", `{"lines":[` + lines.reversed().join(",") + "]}")
     == Pin.of(json.parse("[{lines.join(",")}]").tree())
 }
 
@@ -195,7 +187,7 @@ test "a pin that was made by hand keeps working if its keyed list was sorted" (l
   taxes = Map.of(line.taxes, tax => ((tax.region, tax.year), tax)).values()
   record = json.object().put("lines", [Line { ..line, taxes }]).finish()
   sorted = Line { ..line, taxes: taxes.sorted_by(tax => (tax.region[..], tax.year)) }
-  expect pin_at("/lines/0", record) == Pin.of(sorted)
+  expect reported_pin("/lines/0", record) == Pin.of(sorted)
 }
 
 test "a value that's given by hand is still pinned in the order that it's given" {

@@ -2,7 +2,7 @@
 
 import bytes
 import json
-import ratchet { Keys }
+import ./helpers { keyed, locator_for }
 
 // What's put around the record so far. Each list has other items too, and `keyless` has no ids.
 type Layer = name | keyed | keyless | unkeyed
@@ -35,9 +35,7 @@ fn sizes(layers: [Layer], name: Str) -> (Int, Int) {
   var sample = Sample { record: json.quote("a long value".repeat(500)), pointers: [""] }
   for layer in layers { sample = sample.inside(layer, name) }
 
-  var keys = Keys.new()
-  keys.add("/**/children", ["/id"])
-  var locator = keys.locator(json.parse(sample.record).tree())
+  var locator = locator_for(sample.record, keyed("/**/children", ["/id"]))
   for at in sample.pointers {
     for asked in [at, "{at}/{name}/absent"] {
       _ = locator.violation("bad", asked, 1) catch _ {}

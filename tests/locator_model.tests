@@ -4,8 +4,8 @@
 
 import json
 import random { Rng }
-import ratchet { Baseline, Keys, Location, Locator, Pin, PointerError, Violation }
-import ../helpers { day }
+import ratchet { Keys, Location, Locator, Pin, PointerError, Violation }
+import ./helpers { any_of, keyed, locator_for, today, tolerating }
 
 data Value { serial: Size, shape: Shape }
 type Shape = plain(Text) | list(List<Value>) | object(Map<Text, Value>)
@@ -16,8 +16,6 @@ data Declaration { list: List<Text>, parts: List<List<Text>>, optional: List<Lis
 // There are few of each, so that patterns match, and keys are repeated or missing.
 const names: List<Text> = ["id", "a/b", "0"]
 const plain_values: List<Text> = ["1", "1.0", "2", `"1"`, `"tea"`, "true", "null"]
-
-fn any_of(choices: [Text], edit rng: Rng) -> Text { choices[rng.below(choices.size)] }
 
 fn any_tokens(choices: [Text], most: Size, edit rng: Rng) -> List<Text> {
   List.filled_by(rng.below(most + 1), _ => any_of(choices, edit rng))
@@ -159,11 +157,11 @@ fn Value.places(self, here: Place, declarations: [Declaration]) -> List<(Size, P
       places += member.places(here.step(name, name, here.location.member(name)), declarations)
     }
     :list(items) => for index, item in items {
-      inner = if declarations.first_where(each => matches(each.list, here.path)) is some(keyed) {
+      inner = if declarations.first_where(each => matches(each.list, here.path)) is some(list) {
         here.item(
           index,
-          keyed.parts.map(
-            part => item.key_part(here.path + ["?"], part, keyed.optional.has(part), declarations)
+          list.parts.map(
+            part => item.key_part(here.path + ["?"], part, list.optional.has(part), declarations)
           ),
         )
       } else {
@@ -200,7 +198,7 @@ fn Value.locator(self, declarations: [Declaration]) -> Locator {
     keys.add(pointer_to(each.list), parts.map(part => part[..]), optional.map(part => part[..]))
   }
 
-  keys.locator(json.parse(@text()).tree())
+  locator_for(@text(), keys)
 }
 
 // Asks one locator for every value, in no order, and checks it against the locations made by hand.
@@ -238,11 +236,11 @@ fn try_shuffling(edit rng: Rng) -> Bool {
   var serial: Size = 0
   record = any_value(4, edit serial, edit rng)
   declarations = List.filled_by(1 + rng.below(4), _ => any_declaration(edit rng))
-  var baseline = Baseline.new(), shuffled = copy record
-  baseline.tolerate(validate(record, declarations, edit rng), :forever)
+  baseline = tolerating(validate(record, declarations, edit rng))
+  var shuffled = copy record
   shuffled.shuffle([], declarations, edit rng)
 
-  review = baseline.review(validate(shuffled, declarations, edit rng), day("2027-01-07"))
+  review = baseline.review(validate(shuffled, declarations, edit rng), today())
   expect review.verdict == :accepted(baseline)
   expect review.findings.all(finding => finding.status is :inherited) and review.fixed.is_empty()
   shuffled.located_pointers(declarations) != record.located_pointers(declarations)
@@ -332,9 +330,7 @@ test "items share a location only if their keys are equal, whatever a key is" (s
     part = "/{token}{part}"
   }
 
-  var keys = Keys.new()
-  keys.add("", [part])
-  var locator = keys.locator(json.parse("[{items.join(",")}]").tree())
+  var locator = locator_for("[{items.join(",")}]", keyed("", [part]))
   locations = List.filled_by(items.size, index => locator.locate("/{index}"))
 
   // As keys, 1 and 1.0 are equal, but json.equals tells them apart.

@@ -2,8 +2,8 @@
 
 import json { Json }
 import random
-import ratchet { Baseline, Keys, Status, Violation }
-import ../helpers { day }
+import ratchet { Baseline, Status, Violation }
+import ./helpers { keyed, locator_for, statuses, today, tolerating }
 
 // There are few enough keys that some are repeated.
 type Code = a | b | c
@@ -20,10 +20,9 @@ fn validate(order: Order) -> List<Violation> {
     for j, tax in line.taxes { amounts.push(("/lines/{i}/taxes/{j}/rate", tax.rate)) }
   }
 
-  var keys = Keys.new()
-  keys.add("/lines", ["/sku"], optional: ["/sku"])
+  var keys = keyed("/lines", ["/sku"], optional: ["/sku"])
   keys.add("/lines/*/taxes", ["/code"], optional: ["/code"])
-  var locator = keys.locator(json.parse(json.encode(order)).tree())
+  var locator = locator_for(json.encode(order), keys)
   amounts.filter(((_, amount)) => amount > 2).map(((at, amount)) => Violation {
     rule: "maximum",
     location: locator.locate(at),
@@ -31,18 +30,14 @@ fn validate(order: Order) -> List<Violation> {
   })
 }
 
-fn baseline_of(order: Order) -> Baseline {
-  var baseline = Baseline.new()
-  baseline.tolerate(validate(order), :forever)
-  baseline
-}
+fn baseline_of(order: Order) -> Baseline { tolerating(validate(order)) }
 
 test "shuffling keyed lists changes nothing" (order: Order, seed: Int) {
   var shuffled = copy order, rng = random.new(seed)
   rng.shuffle(edit shuffled.lines)
   for edit line in shuffled.lines { rng.shuffle(edit line.taxes) }
 
-  review = baseline_of(order).review(validate(shuffled), day("2027-01-07"))
+  review = baseline_of(order).review(validate(shuffled), today())
   expect review.verdict == :accepted(baseline_of(order))
   expect review.findings.all(finding => finding.status is :inherited) and review.fixed.is_empty()
 }
@@ -50,8 +45,7 @@ test "shuffling keyed lists changes nothing" (order: Order, seed: Int) {
 test "a copy of a bad line is refused, with or without a key" (order: Order, sku: Code?) {
   bad = Line { sku, quantity: 5, taxes: [] }
   baseline = baseline_of(Order { lines: order.lines + [bad] })
-  review =
-    baseline.review(validate(Order { lines: [bad] + order.lines + [bad] }), day("2027-01-07"))
+  review = baseline.review(validate(Order { lines: [bad] + order.lines + [bad] }), today())
   expect review.verdict is :refused
   expect review.objections().map(finding => finding.status) == [:new]
 }
@@ -59,7 +53,7 @@ test "a copy of a bad line is refused, with or without a key" (order: Order, sku
 test "an item can't use the allowance of the one whose place it takes" {
   baseline = baseline_of(Order { lines: [Line { sku: :a, quantity: 5, taxes: [] }] })
   replaced = Order { lines: [Line { sku: :b, quantity: 5, taxes: [] }] }
-  review = baseline.review(validate(replaced), day("2027-01-07"))
+  review = baseline.review(validate(replaced), today())
   expect review.findings.map(each => "{each}")
     == [`maximum at $.lines["b"].quantity, excess 3: new`]
   expect review.fixed == baseline.allowances()
@@ -67,22 +61,15 @@ test "an item can't use the allowance of the one whose place it takes" {
 
 // Tolerates a violation at one pointer, and reviews it at another in the edited record.
 fn status_after(before: Str, was_at: Str, after: Str, now_at: Str) -> Status {
-  var keys = Keys.new()
-  keys.add("/taxes", ["/region/code", "/year"])
+  var keys = keyed("/taxes", ["/region/code", "/year"])
   keys.add("/tags", [""])
   keys.add("/**/children", ["/id"])
   keys.add("/pages/*/lines", ["/sku"])
   keys.add("/titles", ["/0"])
 
-  var earlier = keys.locator(json.parse(before).tree())
-  var later = keys.locator(json.parse(after).tree())
-  var baseline = Baseline.new()
-  baseline.tolerate(
-    [Violation { rule: "bad", location: earlier.locate(was_at), excess: 1 }],
-    :forever,
-  )
-  moved = Violation { rule: "bad", location: later.locate(now_at), excess: 1 }
-  baseline.review([moved], day("2027-01-07")).findings[0].status
+  var earlier = locator_for(before, keys), later = locator_for(after, keys)
+  stored = Violation { rule: "bad", location: earlier.locate(was_at), excess: 1 }
+  statuses(tolerating([stored]), [Violation { ..stored, location: later.locate(now_at) }])[0]
 }
 
 test "an item is followed by all the parts of its key" {

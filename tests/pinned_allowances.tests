@@ -1,16 +1,13 @@
 // An old bad value can be kept, improved or fixed, but never swapped for another that's as bad.
 
 import json { Json, Tree }
-import ratchet { Baseline, Excess, Pin, Status, Term, Violation }
-import ../helpers { broken, day }
+import ratchet { Baseline, Excess, Pin, Violation }
+import ./helpers { after_edit, bobs_pin, broken, day, march, statuses, today, tolerating }
 
 const saved_unpinned = `[{"rule":"format","location":"$.email","excess":1,"term":"2027-03-31"}]`
-const bobs_pin = "sha256:da122860642d03e63e852049ef57b15f95ad16ee79b32fdd955ba2cf0b19c3e6"
 
 const saved_pinned = `[{"rule":"format","location":"$.email","excess":1,"term":"2027-03-31",`
-  + `"pin":"sha256:da122860642d03e63e852049ef57b15f95ad16ee79b32fdd955ba2cf0b19c3e6"}]`
-
-fn march() -> Term { :through(day("2027-03-31")) }
+  + "\"pin\":\"{bobs_pin}\"}]"
 
 fn unknown_email() -> Violation { broken("format", "email", 1) }
 
@@ -24,22 +21,6 @@ fn title(excess: Excess, value: Text) -> Violation {
 
 fn emails(values: [Text]) -> List<Violation> { values.map(value => email(value)) }
 
-fn tolerating(violations: [Violation], lasting: Term = :forever) -> Baseline {
-  var baseline = Baseline.new()
-  baseline.tolerate(violations, lasting)
-  baseline
-}
-
-fn statuses(baseline: Baseline, violations: [Violation]) -> List<Status> {
-  baseline.review(violations, day("2027-01-07")).findings.map(finding => finding.status)
-}
-
-// None if the edit is refused.
-fn after_edit(baseline: Baseline, violations: [Violation]) -> Baseline? {
-  :accepted(next) = baseline.review(violations, day("2027-01-07")).verdict else return none
-  next
-}
-
 test "a tolerated value is inherited, and is saved as its hash" {
   baseline = tolerating([email("bob at x")], march())
   expect json.encode(baseline) == saved_pinned and json.decode<Baseline>(saved_pinned) == baseline
@@ -49,14 +30,14 @@ test "a tolerated value is inherited, and is saved as its hash" {
 
 test "another value, or none, is changed" {
   baseline = tolerating([email("bob at x")], march())
-  review = baseline.review([each(email("<script>"), unknown_email())], day("2027-01-07"))
+  review = baseline.review([each(email("<script>"), unknown_email())], today())
   expect review.verdict is :refused and review.fixed.is_empty()
   expect review.objections().map(finding => "{finding}") == ["format at $.email, excess 1: changed"]
 }
 
 test "expired comes before changed" {
-  late = tolerating([email("bob at x")], march()).review([email("<script>")], day("2027-04-01"))
-  expect late.findings.map(finding => finding.status) == [:expired(day("2027-03-31"))]
+  baseline = tolerating([email("bob at x")], march())
+  expect statuses(baseline, [email("<script>")], day("2027-04-01")) == [:expired(day("2027-03-31"))]
 }
 
 test "a damaged pin is refused" {
@@ -95,7 +76,7 @@ test "each value at one location has an allowance of its own" {
   expect statuses(baseline, emails(["A", "A"])) == [:inherited, :changed]
   expect statuses(baseline, emails(["C", "A", "B"])) == [:new, :inherited, :inherited]
 
-  review = baseline.review([email("B")], day("2027-01-07"))
+  review = baseline.review([email("B")], today())
   expect review.verdict == :accepted(tolerating([email("B")]))
   expect review.fixed.map(each => each.pin) == [Pin.of("A")]
 }
@@ -176,9 +157,7 @@ test "an audit doesn't pin a changed value because a worse one has freed a large
     == tolerating([title(8, "A"), title(2, "C")])
 }
 
-fn address(field: Str, value: Str) -> Violation {
-  Violation { ..broken("format", field, 1), pin: Pin.of(value) }
-}
+fn address(field: Str, value: Str) -> Violation { broken("format", field, 1, Pin.of(value)) }
 
 test "an audit can't tell which of two values at one location was mistyped" {
   (bob, ann) = (address("emails", "bob at x"), address("emails", "ann at y"))

@@ -1,6 +1,6 @@
 import json { Json }
 import ratchet { Baseline, Location, Pin, Status, Term, Violation }
-import ../helpers { broken, day }
+import ./helpers { bobs_pin, broken, march, statuses, tolerating }
 
 // Users keep this text in their databases, so it has to stay readable.
 const saved = `[{"rule":"ascii","location":"$.title","excess":1,"term":"forever"},`
@@ -9,11 +9,8 @@ const saved = `[{"rule":"ascii","location":"$.title","excess":1,"term":"forever"
 
 fn sample() -> Baseline {
   line = Location.root().member("lines").item("A-1")
-  var baseline = Baseline.new()
-  baseline.tolerate(
-    [2, 7].map(excess => Violation { rule: "long", location: line, excess }),
-    :through(day("2027-03-31")),
-  )
+  var baseline =
+    tolerating([2, 7].map(excess => Violation { rule: "long", location: line, excess }), march())
   baseline.tolerate([broken("ascii", "title", 1)], :forever)
   baseline
 }
@@ -54,18 +51,16 @@ test "a damaged baseline is refused, and isn't read as a looser one" {
 // As README.md says to read a baseline.
 fn read_saved(text: Str) -> Baseline { json.decode_strict<Baseline>(text) }
 
-const pin_member =
-  `,"pin":"sha256:da122860642d03e63e852049ef57b15f95ad16ee79b32fdd955ba2cf0b19c3e6"`
+const pin_member = ",\"pin\":\"{bobs_pin}\""
 
 fn saved_email(members: Str) -> Text {
   `[{"rule":"format","location":"$.email","excess":1,"term":"forever"` + members + "}]"
 }
 
 test "a pin whose name is damaged is refused, and one that's left out is no pin" {
-  script = Violation { ..broken("format", "email", 1), pin: Pin.of("<script>") }
+  script = broken("format", "email", 1, Pin.of("<script>"))
   (members, status) = each((pin_member, Status.changed), ("", Status.inherited))
-  review = read_saved(saved_email(members)).review([script], day("2027-01-07"))
-  expect review.findings.map(finding => finding.status) == [status]
+  expect statuses(read_saved(saved_email(members)), [script]) == [status]
 
   damaged = saved_email(pin_member.replace("pin", each("pim", "Pin")))
   expect read_saved(damaged) fails json.Error { .. }

@@ -4,6 +4,7 @@
 import json { Tree }
 import random { Rng }
 import ratchet { Keys, Pin }
+import ./helpers { any_of }
 
 // Many are the start of another, or sort differently once they're quoted or escaped.
 const names: List<Text> = ["a", "a b", "a\n", "aZ", "0", "id"]
@@ -32,8 +33,6 @@ const plain_values: List<Text> = [
 
 // With no name, every list is keyed.
 data Declaration { name: Text?, parts: List<List<Text>> }
-
-fn any_of(choices: [Text], edit rng: Rng) -> Text { choices[rng.below(choices.size)] }
 
 // It has about this many values. Some of its parts are alike, so that their order is hard to tell.
 fn any_value(size: Int, edit rng: Rng) -> Tree {
