@@ -1,15 +1,14 @@
 // Takes many records, and some very large ones, through every call, and prints how long each took.
 
 import json { Json }
-import ratchet { Baseline, Keys, Location, Pin, Violation }
+import ratchet { Baseline, Location, Pin, Violation }
 import time { Date }
+import ../tests/helpers { keyed, locator_for }
 
 data Line is Json { sku: Int, excess: Int }
 
 fn validate(lines: List<Line>) -> List<Violation> {
-  var keys = Keys.new()
-  keys.add("", ["/sku"])
-  var locator = keys.locator(json.parse(json.encode(lines)).tree())
+  var locator = locator_for(json.encode(lines), keyed("", ["/sku"]))
   List.filled_by(lines.size, index => Violation {
     rule: "maximum",
     location: locator.locate("/{index}/excess"),
@@ -43,11 +42,9 @@ fn measure(title: Str, records: Size, line_count: Size, key_count: Size) {
 // A record of about a megabyte, whose one key would take 50 GB if each violation had a copy.
 fn measure_long_key() {
   start = Clock.monotonic()
-  var keys = Keys.new()
-  keys.add("", ["/sku"])
   record =
     json.object().put("sku", "x".repeat(500_000)).put("notes", List.filled(100_000, "")).finish()
-  var locator = keys.locator(json.parse("[{record}]").tree())
+  var locator = locator_for("[{record}]", keyed("", ["/sku"]))
   var baseline = Baseline.new()
   baseline.tolerate(
     List.filled_by(100_000, index => Violation {
@@ -64,10 +61,8 @@ fn measure_long_key() {
 // Nor is a long key read again for each pointer that's refused because of it.
 fn measure_long_refused_key() {
   start = Clock.monotonic()
-  var keys = Keys.new()
-  keys.add("", ["/codes", "/sku"])
   record = json.object().put("codes", List.filled(100_000, "")).finish()
-  var locator = keys.locator(json.parse("[{record}]").tree()), refused = 0
+  var locator = locator_for("[{record}]", keyed("", ["/codes", "/sku"])), refused = 0
   for index in 0..100_000 {
     _ = locator.locate("/0/codes/{index}") catch :missing_key_part(_, _) { refused += 1 }
   }
@@ -141,10 +136,8 @@ fn measure_huge_value() {
 fn measure_reports(title: Str, before: Str, after: Str, pointers: [Text]) {
   start = Clock.monotonic()
   today = Date.of(2027, 1, 7) else panic("that's a date")
-  var keys = Keys.new()
-  keys.add("/**/children", ["/id"])
-  var earlier = keys.locator(json.parse(before).tree())
-  var later = keys.locator(json.parse(after).tree())
+  keys = keyed("/**/children", ["/id"])
+  var earlier = locator_for(before, keys), later = locator_for(after, keys)
   var baseline = Baseline.new()
   baseline.tolerate(pointers.map(at => earlier.violation("banned_word", at, 1)), :forever)
 

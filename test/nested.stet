@@ -1,25 +1,16 @@
 // Pins records whose keyed lists are nested as deep as the JSON reader allows.
 
-import json
-import ratchet { Keys }
-import unix { Process }
-
-// Scripts run side by side, so the clock would count the others' work too.
-fn cpu_ms() -> Int {
-  :ok(user, system, _) = Process.resource_usage() else panic("the usage should be known")
-  (user + system) / 1000
-}
+import ../tests/helpers { keyed, locator_for }
+import ./usage { cpu_micros }
 
 fn ones(count: Size) -> Text { "[" + List.filled(count, "1").join(",") + "]" }
 
 // Makes a violation at each pointer. The first has to have this pin.
 fn measure(title: Str, list: Str, key: Str, record: Str, pointers: [Text], pin: Str) {
-  start = cpu_ms()
-  var keys = Keys.new()
-  keys.add(list, [key])
-  var locator = keys.locator(json.parse(record).tree())
+  start = cpu_micros()
+  var locator = locator_for(record, keyed(list, [key]))
   pins = pointers.filter_map(at => locator.violation("bad", at, 1).pin)
-  ms = cpu_ms() - start
+  ms = (cpu_micros() - start) / 1000
   Console.print("{title}: {ms} ms")
   if "{pins[0]}" != "sha256:{pin}" { panic("the pin should be as it always was") }
   if ms > 5000 { panic("it should take a few seconds at most") }

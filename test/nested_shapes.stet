@@ -2,8 +2,9 @@
 // than hashing each value that's reported, and sorting the record a few times.
 
 import json { Tree }
-import ratchet { Keys, Pin }
-import unix { Process }
+import ratchet { Pin }
+import ../tests/helpers { keyed }
+import ./usage { cpu_micros }
 
 // The text around each level of a record, and the pointer from one level to the next.
 data Nest { before: Text, after: Text, step: Text, levels: Size }
@@ -30,17 +31,10 @@ fn cores() -> List<Text> {
   ]
 }
 
-fn cpu_micros() -> Int {
-  :ok(user, system, _) = Process.resource_usage() else panic("the usage should be known")
-  user + system
-}
-
 // Makes a violation at each pointer that isn't refused, and returns the time as a percentage of
 // what's allowed.
 fn cost(record: Tree, key: [Str], pointers: [Text]) -> Int {
-  var keys = Keys.new()
-  keys.add("/**", key, optional: key)
-  var locator = keys.locator(record), made = 0
+  var locator = keyed("/**", key, optional: key).locator(record), made = 0
   start = cpu_micros()
   for at in pointers {
     _ = locator.violation("bad", at, 1) catch :keyed_list_in_key(_, _) { continue }
