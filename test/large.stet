@@ -27,7 +27,8 @@ fn follow_record(line_count: Size, key_count: Size) {
   first.tolerate(stored, :through(today))
   first.tolerate(stored, :through(Date.of(2026, 12, 31) else panic("that's a date")))
 
-  review = json.decode<Baseline>(json.encode(first)).review(validate(lines[1..].reversed()), today)
+  review =
+    json.decode_strict<Baseline>(json.encode(first)).review(validate(lines[1..].reversed()), today)
   :accepted(next) = review.verdict else panic("the first edit should be accepted")
   if next.count() != line_count - 1 or review.fixed.size != 1 { panic("one should be fixed") }
   if next.review(validate(lines), today).objections().size != 1 { panic("one should be new") }
@@ -109,7 +110,7 @@ fn measure_pins() {
   first.tolerate(stored, :forever)
   first.tolerate(stored, :through(today))
 
-  baseline = json.decode<Baseline>(json.encode(first))
+  baseline = json.decode_strict<Baseline>(json.encode(first))
   if baseline.review(stored.reversed(), today).verdict != :accepted(first) {
     panic("the order shouldn't matter")
   }

@@ -290,7 +290,7 @@ fn follow_history(steps: [Step]) {
           if allowance.rule == rule.name { allowance.term = term_of(last_day) }
         }
       }
-      :save_and_read => baseline = json.decode<Baseline>(json.encode(baseline))
+      :save_and_read => baseline = json.decode_strict<Baseline>(json.encode(baseline))
       :wait => days += 1
     }
 

@@ -61,7 +61,7 @@ test "an optional part that's missing counts as null, as it does in saved baseli
   var locator = locator_for(odd_lines, keyed("/lines", ["/sku"], optional: ["/sku"]))
   expect "{locator.locate("/lines/0/sku")}" == "$.lines[null].sku"
 
-  baseline = json.decode<Baseline>(
+  baseline = json.decode_strict<Baseline>(
     `[{"rule":"max_quantity","location":"$.lines[null].quantity","excess":15,"term":"forever"}]`
   )
   location = locator.locate("/lines/0/quantity")
