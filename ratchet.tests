@@ -1,4 +1,6 @@
-import ./tests/helpers { after_edit, bobs_pin, broken, day, march, statuses, today, tolerating }
+import ./tests/helpers {
+  after_edit, bobs_pin, broken, day, findings, march, statuses, today, tolerating,
+}
 
 fn summary(allowances: [Allowance]) -> Text {
   allowances.map(each => "{each.rule} {each.location} {each.excess}").join(", ")
@@ -150,6 +152,17 @@ test "after its last day, a violation has to go" {
 
   expect after_edit(baseline, edited) is none and statuses(baseline, edited) == [:expired(last_day)]
   expect after_edit(baseline, []) == Baseline.new()
+}
+
+test "an expired allowance works again once it's rescheduled" {
+  var baseline = tolerating([broken("max_length", "title", 8)], :through(day("2027-01-06")))
+  edited = [broken("max_length", "title", 4)]
+  expect after_edit(baseline, edited) is none
+  expect findings(baseline, edited) == ["max_length at $.title, excess 4: expired after 2027-01-06"]
+
+  baseline.reschedule("max_length", :through(today()))
+  expect statuses(baseline, edited) == [:improved(8)]
+  expect after_edit(baseline, edited) == tolerating(edited, :through(today()))
 }
 
 test "the smallest and largest excesses are compared like any others" {

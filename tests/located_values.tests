@@ -180,6 +180,23 @@ test "keyed items are pinned in an order that saved baselines depend on" {
     == Pin.of(json.parse("[{lines.join(",")}]").tree())
 }
 
+test "a shallow value and the deep record around it keep their pins, whichever is asked for first" {
+  var record = Text(`{"id":1,"children":[{"id":2,"a\n":1,"a b":2},{"id":2,"a\n":2,"a b":1}]}`)
+  for _ in 0..3 {
+    record = `{"id":1,"children":[{"id":10},` + record + `,{"id":9}]}`
+  }
+
+  shallow = (
+    "/children/1/children/1/children/1",
+    "sha256:9643c0700b4a4eea307634c86a446ce0bfb547cd78b11a5e7a0fd750d16f3900",
+  )
+  deep = ("", "sha256:4b301f57cfee7f86af645841eac020a7a5ca5451345f39d747e400f58ec3b796")
+  var locator = locator_for(record, keyed("/**/children", ["/id"]))
+  for (at, pin) in each([shallow, deep], [deep, shallow]) {
+    expect locator.violation("any", at, 1).pin.map(found => "{found}") == pin
+  }
+}
+
 data Tax { amount: Int, region: Text, year: i32 }
 data Line is Json { sku: Text, taxes: List<Tax> }
 
