@@ -3,6 +3,7 @@
 part values, layout, proofs/keys, proofs/values
 
 import json { Tree }
+import ./canonical
 import ./location { Location, item_step }
 import ./pin { Pin }
 import ./places { Place, Places }

@@ -73,7 +73,7 @@ fn Layout.order_of(edit self, items: [Tree], parts: [KeyPart]) -> Order {
   indexes.sort_by(index => ranks[index][..])
   if any i in 1..indexes.size { ranks[indexes[i - 1]] == ranks[indexes[i]] } {
     texts = List.filled_by(items.size, index => {
-      edit inner = @inner.get("{index}") else return pin.spelled(items[index])
+      edit inner = @inner.get("{index}") else return canonical.spelled(items[index])
       inner.spelled(items[index], "")
     })
 
@@ -88,7 +88,7 @@ type Rank = (Int, F64, Text)
 
 fn rank(part: Tree) -> Rank {
   if part is :text(text) { return (1, 0.0, text) }
-  rank_of_spelled(pin.spelled(part))
+  rank_of_spelled(canonical.spelled(part))
 }
 
 fn rank_of_spelled(take spelled: Text) -> Rank {
@@ -124,8 +124,8 @@ fn Spelling.text(self, around: Str) -> Str? {
   }
 }
 
-// What `pin.spelled` would give for the value, once it's sorted. To call that would spell a nested
-// list again for each list around it.
+// What `canonical.spelled` would give for the value, once it's sorted. To call that would spell a
+// nested list again for each list around it.
 fn Layout.spelled(edit self, value: Tree, around: Str) -> Text {
   if @spelling.text(around) is some(known) { return known }
   var text = ""
@@ -137,7 +137,12 @@ fn Layout.spelled(edit self, value: Tree, around: Str) -> Text {
 fn Layout.write(edit self, value: Tree, edit out: Text) {
   if @spelling is :own(text) { return out.add(text) }
   (start, values) = (out.size, children(value))
-  names = if value is :object(fields) { fields.names.map(name => pin.spelled(name)) } else { [] }
+  names = if value is :object(fields) {
+    fields.names.map(name => canonical.spelled(name))
+  } else {
+    []
+  }
+
   var indexes = copy (@order?.indexes else List<Size>.filled_by(values.size, index => index))
 
   // Members go by their names as they're written, without the closing quote.
@@ -154,7 +159,7 @@ fn Layout.write(edit self, value: Tree, edit out: Text) {
       inner.write(values[index], edit out)
       inner.spelling = :in_parent(from, out.size - start)
     } else {
-      out.add(pin.spelled(values[index]))
+      out.add(canonical.spelled(values[index]))
     }
   }
 

@@ -1,8 +1,7 @@
 // Says where in a record a violation is, in a way that survives the reordering of keyed lists.
 
-import codec
 import json { Json }
-import sha256
+import ./canonical
 
 // Each violation holds its whole location, so with no limit, whoever writes a record could make it
 // cost the square of its size. A longer key is written as its hash, and so is the start of a longer
@@ -44,9 +43,9 @@ pub fn Location.item<K: Json>(self, key: K) -> Location { @then(item_step(key)) 
 
 // What `item` adds to a location.
 internal fn item_step<K: Json>(key: K) -> Text {
-  value = json.normalize(json.encode(key)) catch _ { panic("a key is JSON of less than 1 GiB") }
+  value = canonical.spelled(key)
   step = if value.starts_with("[") { value } else { "[{value}]" }
-  if step.size <= max_spelled_key { step } else { "[{hash(step)}]" }
+  if step.size <= max_spelled_key { step } else { "[{canonical.hash(step)}]" }
 }
 
 internal fn Location.then(self, step: Str) -> Location { shortened(@path + step) }
@@ -66,11 +65,9 @@ fn shortened(take path: Text) -> Location {
     decreases rest.size
 
     cut = rest.first_bytes(hashed_start - start.size)
-    start = "$({hash(start + cut)})"
+    start = "$({canonical.hash(start + cut)})"
     rest = rest[cut.size..]
   }
 
   Location { path: start + rest }
 }
-
-fn hash(text: Str) -> Text { "sha256:{codec.hex(sha256.sha256(text))}" }
