@@ -9,6 +9,7 @@ import ./pin { Pin }
 import ./places { Place, Places }
 import ./pointer { PointerError }
 import ./ratchet { Excess, Violation }
+import ./trees { child, child_at, children, descendant, token_at, token_of, value_at }
 
 // Says which of a record's lists are keyed, and by what. Any other list is followed by position.
 pub type Keys { lists: List<KeyedList> }
@@ -201,12 +202,6 @@ fn key_part(lists: [KeyedList], item: Tree, trail: [Text?], part: [Text]) -> Par
   if holds_keyed_list(lists, value, edit inner_trail) { :meets_keyed_list } else { :found(value) }
 }
 
-fn child(value: Tree, token: Str) -> read Tree? {
-  claim identical(result, child_at(value, token))
-
-  if value is :list(items) { items.get(try pointer.index(token)) } else { value.get(token) }
-}
-
 fn holds_keyed_list(lists: [KeyedList], value: Tree, edit trail: List<Text?>) -> Bool {
   claim trail == old trail and result == has_keyed_list(lists, value, trail)
   claim terminates
@@ -229,26 +224,6 @@ fn holds_keyed_list(lists: [KeyedList], value: Tree, edit trail: List<Text?>) ->
   }
 
   false
-}
-
-fn children(value: Tree) -> [Tree] {
-  claim every index, inner in result { identical(child_at(value, token_of(value, index)), inner) }
-  claim every token: Text {
-    child_at(value, token) is none
-      or any index in 0..result.size { token == token_of(value, index) }
-  }
-
-  match value {
-    :list(items) => items
-    :object(fields) => fields.values
-    else => []
-  }
-}
-
-fn token_at(value: Tree, index: Size) -> Text {
-  claim result == token_of(value, index)
-
-  if value is :object(fields) { fields.names[index] } else { "{index}" }
 }
 
 // The claims about reordering are written in terms of these definitions, which are never compiled.

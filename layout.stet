@@ -110,12 +110,6 @@ fn Layout.before_sorting(self, token: Str) -> Text? {
   "{try order.indexes.get(try pointer.index(token))}"
 }
 
-fn descendant(value: Tree, tokens: [Text]) -> read Tree? {
-  var inner: read Tree = value
-  for token in tokens { inner = try child(inner, token) }
-  inner
-}
-
 fn Spelling.text(self, around: Str) -> Str? {
   match self {
     :unknown => none

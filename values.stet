@@ -38,7 +38,7 @@ fn Locator.pin_at(edit self, at: Str) -> Pin? {
     invariant value_at(@record, tokens[..depth]) is some(reached) and identical(reached, value)
     invariant trail == trail_to(@lists, @record, tokens[..depth])
 
-    proof stays_absent(@record, tokens, depth + 1)
+    proof trees.stays_absent(@record, tokens, depth + 1)
     trail.push(if is_keyed(@lists, value, trail) { none } else { token })
     value = try child(value, token)
   }

@@ -6,20 +6,6 @@ pub spec fn Locator.is_for(self, keys: Keys, record: Tree) -> Bool {
   identical(@lists, keys.lists) and identical(@record, record)
 }
 
-// What a pointer's tokens lead to, if anything.
-spec fn value_at(record: Tree, tokens: [Text]) -> Tree? {
-  token = tokens.last() else return record
-  child_at(try value_at(record, tokens[..tokens.size - 1]), token)
-}
-
-spec fn child_at(parent: Tree, token: Str) -> Tree? {
-  if parent is :list(items) { items.get(try pointer.index(token)) } else { parent.get(token) }
-}
-
-spec fn token_of(parent: Tree, index: Int) -> Str {
-  if parent is :object(fields) and fields.names.get(index) is some(name) { name } else { "{index}" }
-}
-
 // This is none if the key can't be read.
 spec fn KeyedList.key(self, lists: [KeyedList], item: Tree, trail: [Text?]) -> [Tree]? {
   if any part in @parts { not part.accepts(part_at(lists, item, trail, part.tokens)) } {
@@ -146,24 +132,11 @@ proof fn part_is_true(lists: [KeyedList], value: Tree, trail: [Text?], part: [Te
   decreases part.size
 
   if part.first() is some(token) {
-    first_step(value, part)
+    trees.first_step(value, part)
     if child_at(value, token) is some(inner) {
       part_is_true(lists, inner, trail + [token], part[1..])
     }
   }
-}
-
-proof fn first_step(value: Tree, tokens: [Text]) {
-  require tokens.size > 0
-  claim if child_at(value, tokens[0]) is some(inner) {
-    identical(value_at(value, tokens), value_at(inner, tokens[1..]))
-  } else {
-    value_at(value, tokens) is none
-  }
-
-  decreases tokens.size
-
-  if tokens.size > 1 { first_step(value, tokens[..tokens.size - 1]) }
 }
 
 proof fn same_up_to(

@@ -134,11 +134,3 @@ proof fn is_own_reordering(lists: [KeyedList], value: Tree, trail: [Text?]) {
     else => {}
   }
 }
-
-proof fn stays_absent(record: Tree, tokens: [Text], depth: Int) {
-  require 0 <= depth <= tokens.size
-  claim value_at(record, tokens[..depth]) is not none or value_at(record, tokens) is none
-  decreases tokens.size - depth
-
-  if depth < tokens.size { stays_absent(record, tokens, depth + 1) }
-}
