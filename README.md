@@ -198,7 +198,7 @@ It starts from a new baseline, and gives each rule's violations the shortest ter
 
 ## What's proved
 
-The proofs cover calls that return, and trust your validator to report every violation. The laws about several calls are in [proved.stet](proved.stet). Three gaps apply throughout:
+The proofs cover calls that return, and trust your validator to report every violation. The laws are in [laws/](laws). Three gaps apply throughout:
 - **Violations of one rule at one location can stand in for each other,** as happens when items have equal keys. An edit that fixes one may add another, if the freed allowance covers it. If the new one is less bad, it may have any value, even one that was fixed before.
 - **The proofs compare pins and locations, and not values and keys.** That different values get different pins, and different keys get different locations, is only tested.
 - **Reading the text of a pointer or a declaration is only tested.** The proofs about locators start from what was read.

@@ -1,6 +1,6 @@
 // Changing a list's key by README.md's steps keeps the deadlines, and leaves no old allowance.
 
-import ./tests/helpers { broken, day, findings, keyed, locator_for, march, tolerating }
+import ../tests/helpers { broken, day, findings, keyed, locator_for, march, tolerating }
 
 const family =
   `{"children":[{"id":1,"name":"a","children":[{"id":2,"name":"z"},{"id":3,"name":"y"}]}]}`
@@ -36,8 +36,8 @@ test "each rule gets its own shortest term, and one that had no allowance gets n
     == ["ascii $.x forever", "long $.x 2026-12-31"]
 }
 
-const readme: [u8] = embed "README.md"
-const source: [u8] = embed "proved.stet"
+const readme: [u8] = embed "../README.md"
+const source: [u8] = embed "rekeying.stet"
 
 fn lines_of_rekeyed(file: [u8]) -> List<Text> {
   from_start = file.utf8_lossy().cut_text("fn rekeyed").1 else panic("it has the function")
@@ -50,7 +50,7 @@ test "README.md shows the steps that are proved, without their proof" {
     .map(line => line.replace("done, each in allowances", "each in stored.allowances()"))
   var next = 0
   for line in lines_of_rekeyed(readme) {
-    next += 1 + (proved[next..].find(line) else panic("proved.stet lacks {line}"))
+    next += 1 + (proved[next..].find(line) else panic("rekeying.stet lacks {line}"))
   }
 
   expect next == proved.size

@@ -1,0 +1,29 @@
+// Which value a locator pins a violation to.
+
+part of proved
+
+// Once a locator's violation is tolerated, the same rule and excess is accepted again only for a
+// value with the same pin, so never for one that's absent. That's unless there was no value to pin.
+pub fn accepts_located(
+  keys: Keys,
+  rule: Str,
+  excess: Excess,
+  before: Tree,
+  was_at: Str,
+  after: Tree,
+  now_at: Str,
+  today: Date,
+) -> Bool {
+  claim if succeeds and result and find_value(before, was_at) is not none {
+    find_value(after, now_at) is not none
+      and keys.pin_of(after, now_at) == keys.pin_of(before, was_at)
+  }
+
+  var earlier = keys.locator(before), later = keys.locator(after), baseline = Baseline.new()
+  baseline.tolerate([earlier.violation(rule, was_at, excess)], :forever)
+  accepts_value(
+    baseline,
+    Edit { violations: [later.violation(rule, now_at, excess)], day: today },
+    0,
+  )
+}
