@@ -12,12 +12,12 @@ import ./ratchet { Excess, Violation }
 import ./trees { child, child_at, children, descendant, token_at, token_of, value_at }
 
 // Says which of a record's lists are keyed, and by what. Any other list is followed by position.
-pub type Keys { lists: List<KeyedList> }
+pub type Keys { internal lists: List<KeyedList> }
 
-data KeyedList { pattern: List<Text>, is_at_any_depth: Bool, parts: List<KeyPart> }
+internal data KeyedList { pattern: List<Text>, is_at_any_depth: Bool, parts: List<KeyPart> }
 
 // `text` is the pointer as it was declared, for error messages.
-data KeyPart { text: Text, tokens: List<Text>, is_optional: Bool }
+internal data KeyPart { text: Text, tokens: List<Text>, is_optional: Bool }
 
 pub fn Keys.new() -> Keys { Keys { lists: [] } }
 
@@ -182,7 +182,7 @@ fn KeyedList.read_key(self, lists: [KeyedList], item: Tree, trail: [Text?]) -> K
 }
 
 // A part that holds a keyed list or is inside one has no value, since reordering would change it.
-type PartValue = found(Tree) | missing | meets_keyed_list
+internal type PartValue = found(Tree) | missing | meets_keyed_list
 
 fn key_part(lists: [KeyedList], item: Tree, trail: [Text?], part: [Text]) -> PartValue {
   claim identical(result, part_at(lists, item, trail, part))
@@ -224,152 +224,4 @@ fn holds_keyed_list(lists: [KeyedList], value: Tree, edit trail: List<Text?>) ->
   }
 
   false
-}
-
-// The claims about reordering are written in terms of these definitions, which are never compiled.
-
-// The location that a locator gives for this pointer, or none if it refuses the pointer.
-pub spec fn Keys.location_of(self, record: Tree, at: Str) -> Location? { find(@lists, record, at) }
-
-// The second pointer follows the first into another version of the record. In a keyed list it may
-// go to any index whose item has the same key, or from one unreadable key to another. Everywhere
-// else it takes the same step.
-pub spec fn Keys.follows(self, before: Tree, was_at: Str, after: Tree, now_at: Str) -> Bool {
-  known_tokens(was_at) is some(was)
-    and known_tokens(now_at) is some(now)
-    and tokens_follow(@lists, before, was, after, now)
-}
-
-spec fn tokens_follow(
-  lists: [KeyedList],
-  before: Tree,
-  was: [Text],
-  after: Tree,
-  now: [Text],
-) -> Bool {
-  was.size == now.size and every depth in 1..=was.size {
-    step_follows(lists, before, was[..depth], after, now[..depth])
-  }
-}
-
-spec fn step_follows(
-  lists: [KeyedList],
-  before: Tree,
-  was: [Text],
-  after: Tree,
-  now: [Text],
-) -> Bool {
-  if was.size == 0 or now.size == 0 { return false }
-  (was_in, now_in) = (was[..was.size - 1], now[..now.size - 1])
-  if (value_at(before, was_in) is some(:list(_))) != (value_at(after, now_in) is some(:list(_))) {
-    return false
-  }
-
-  if declaration(lists, value_at(before, was_in), trail_to(lists, before, was_in)) is some(list) {
-    value_at(before, was) is some(item)
-      and value_at(after, now) is some(moved)
-      and identical(
-        list.key(lists, item, trail_to(lists, before, was)),
-        list.key(lists, moved, trail_to(lists, after, now)),
-      )
-  } else {
-    was.last() == now.last()
-  }
-}
-
-// A key is made of the item's own values, so a part that's there is never taken for null.
-pub proof fn key_has_own_values(lists: [KeyedList], list: KeyedList, item: Tree, trail: [Text?]) {
-  claim if list.key(lists, item, trail) is some(key) {
-    identical(key, list.parts.map(part => value_at(item, part.tokens) else :null))
-  }
-
-  prove every part in list.parts {
-    is_true_of(part_at(lists, item, trail, part.tokens), item, part.tokens)
-  } by {
-    part_is_true(lists, item, trail, part.tokens)
-  }
-}
-
-// A pointer only gets a location if each keyed item on its way has every part that isn't optional.
-pub proof fn located_items_have_parts(
-  lists: [KeyedList],
-  record: Tree,
-  tokens: [Text],
-  depth: Int,
-) {
-  require location_at(lists, record, tokens) is not none, 0 <= depth < tokens.size
-
-  spec to_list = tokens[..depth]
-  claim if declaration(lists, value_at(record, to_list), trail_to(lists, record, to_list))
-      is some(list) {
-    value_at(record, tokens[..depth + 1]) is some(item)
-      and every part in list.parts { part.is_optional or value_at(item, part.tokens) is not none }
-  }
-
-  stays_refused(lists, record, tokens, depth + 1)
-  if declaration(lists, value_at(record, to_list), trail_to(lists, record, to_list)) is some(list)
-      and value_at(record, tokens[..depth + 1]) is some(item) {
-    spec trail = trail_to(lists, record, tokens[..depth + 1])
-    prove every part in list.parts {
-      part.is_optional or value_at(item, part.tokens) is not none
-    } by {
-      part_is_true(lists, item, trail, part.tokens)
-    }
-  }
-}
-
-// Reordering a keyed list inside an item can't change that item's key, or whether it has one,
-// however the key is declared. Nor can any other change that stays inside that list.
-pub proof fn inner_lists_keep_key(
-  lists: [KeyedList],
-  list: KeyedList,
-  item: Tree,
-  changed: Tree,
-  trail: [Text?],
-  inner: [Text],
-) {
-  require differs_only_in(lists, item, changed, trail, inner)
-  claim identical(list.key(lists, item, trail), list.key(lists, changed, trail))
-
-  prove every part in list.parts {
-    identical(part_at(lists, item, trail, part.tokens), part_at(lists, changed, trail, part.tokens))
-  } by {
-    inner_lists_keep_part(lists, item, changed, trail, inner, part.tokens)
-  }
-}
-
-// In both values `inner` leads to a keyed list, and they're the same everywhere else.
-spec fn differs_only_in(
-  lists: [KeyedList],
-  a: Tree,
-  b: Tree,
-  trail: [Text?],
-  inner: [Text],
-) -> Bool {
-  if declaration(lists, a, trail) is not none { return b is :list(_) }
-  token = inner.first() else return false
-  (a is :list(_)) == (b is :list(_))
-    and (every other: Text {
-      other == token or identical(child_at(a, other), child_at(b, other))
-    })
-    and child_at(a, token) is some(was)
-    and child_at(b, token) is some(now)
-    and differs_only_in(lists, was, now, trail + [token], inner[1..])
-}
-
-// An item keeps its location wherever it moves, and so does everything inside it. A pointer that's
-// refused stays refused.
-pub proof fn moving_keeps_location(
-  keys: Keys,
-  before: Tree,
-  was_at: Str,
-  after: Tree,
-  now_at: Str,
-) {
-  require keys.follows(before, was_at, after, now_at)
-  claim keys.location_of(before, was_at) == keys.location_of(after, now_at)
-
-  if known_tokens(was_at) is some(was) and known_tokens(now_at) is some(now) {
-    same_up_to(keys.lists, before, was, after, now, was.size)
-  }
 }

@@ -3,16 +3,20 @@
 // only here for its proofs, and the package's users can't import it.
 
 part laws/verdicts, laws/pins, laws/histories, laws/rekeying, laws/saving
-part laws/located_values, laws/reordering
+part laws/keys, laws/located_values, laws/reordering
 
 import json { Tree }
 import time { Date }
-import ./keys { find_value, moving_keeps_location }
+import ./keys {
+  KeyedList, PartValue, declaration, find_pin, find_value, has_keyed_list, is_reordering,
+  known_tokens, location_at, part_at, stays_refused, tokens_follow, trail_to,
+}
 import ./pairing
 import ./ratchet {
   Baseline, Excess, Keys, Level, Mark, Pin, Site, Term, Violation, found_at, marks_at, occurrences,
 }
 import ./term
+import ./trees { child_at, value_at }
 
 // The days needn't be in order.
 pub data Edit { violations: List<Violation>, day: Date }

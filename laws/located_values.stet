@@ -2,6 +2,20 @@
 
 part of proved
 
+// A locator's pin is that of the value at the pointer, with only its keyed lists reordered. If it
+// has none, that's the pin that a program would make by hand.
+pub proof fn pins_own_value(lists: [KeyedList], record: Tree, at: Str) {
+  claim if find_pin(lists, record, at) is some(found) {
+    known_tokens(at) is some(tokens)
+      and value_at(record, tokens) is some(value)
+      and (found == Pin.of(value)
+        or (has_keyed_list(lists, value, trail_to(lists, record, tokens)) and any sorted: Tree {
+          is_reordering(lists, value, sorted, trail_to(lists, record, tokens))
+            and found == Pin.of(sorted)
+        }))
+  }
+}
+
 // Once a locator's violation is tolerated, the same rule and excess is accepted again only for a
 // value with the same pin, so never for one that's absent. That's unless there was no value to pin.
 pub fn accepts_located(

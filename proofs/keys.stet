@@ -6,8 +6,57 @@ pub spec fn Locator.is_for(self, keys: Keys, record: Tree) -> Bool {
   identical(@lists, keys.lists) and identical(@record, record)
 }
 
+// The location that a locator gives for this pointer, or none if it refuses the pointer.
+pub spec fn Keys.location_of(self, record: Tree, at: Str) -> Location? { find(@lists, record, at) }
+
+// The second pointer follows the first into another version of the record. In a keyed list it may
+// go to any index whose item has the same key, or from one unreadable key to another. Everywhere
+// else it takes the same step.
+pub spec fn Keys.follows(self, before: Tree, was_at: Str, after: Tree, now_at: Str) -> Bool {
+  known_tokens(was_at) is some(was)
+    and known_tokens(now_at) is some(now)
+    and tokens_follow(@lists, before, was, after, now)
+}
+
+internal spec fn tokens_follow(
+  lists: [KeyedList],
+  before: Tree,
+  was: [Text],
+  after: Tree,
+  now: [Text],
+) -> Bool {
+  was.size == now.size and every depth in 1..=was.size {
+    step_follows(lists, before, was[..depth], after, now[..depth])
+  }
+}
+
+spec fn step_follows(
+  lists: [KeyedList],
+  before: Tree,
+  was: [Text],
+  after: Tree,
+  now: [Text],
+) -> Bool {
+  if was.size == 0 or now.size == 0 { return false }
+  (was_in, now_in) = (was[..was.size - 1], now[..now.size - 1])
+  if (value_at(before, was_in) is some(:list(_))) != (value_at(after, now_in) is some(:list(_))) {
+    return false
+  }
+
+  if declaration(lists, value_at(before, was_in), trail_to(lists, before, was_in)) is some(list) {
+    value_at(before, was) is some(item)
+      and value_at(after, now) is some(moved)
+      and identical(
+        list.key(lists, item, trail_to(lists, before, was)),
+        list.key(lists, moved, trail_to(lists, after, now)),
+      )
+  } else {
+    was.last() == now.last()
+  }
+}
+
 // This is none if the key can't be read.
-spec fn KeyedList.key(self, lists: [KeyedList], item: Tree, trail: [Text?]) -> [Tree]? {
+internal spec fn KeyedList.key(self, lists: [KeyedList], item: Tree, trail: [Text?]) -> [Tree]? {
   if any part in @parts { not part.accepts(part_at(lists, item, trail, part.tokens)) } {
     return none
   }
@@ -15,7 +64,12 @@ spec fn KeyedList.key(self, lists: [KeyedList], item: Tree, trail: [Text?]) -> [
   @parts.map(part => part_at(lists, item, trail, part.tokens).or_null())
 }
 
-spec fn part_at(lists: [KeyedList], value: Tree, trail: [Text?], part: [Text]) -> PartValue {
+internal spec fn part_at(
+  lists: [KeyedList],
+  value: Tree,
+  trail: [Text?],
+  part: [Text],
+) -> PartValue {
   token = part.first() else {
     return if has_keyed_list(lists, value, trail) { :meets_keyed_list } else { :found(value) }
   }
@@ -38,7 +92,7 @@ spec fn KnownItem.step(self) -> Text? {
 }
 
 // The value is a keyed list, or has one somewhere inside it.
-spec fn has_keyed_list(lists: [KeyedList], value: Tree, trail: [Text?]) -> Bool {
+internal spec fn has_keyed_list(lists: [KeyedList], value: Tree, trail: [Text?]) -> Bool {
   decreases value.weight()
 
   declaration(lists, value, trail) is not none or any token: Text {
@@ -54,13 +108,13 @@ spec fn KeyedList.applies(self, trail: [Text?]) -> Bool {
 }
 
 // The first declaration that applies to a value, if it's a list.
-spec fn declaration(lists: [KeyedList], value: Tree?, trail: [Text?]) -> KeyedList? {
+internal spec fn declaration(lists: [KeyedList], value: Tree?, trail: [Text?]) -> KeyedList? {
   if value is not some(:list(_)) { return none }
   lists[try lists.find_where(list => list.applies(trail))]
 }
 
 // The tokens, with none in place of each keyed item's index.
-spec fn trail_to(lists: [KeyedList], record: Tree, tokens: [Text]) -> [Text?] {
+internal spec fn trail_to(lists: [KeyedList], record: Tree, tokens: [Text]) -> [Text?] {
   claim result.size == tokens.size and every i, step in result { step is none or step == tokens[i] }
 
   token = tokens.last() else return []
@@ -74,7 +128,7 @@ spec fn trail_to(lists: [KeyedList], record: Tree, tokens: [Text]) -> [Text?] {
 }
 
 // This is none if the pointer is refused.
-spec fn location_at(lists: [KeyedList], record: Tree, tokens: [Text]) -> Location? {
+internal spec fn location_at(lists: [KeyedList], record: Tree, tokens: [Text]) -> Location? {
   token = tokens.last() else return Location.root()
   parent = tokens[..tokens.size - 1]
   location = try location_at(lists, record, parent)
@@ -105,73 +159,15 @@ fn known_step(key: List<Tree>) -> Text? { item_step(key) }
 fn known_item(location: Location, step: Str) -> Location? { location.then(step) }
 fn known_position(location: Location, index: Size) -> Location? { location.position(index) }
 
-fn known_tokens(at: Str) -> List<Text>? {
+internal fn known_tokens(at: Str) -> List<Text>? {
   pointer.tokens(at) catch _ { return none }
 }
 
-proof fn stays_refused(lists: [KeyedList], record: Tree, tokens: [Text], depth: Int) {
+internal proof fn stays_refused(lists: [KeyedList], record: Tree, tokens: [Text], depth: Int) {
   require 0 <= depth <= tokens.size
   claim location_at(lists, record, tokens[..depth]) is not none
     or location_at(lists, record, tokens) is none
   decreases tokens.size - depth
 
   if depth < tokens.size { stays_refused(lists, record, tokens, depth + 1) }
-}
-
-// What was read for a part agrees with what its pointer leads to.
-spec fn is_true_of(reading: PartValue, item: Tree, part: [Text]) -> Bool {
-  match reading {
-    :found(value) => value_at(item, part) is some(own) and identical(own, value)
-    :missing => value_at(item, part) is none
-    :meets_keyed_list => true
-  }
-}
-
-proof fn part_is_true(lists: [KeyedList], value: Tree, trail: [Text?], part: [Text]) {
-  claim is_true_of(part_at(lists, value, trail, part), value, part)
-  decreases part.size
-
-  if part.first() is some(token) {
-    trees.first_step(value, part)
-    if child_at(value, token) is some(inner) {
-      part_is_true(lists, inner, trail + [token], part[1..])
-    }
-  }
-}
-
-proof fn same_up_to(
-  lists: [KeyedList],
-  before: Tree,
-  was: [Text],
-  after: Tree,
-  now: [Text],
-  depth: Int,
-) {
-  require tokens_follow(lists, before, was, after, now), 0 <= depth <= was.size
-  claim trail_to(lists, before, was[..depth]) == trail_to(lists, after, now[..depth])
-  claim location_at(lists, before, was[..depth]) == location_at(lists, after, now[..depth])
-  decreases depth
-
-  if depth > 0 { same_up_to(lists, before, was, after, now, depth - 1) }
-}
-
-proof fn inner_lists_keep_part(
-  lists: [KeyedList],
-  a: Tree,
-  b: Tree,
-  trail: [Text?],
-  inner: [Text],
-  part: [Text],
-) {
-  require differs_only_in(lists, a, b, trail, inner)
-  claim has_keyed_list(lists, a, trail) and has_keyed_list(lists, b, trail)
-  claim identical(part_at(lists, a, trail, part), part_at(lists, b, trail, part))
-  decreases inner.size
-
-  if declaration(lists, a, trail) is none
-      and inner.first() is some(token)
-      and child_at(a, token) is some(was)
-      and child_at(b, token) is some(now) {
-    inner_lists_keep_part(lists, was, now, trail + [token], inner[1..], part[min(1, part.size)..])
-  }
 }

@@ -7,7 +7,7 @@ pub spec fn find_value(record: Tree, at: Str) -> Tree? { value_at(record, try kn
 // The pin that a locator gives for this pointer, if it leads to a value.
 pub spec fn Keys.pin_of(self, record: Tree, at: Str) -> Pin? { find_pin(@lists, record, at) }
 
-spec fn find_pin(lists: [KeyedList], record: Tree, at: Str) -> Pin? {
+internal spec fn find_pin(lists: [KeyedList], record: Tree, at: Str) -> Pin? {
   pin_for(lists, record, try known_tokens(at))
 }
 
@@ -32,22 +32,8 @@ fn known_pin_at(sorted: Sorted, lists: [KeyedList], record: Tree, tokens: [Text]
   sorted.pin_at(lists, record, tokens)
 }
 
-// A locator's pin is that of the value at the pointer, with only its keyed lists reordered. If it
-// has none, that's the pin that a program would make by hand.
-pub proof fn pins_own_value(lists: [KeyedList], record: Tree, at: Str) {
-  claim if find_pin(lists, record, at) is some(found) {
-    known_tokens(at) is some(tokens)
-      and value_at(record, tokens) is some(value)
-      and (found == Pin.of(value)
-        or (has_keyed_list(lists, value, trail_to(lists, record, tokens)) and any sorted: Tree {
-          is_reordering(lists, value, sorted, trail_to(lists, record, tokens))
-            and found == Pin.of(sorted)
-        }))
-  }
-}
-
 // The second value is the first, except that a keyed list's items may be anywhere in that list.
-spec fn is_reordering(lists: [KeyedList], a: Tree, b: Tree, trail: [Text?]) -> Bool {
+internal spec fn is_reordering(lists: [KeyedList], a: Tree, b: Tree, trail: [Text?]) -> Bool {
   decreases a.weight()
 
   match a {
