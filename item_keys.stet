@@ -6,12 +6,12 @@ part of keys
 type KnownItem = keyed(step: Text) | missing(part: Text) | meets_keyed_list(part: Text)
 
 // Here and below, `trail` leads to the item or the value that comes with it.
-fn KeyedList.read_key(self, lists: [KeyedList], item: Tree, trail: [Text?]) -> KnownItem {
-  claim result.step() == if @key(lists, item, trail) is some(key) { known_step(key) } else { none }
+fn KeyedList.read_key(self, keys: Keys, item: Tree, trail: [Text?]) -> KnownItem {
+  claim result.step() == if @key(keys, item, trail) is some(key) { known_step(key) } else { none }
 
   var values = List<Tree>()
   for part in @parts {
-    values.push(match key_part(lists, item, trail, part.tokens) {
+    values.push(match key_part(keys, item, trail, part.tokens) {
       :found(value) => value
       :missing if part.is_optional => :null
       :missing => return :missing(part.text)
@@ -25,20 +25,20 @@ fn KeyedList.read_key(self, lists: [KeyedList], item: Tree, trail: [Text?]) -> K
 // A part that holds a keyed list or is inside one has no value, since reordering would change it.
 internal type PartValue = found(Tree) | missing | meets_keyed_list
 
-fn key_part(lists: [KeyedList], item: Tree, trail: [Text?], part: [Text]) -> PartValue {
-  claim identical(result, part_at(lists, item, trail, part))
+fn key_part(keys: Keys, item: Tree, trail: [Text?], part: [Text]) -> PartValue {
+  claim identical(result, part_at(keys, item, trail, part))
 
   var value: read Tree = item, inner_trail = copy trail
   for done, token in part {
     invariant identical(
-      part_at(lists, item, trail, part),
-      part_at(lists, value, inner_trail, part[done..]),
+      part_at(keys, item, trail, part),
+      part_at(keys, value, inner_trail, part[done..]),
     )
 
-    if is_keyed(lists, value, inner_trail) { return :meets_keyed_list }
+    if is_keyed(keys, value, inner_trail) { return :meets_keyed_list }
     value = child(value, token) else return :missing
     inner_trail.push(token)
   }
 
-  if holds_keyed_list(lists, value, edit inner_trail) { :meets_keyed_list } else { :found(value) }
+  if holds_keyed_list(keys, value, edit inner_trail) { :meets_keyed_list } else { :found(value) }
 }

@@ -14,7 +14,7 @@ import ./ratchet { Excess, Violation }
 import ./trees { child, child_at, children, descendant, token_at, token_of, value_at }
 
 // Says which of a record's lists are keyed, and by what. Any other list is followed by position.
-pub type Keys { internal lists: List<KeyedList> }
+pub type Keys { lists: List<KeyedList> }
 
 internal data KeyedList { pattern: List<Text>, is_at_any_depth: Bool, parts: List<KeyPart> }
 
@@ -62,29 +62,29 @@ fn KeyedList.matches(self, trail: [Text?]) -> Bool {
   every i, token in @pattern { token == "*" or trail[skipped + i] == token }
 }
 
-fn is_keyed(lists: [KeyedList], value: Tree, trail: [Text?]) -> Bool {
-  claim result == (declaration(lists, value, trail) is not none)
+fn is_keyed(keys: Keys, value: Tree, trail: [Text?]) -> Bool {
+  claim result == (declaration(keys, value, trail) is not none)
 
-  value is :list(_) and lists.any(list => list.matches(trail))
+  value is :list(_) and keys.lists.any(list => list.matches(trail))
 }
 
-fn holds_keyed_list(lists: [KeyedList], value: Tree, edit trail: List<Text?>) -> Bool {
-  claim trail == old trail and result == has_keyed_list(lists, value, trail)
+fn holds_keyed_list(keys: Keys, value: Tree, edit trail: List<Text?>) -> Bool {
+  claim trail == old trail and result == has_keyed_list(keys, value, trail)
   claim terminates
   decreases value.weight()
 
-  if is_keyed(lists, value, trail) { return true }
+  if is_keyed(keys, value, trail) { return true }
   values = children(value)
   for index, inner in values {
     invariant every done in 0..index {
-      not has_keyed_list(lists, values[done], trail + [token_of(value, done)])
+      not has_keyed_list(keys, values[done], trail + [token_of(value, done)])
     }
 
     if inner is not :list(_) | :object(_) { continue }
     trail.push(token_at(value, index))
 
     // allow(deep-input): It goes no deeper than the record, which JSON's reader limits.
-    is_found = holds_keyed_list(lists, inner, edit trail)
+    is_found = holds_keyed_list(keys, inner, edit trail)
     _ = trail.pop()
     if is_found { return true }
   }

@@ -30,17 +30,17 @@ fn Order.of(take indexes: List<Size>) -> Order {
 // A sorted value's JSON. Once that's part of its parent's, only its place there is kept.
 type Spelling = unknown | own(Text) | in_parent(from: Size, to: Size)
 
-fn lay_out(lists: [KeyedList], value: Tree, edit trail: List<Text?>) -> Layout? {
+fn lay_out(keys: Keys, value: Tree, edit trail: List<Text?>) -> Layout? {
   claim trail == old trail
   decreases value.weight()
 
-  keyed = if value is :list(_) { lists.first_where(list => list.matches(trail)) } else { none }
+  keyed = if value is :list(_) { keys.lists.first_where(list => list.matches(trail)) } else { none }
   var layout = Layout {}
   for index, inner in children(value) {
     if inner is not :list(_) | :object(_) { continue }
     token = token_at(value, index)
     trail.push(if keyed is none { token } else { none })
-    if lay_out(lists, inner, edit trail) is some(found) { layout.inner[token] = found }
+    if lay_out(keys, inner, edit trail) is some(found) { layout.inner[token] = found }
     _ = trail.pop()
   }
 

@@ -4,7 +4,7 @@ part of keys
 
 // Finds locations and values in one version of a record.
 pub type Locator {
-  lists: List<KeyedList>,
+  keys: Keys,
   record: Tree,
 
   places: Places = Places.new(),
@@ -19,20 +19,20 @@ pub type Locator {
   // The record with its keyed lists sorted, once a deeply nested value has needed that.
   sorted: Sorted? = none,
 }
-  claim @sorted is none or identical(@sorted, known_sorted(@lists, @record, []))
+  claim @sorted is none or identical(@sorted, known_sorted(@keys, @record, []))
   claim every place, known in @known_items {
-    @places.route(place) is some(route) and step_to(@lists, @record, route.tokens) == known.step()
+    @places.route(place) is some(route) and step_to(@keys, @record, route.tokens) == known.step()
   }
 
   claim every place, known in @known_pins {
-    @places.route(place) is some(route) and pin_for(@lists, @record, route.tokens) == known
+    @places.route(place) is some(route) and pin_for(@keys, @record, route.tokens) == known
   }
 
 // `record` has to be the version that was validated.
 pub fn Keys.locator(self, take record: Tree) -> Locator {
   claim result.is_for(self, record)
 
-  Locator { lists: @lists, record }
+  Locator { keys: self, record }
 }
 
 // The pointer may lead to something that's absent, as it does when a required field is missing, but
@@ -40,33 +40,33 @@ pub fn Keys.locator(self, take record: Tree) -> Locator {
 // lead to or into an item whose key can't be read.
 pub fn Locator.locate(edit self, at: Str) -> Location fails PointerError {
   // The answer doesn't depend on what the locator was asked before.
-  claim identical(@lists, old @lists) and identical(@record, old @record)
+  claim identical(@keys, old @keys) and identical(@record, old @record)
   claim if succeeds {
-    find(@lists, @record, at) == result
+    @keys.location_of(@record, at) == result
   } else {
-    find(@lists, @record, at) is none
+    @keys.location_of(@record, at) is none
   }
 
   var location = Location.root(), trail = List<Text?>(), value: read Tree? = @record
   var place = places.top, place_depth = 0
   tokens = pointer.tokens(at)
   for depth, token in tokens {
-    invariant identical(@lists, old @lists) and identical(@record, old @record)
+    invariant identical(@keys, old @keys) and identical(@record, old @record)
     invariant every each, known in @known_items {
-      @places.route(each) is some(route) and step_to(@lists, @record, route.tokens) == known.step()
+      @places.route(each) is some(route) and step_to(@keys, @record, route.tokens) == known.step()
     }
 
     invariant every each, known in @known_pins {
-      @places.route(each) is some(route) and pin_for(@lists, @record, route.tokens) == known
+      @places.route(each) is some(route) and pin_for(@keys, @record, route.tokens) == known
     }
 
     invariant 0 <= place_depth <= depth and @places.route(place)?.tokens == tokens[..place_depth]
     invariant identical(value, value_at(@record, tokens[..depth]))
-    invariant trail == trail_to(@lists, @record, tokens[..depth])
-    invariant location_at(@lists, @record, tokens[..depth]) == location
+    invariant trail == trail_to(@keys, @record, tokens[..depth])
+    invariant location_at(@keys, @record, tokens[..depth]) == location
 
     prove tokens[..depth + 1][..depth] == tokens[..depth]
-    proof stays_refused(@lists, @record, tokens, depth + 1)
+    proof stays_refused(@keys, @record, tokens, depth + 1)
     if value is not some(:list(items)) {
       location = location.member(token)
       value = value?.get(token)
@@ -75,12 +75,12 @@ pub fn Locator.locate(edit self, at: Str) -> Location fails PointerError {
     }
 
     index = pointer.index(token) else fail :no_such_item(at)
-    if @lists.first_where(list => list.matches(trail)) is some(list) {
+    if @keys.lists.first_where(list => list.matches(trail)) is some(list) {
       item = items.get(index) else fail :no_such_item(at)
       trail.push(none)
       place = @places.add(tokens[..depth + 1], place, place_depth)
       place_depth = depth + 1
-      known = @known_items.get_or_insert_by(place, () => list.read_key(@lists, item, trail))
+      known = @known_items.get_or_insert_by(place, () => list.read_key(@keys, item, trail))
       location = match known {
         :keyed(step) => location.then(step)
         :missing(part) => fail :missing_key_part(at, part)

@@ -8,8 +8,8 @@ part laws/keys, laws/located_values, laws/reordering
 import json { Tree }
 import time { Date }
 import ./keys {
-  KeyedList, PartValue, declaration, find_pin, find_value, has_keyed_list, is_reordering,
-  known_tokens, location_at, part_at, stays_refused, tokens_follow, trail_to,
+  KeyedList, PartValue, declaration, find_value, has_keyed_list, is_reordering, known_tokens,
+  location_at, part_at, stays_refused, tokens_follow, trail_to,
 }
 import ./pairing
 import ./ratchet {

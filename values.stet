@@ -7,13 +7,13 @@ part of keys
 // inside the value doesn't change the pin.
 pub fn Locator.violation(edit self, rule: Str, at: Str, excess: Excess) -> Violation
     fails PointerError {
-  claim identical(@lists, old @lists) and identical(@record, old @record)
-  claim fails == (find(@lists, @record, at) is none)
+  claim identical(@keys, old @keys) and identical(@record, old @record)
+  claim fails == (@keys.location_of(@record, at) is none)
   claim if succeeds {
     result.rule == rule
       and result.excess == excess
-      and find(@lists, @record, at) == result.location
-      and find_pin(@lists, @record, at) == result.pin
+      and @keys.location_of(@record, at) == result.location
+      and @keys.pin_of(@record, at) == result.pin
   }
 
   // An absent value is never taken for null, nor one that's present for absent.
@@ -24,11 +24,10 @@ pub fn Locator.violation(edit self, rule: Str, at: Str, excess: Excess) -> Viola
 }
 
 fn Locator.pin_at(edit self, at: Str) -> Pin? {
-  claim identical(@lists, old @lists) and identical(@record, old @record)
+  claim identical(@keys, old @keys) and identical(@record, old @record)
   claim fails == (known_tokens(at) is none)
   claim if succeeds {
-    result == find_pin(@lists, @record, at)
-      and (result is none) == (find_value(@record, at) is none)
+    result == @keys.pin_of(@record, at) and (result is none) == (find_value(@record, at) is none)
   }
 
   tokens = pointer.tokens(at)
@@ -36,20 +35,20 @@ fn Locator.pin_at(edit self, at: Str) -> Pin? {
   var value: read Tree = @record, trail = List<Text?>()
   for depth, token in tokens {
     invariant value_at(@record, tokens[..depth]) is some(reached) and identical(reached, value)
-    invariant trail == trail_to(@lists, @record, tokens[..depth])
+    invariant trail == trail_to(@keys, @record, tokens[..depth])
 
     proof trees.stays_absent(@record, tokens, depth + 1)
-    trail.push(if is_keyed(@lists, value, trail) { none } else { token })
+    trail.push(if is_keyed(@keys, value, trail) { none } else { token })
     value = try child(value, token)
   }
 
-  found = if not holds_keyed_list(@lists, value, edit trail) {
+  found = if not holds_keyed_list(@keys, value, edit trail) {
     Pin.of(value)
   } else if is_sorted_alone(value) {
-    Pin.of(Sorted.of(@lists, value, trail).value)
+    Pin.of(Sorted.of(@keys, value, trail).value)
   } else {
-    if @sorted is none { @sorted = Sorted.of(@lists, @record, []) }
-    @sorted?.pin_at(@lists, @record, tokens) else panic("it has been sorted")
+    if @sorted is none { @sorted = Sorted.of(@keys, @record, []) }
+    @sorted?.pin_at(@keys, @record, tokens) else panic("it has been sorted")
   }
 
   // A value that's no longer than its pointer is quick to hash again.
@@ -72,30 +71,29 @@ fn is_sorted_alone(value: Tree) -> Bool {
 // A copy of a value with each keyed list in it sorted, so that the order they came in is lost.
 data Sorted { value: Tree, layout: Layout }
 
-fn Sorted.of(lists: [KeyedList], value: Tree, trail: [Text?]) -> Sorted {
-  claim is_laid_out(lists, value, result.value, result.layout, trail)
+fn Sorted.of(keys: Keys, value: Tree, trail: [Text?]) -> Sorted {
+  claim is_laid_out(keys, value, result.value, result.layout, trail)
 
   var inner_trail = copy trail
-  layout = lay_out(lists, value, edit inner_trail) else panic("the value holds a keyed list")
-  Sorted { value: in_key_order(lists, value, layout, edit inner_trail), layout }
+  layout = lay_out(keys, value, edit inner_trail) else panic("the value holds a keyed list")
+  Sorted { value: in_key_order(keys, value, layout, edit inner_trail), layout }
 }
 
 // The pin of the value that was at `tokens` before the record was sorted, which has to hold a keyed
-// list. Only the claim needs `lists` and `record`.
-fn Sorted.pin_at(self, lists: [KeyedList], record: Tree, tokens: [Text]) -> Pin {
-  claim if is_laid_out(lists, record, @value, @layout, [])
+// list. Only the claim needs `keys` and `record`.
+fn Sorted.pin_at(self, keys: Keys, record: Tree, tokens: [Text]) -> Pin {
+  claim if is_laid_out(keys, record, @value, @layout, [])
       and value_at(record, tokens) is some(own) {
     any sorted: Tree {
-      is_reordering(lists, own, sorted, trail_to(lists, record, tokens))
-        and result == Pin.of(sorted)
+      is_reordering(keys, own, sorted, trail_to(keys, record, tokens)) and result == Pin.of(sorted)
     }
   }
 
   var value: read Tree = @value, layout: read Layout = @layout
   for depth, token in tokens {
-    invariant if is_laid_out(lists, record, @value, @layout, [])
+    invariant if is_laid_out(keys, record, @value, @layout, [])
         and value_at(record, tokens[..depth]) is some(own) {
-      is_laid_out(lists, own, value, layout, trail_to(lists, record, tokens[..depth]))
+      is_laid_out(keys, own, value, layout, trail_to(keys, record, tokens[..depth]))
     }
 
     value = layout.moved_child(value, token) else panic("the pointer leads to a value")
@@ -105,12 +103,12 @@ fn Sorted.pin_at(self, lists: [KeyedList], record: Tree, tokens: [Text]) -> Pin 
   Pin.of(value)
 }
 
-fn in_key_order(lists: [KeyedList], value: Tree, layout: Layout, edit trail: List<Text?>) -> Tree {
-  claim trail == old trail and is_laid_out(lists, value, result, layout, trail)
+fn in_key_order(keys: Keys, value: Tree, layout: Layout, edit trail: List<Text?>) -> Tree {
+  claim trail == old trail and is_laid_out(keys, value, result, layout, trail)
   decreases 2 * value.weight()
 
   // Whatever the layout says, it can only move the items of a keyed list.
-  size: Size? = if is_keyed(lists, value, trail) { children(value).size } else { none }
+  size: Size? = if is_keyed(keys, value, trail) { children(value).size } else { none }
   if layout.order?.indexes.size != size { panic("the layout is the value's own") }
   match value {
     :list(items) => {
@@ -119,16 +117,16 @@ fn in_key_order(lists: [KeyedList], value: Tree, layout: Layout, edit trail: Lis
         invariant trail == old trail and sorted.size == position
         invariant every done in 0..position {
           items.get(layout.index_at(done)) is some(item)
-            and is_moved(lists, item, sorted[done], layout, "{layout.index_at(done)}", trail)
+            and is_moved(keys, item, sorted[done], layout, "{layout.index_at(done)}", trail)
         }
 
         index = layout.index_at(position)
-        sorted.push(child_in_key_order(lists, items[index], layout, "{index}", edit trail))
+        sorted.push(child_in_key_order(keys, items[index], layout, "{index}", edit trail))
       }
 
       prove every index, item in items {
         sorted.get(layout.position_of(index)) is some(now)
-          and is_moved(lists, item, now, layout, "{index}", trail)
+          and is_moved(keys, item, now, layout, "{index}", trail)
       }
 
       :list(sorted)
@@ -140,7 +138,7 @@ fn in_key_order(lists: [KeyedList], value: Tree, layout: Layout, edit trail: Lis
         invariant every done in 0..index {
           members[done].0 == fields.names[done]
             and is_moved(
-              lists,
+              keys,
               fields.values[done],
               members[done].1,
               layout,
@@ -149,7 +147,7 @@ fn in_key_order(lists: [KeyedList], value: Tree, layout: Layout, edit trail: Lis
             )
         }
 
-        member = child_in_key_order(lists, fields.values[index], layout, name, edit trail)
+        member = child_in_key_order(keys, fields.values[index], layout, name, edit trail)
         members.push((name, member))
       }
 
@@ -160,19 +158,19 @@ fn in_key_order(lists: [KeyedList], value: Tree, layout: Layout, edit trail: Lis
 }
 
 fn child_in_key_order(
-  lists: [KeyedList],
+  keys: Keys,
   value: Tree,
   parent: Layout,
   token: Str,
   edit trail: List<Text?>,
 ) -> Tree {
-  claim trail == old trail and is_moved(lists, value, result, parent, token, trail)
+  claim trail == old trail and is_moved(keys, value, result, parent, token, trail)
   decreases 2 * value.weight() + 1
 
-  proof is_own_reordering(lists, value, trail + [parent.step(token)])
+  proof is_own_reordering(keys, value, trail + [parent.step(token)])
   layout = parent.inner.get(token) else return value
   trail.push(if parent.order is none { token } else { none })
-  sorted = in_key_order(lists, value, layout, edit trail)
+  sorted = in_key_order(keys, value, layout, edit trail)
   _ = trail.pop()
   sorted
 }

@@ -3,42 +3,37 @@
 part of proved
 
 // A key is made of the item's own values, so a part that's there is never taken for null.
-pub proof fn key_has_own_values(lists: [KeyedList], list: KeyedList, item: Tree, trail: [Text?]) {
-  claim if list.key(lists, item, trail) is some(key) {
+pub proof fn key_has_own_values(keys: Keys, list: KeyedList, item: Tree, trail: [Text?]) {
+  claim if list.key(keys, item, trail) is some(key) {
     identical(key, list.parts.map(part => value_at(item, part.tokens) else :null))
   }
 
   prove every part in list.parts {
-    is_true_of(part_at(lists, item, trail, part.tokens), item, part.tokens)
+    is_true_of(part_at(keys, item, trail, part.tokens), item, part.tokens)
   } by {
-    part_is_true(lists, item, trail, part.tokens)
+    part_is_true(keys, item, trail, part.tokens)
   }
 }
 
 // A pointer only gets a location if each keyed item on its way has every part that isn't optional.
-pub proof fn located_items_have_parts(
-  lists: [KeyedList],
-  record: Tree,
-  tokens: [Text],
-  depth: Int,
-) {
-  require location_at(lists, record, tokens) is not none, 0 <= depth < tokens.size
+pub proof fn located_items_have_parts(keys: Keys, record: Tree, tokens: [Text], depth: Int) {
+  require location_at(keys, record, tokens) is not none, 0 <= depth < tokens.size
 
   spec to_list = tokens[..depth]
-  claim if declaration(lists, value_at(record, to_list), trail_to(lists, record, to_list))
+  claim if declaration(keys, value_at(record, to_list), trail_to(keys, record, to_list))
       is some(list) {
     value_at(record, tokens[..depth + 1]) is some(item)
       and every part in list.parts { part.is_optional or value_at(item, part.tokens) is not none }
   }
 
-  stays_refused(lists, record, tokens, depth + 1)
-  if declaration(lists, value_at(record, to_list), trail_to(lists, record, to_list)) is some(list)
+  stays_refused(keys, record, tokens, depth + 1)
+  if declaration(keys, value_at(record, to_list), trail_to(keys, record, to_list)) is some(list)
       and value_at(record, tokens[..depth + 1]) is some(item) {
-    spec trail = trail_to(lists, record, tokens[..depth + 1])
+    spec trail = trail_to(keys, record, tokens[..depth + 1])
     prove every part in list.parts {
       part.is_optional or value_at(item, part.tokens) is not none
     } by {
-      part_is_true(lists, item, trail, part.tokens)
+      part_is_true(keys, item, trail, part.tokens)
     }
   }
 }
@@ -52,14 +47,14 @@ spec fn is_true_of(reading: PartValue, item: Tree, part: [Text]) -> Bool {
   }
 }
 
-proof fn part_is_true(lists: [KeyedList], value: Tree, trail: [Text?], part: [Text]) {
-  claim is_true_of(part_at(lists, value, trail, part), value, part)
+proof fn part_is_true(keys: Keys, value: Tree, trail: [Text?], part: [Text]) {
+  claim is_true_of(part_at(keys, value, trail, part), value, part)
   decreases part.size
 
   if part.first() is some(token) {
     trees.first_step(value, part)
     if child_at(value, token) is some(inner) {
-      part_is_true(lists, inner, trail + [token], part[1..])
+      part_is_true(keys, inner, trail + [token], part[1..])
     }
   }
 }

@@ -4,13 +4,13 @@ part of proved
 
 // A locator's pin is that of the value at the pointer, with only its keyed lists reordered. If it
 // has none, that's the pin that a program would make by hand.
-pub proof fn pins_own_value(lists: [KeyedList], record: Tree, at: Str) {
-  claim if find_pin(lists, record, at) is some(found) {
+pub proof fn pins_own_value(keys: Keys, record: Tree, at: Str) {
+  claim if keys.pin_of(record, at) is some(found) {
     known_tokens(at) is some(tokens)
       and value_at(record, tokens) is some(value)
       and (found == Pin.of(value)
-        or (has_keyed_list(lists, value, trail_to(lists, record, tokens)) and any sorted: Tree {
-          is_reordering(lists, value, sorted, trail_to(lists, record, tokens))
+        or (has_keyed_list(keys, value, trail_to(keys, record, tokens)) and any sorted: Tree {
+          is_reordering(keys, value, sorted, trail_to(keys, record, tokens))
             and found == Pin.of(sorted)
         }))
   }

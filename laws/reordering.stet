@@ -15,39 +15,33 @@ pub proof fn moving_keeps_location(
   claim keys.location_of(before, was_at) == keys.location_of(after, now_at)
 
   if known_tokens(was_at) is some(was) and known_tokens(now_at) is some(now) {
-    same_up_to(keys.lists, before, was, after, now, was.size)
+    same_up_to(keys, before, was, after, now, was.size)
   }
 }
 
 // Reordering a keyed list inside an item can't change that item's key, or whether it has one,
 // however the key is declared. Nor can any other change that stays inside that list.
 pub proof fn inner_lists_keep_key(
-  lists: [KeyedList],
+  keys: Keys,
   list: KeyedList,
   item: Tree,
   changed: Tree,
   trail: [Text?],
   inner: [Text],
 ) {
-  require differs_only_in(lists, item, changed, trail, inner)
-  claim identical(list.key(lists, item, trail), list.key(lists, changed, trail))
+  require differs_only_in(keys, item, changed, trail, inner)
+  claim identical(list.key(keys, item, trail), list.key(keys, changed, trail))
 
   prove every part in list.parts {
-    identical(part_at(lists, item, trail, part.tokens), part_at(lists, changed, trail, part.tokens))
+    identical(part_at(keys, item, trail, part.tokens), part_at(keys, changed, trail, part.tokens))
   } by {
-    inner_lists_keep_part(lists, item, changed, trail, inner, part.tokens)
+    inner_lists_keep_part(keys, item, changed, trail, inner, part.tokens)
   }
 }
 
 // In both values `inner` leads to a keyed list, and they're the same everywhere else.
-spec fn differs_only_in(
-  lists: [KeyedList],
-  a: Tree,
-  b: Tree,
-  trail: [Text?],
-  inner: [Text],
-) -> Bool {
-  if declaration(lists, a, trail) is not none { return b is :list(_) }
+spec fn differs_only_in(keys: Keys, a: Tree, b: Tree, trail: [Text?], inner: [Text]) -> Bool {
+  if declaration(keys, a, trail) is not none { return b is :list(_) }
   token = inner.first() else return false
   (a is :list(_)) == (b is :list(_))
     and (every other: Text {
@@ -55,7 +49,7 @@ spec fn differs_only_in(
     })
     and child_at(a, token) is some(was)
     and child_at(b, token) is some(now)
-    and differs_only_in(lists, was, now, trail + [token], inner[1..])
+    and differs_only_in(keys, was, now, trail + [token], inner[1..])
 }
 
 // What a validator reports, with a JSON Pointer.
@@ -143,39 +137,32 @@ pub fn accepts_reordered(
     and review.fixed.is_empty()
 }
 
-proof fn same_up_to(
-  lists: [KeyedList],
-  before: Tree,
-  was: [Text],
-  after: Tree,
-  now: [Text],
-  depth: Int,
-) {
-  require tokens_follow(lists, before, was, after, now), 0 <= depth <= was.size
-  claim trail_to(lists, before, was[..depth]) == trail_to(lists, after, now[..depth])
-  claim location_at(lists, before, was[..depth]) == location_at(lists, after, now[..depth])
+proof fn same_up_to(keys: Keys, before: Tree, was: [Text], after: Tree, now: [Text], depth: Int) {
+  require tokens_follow(keys, before, was, after, now), 0 <= depth <= was.size
+  claim trail_to(keys, before, was[..depth]) == trail_to(keys, after, now[..depth])
+  claim location_at(keys, before, was[..depth]) == location_at(keys, after, now[..depth])
   decreases depth
 
-  if depth > 0 { same_up_to(lists, before, was, after, now, depth - 1) }
+  if depth > 0 { same_up_to(keys, before, was, after, now, depth - 1) }
 }
 
 proof fn inner_lists_keep_part(
-  lists: [KeyedList],
+  keys: Keys,
   a: Tree,
   b: Tree,
   trail: [Text?],
   inner: [Text],
   part: [Text],
 ) {
-  require differs_only_in(lists, a, b, trail, inner)
-  claim has_keyed_list(lists, a, trail) and has_keyed_list(lists, b, trail)
-  claim identical(part_at(lists, a, trail, part), part_at(lists, b, trail, part))
+  require differs_only_in(keys, a, b, trail, inner)
+  claim has_keyed_list(keys, a, trail) and has_keyed_list(keys, b, trail)
+  claim identical(part_at(keys, a, trail, part), part_at(keys, b, trail, part))
   decreases inner.size
 
-  if declaration(lists, a, trail) is none
+  if declaration(keys, a, trail) is none
       and inner.first() is some(token)
       and child_at(a, token) is some(was)
       and child_at(b, token) is some(now) {
-    inner_lists_keep_part(lists, was, now, trail + [token], inner[1..], part[min(1, part.size)..])
+    inner_lists_keep_part(keys, was, now, trail + [token], inner[1..], part[min(1, part.size)..])
   }
 }

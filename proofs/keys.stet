@@ -3,9 +3,9 @@
 part of keys
 
 // The first declaration that applies to a value, if it's a list.
-internal spec fn declaration(lists: [KeyedList], value: Tree?, trail: [Text?]) -> KeyedList? {
+internal spec fn declaration(keys: Keys, value: Tree?, trail: [Text?]) -> KeyedList? {
   if value is not some(:list(_)) { return none }
-  lists[try lists.find_where(list => list.applies(trail))]
+  keys.lists[try keys.lists.find_where(list => list.applies(trail))]
 }
 
 spec fn KeyedList.applies(self, trail: [Text?]) -> Bool {
@@ -16,13 +16,13 @@ spec fn KeyedList.applies(self, trail: [Text?]) -> Bool {
 }
 
 // The tokens, with none in place of each keyed item's index.
-internal spec fn trail_to(lists: [KeyedList], record: Tree, tokens: [Text]) -> [Text?] {
+internal spec fn trail_to(keys: Keys, record: Tree, tokens: [Text]) -> [Text?] {
   claim result.size == tokens.size and every i, step in result { step is none or step == tokens[i] }
 
   token = tokens.last() else return []
   parent = tokens[..tokens.size - 1]
-  trail = trail_to(lists, record, parent)
-  if declaration(lists, value_at(record, parent), trail) is none {
+  trail = trail_to(keys, record, parent)
+  if declaration(keys, value_at(record, parent), trail) is none {
     trail + [token]
   } else {
     trail + [none]
@@ -30,36 +30,31 @@ internal spec fn trail_to(lists: [KeyedList], record: Tree, tokens: [Text]) -> [
 }
 
 // The value is a keyed list, or has one somewhere inside it.
-internal spec fn has_keyed_list(lists: [KeyedList], value: Tree, trail: [Text?]) -> Bool {
+internal spec fn has_keyed_list(keys: Keys, value: Tree, trail: [Text?]) -> Bool {
   decreases value.weight()
 
-  declaration(lists, value, trail) is not none or any token: Text {
-    child_at(value, token) is some(inner) and has_keyed_list(lists, inner, trail + [token])
+  declaration(keys, value, trail) is not none or any token: Text {
+    child_at(value, token) is some(inner) and has_keyed_list(keys, inner, trail + [token])
   }
 }
 
 // This is none if the key can't be read.
-internal spec fn KeyedList.key(self, lists: [KeyedList], item: Tree, trail: [Text?]) -> [Tree]? {
-  if any part in @parts { not part.accepts(part_at(lists, item, trail, part.tokens)) } {
+internal spec fn KeyedList.key(self, keys: Keys, item: Tree, trail: [Text?]) -> [Tree]? {
+  if any part in @parts { not part.accepts(part_at(keys, item, trail, part.tokens)) } {
     return none
   }
 
-  @parts.map(part => part_at(lists, item, trail, part.tokens).or_null())
+  @parts.map(part => part_at(keys, item, trail, part.tokens).or_null())
 }
 
-internal spec fn part_at(
-  lists: [KeyedList],
-  value: Tree,
-  trail: [Text?],
-  part: [Text],
-) -> PartValue {
+internal spec fn part_at(keys: Keys, value: Tree, trail: [Text?], part: [Text]) -> PartValue {
   token = part.first() else {
-    return if has_keyed_list(lists, value, trail) { :meets_keyed_list } else { :found(value) }
+    return if has_keyed_list(keys, value, trail) { :meets_keyed_list } else { :found(value) }
   }
 
-  if declaration(lists, value, trail) is not none { return :meets_keyed_list }
+  if declaration(keys, value, trail) is not none { return :meets_keyed_list }
   inner = child_at(value, token) else return :missing
-  part_at(lists, inner, trail + [token], part[1..])
+  part_at(keys, inner, trail + [token], part[1..])
 }
 
 spec fn KeyPart.accepts(self, reading: PartValue) -> Bool {

@@ -3,35 +3,33 @@
 part of keys
 
 pub spec fn Locator.is_for(self, keys: Keys, record: Tree) -> Bool {
-  identical(@lists, keys.lists) and identical(@record, record)
+  identical(@keys, keys) and identical(@record, record)
 }
 
 // The location that a locator gives for this pointer, or none if it refuses the pointer.
-pub spec fn Keys.location_of(self, record: Tree, at: Str) -> Location? { find(@lists, record, at) }
-
-spec fn find(lists: [KeyedList], record: Tree, at: Str) -> Location? {
-  location_at(lists, record, try known_tokens(at))
+pub spec fn Keys.location_of(self, record: Tree, at: Str) -> Location? {
+  location_at(self, record, try known_tokens(at))
 }
 
 // This is none if the pointer is refused.
-internal spec fn location_at(lists: [KeyedList], record: Tree, tokens: [Text]) -> Location? {
+internal spec fn location_at(keys: Keys, record: Tree, tokens: [Text]) -> Location? {
   token = tokens.last() else return Location.root()
   parent = tokens[..tokens.size - 1]
-  location = try location_at(lists, record, parent)
+  location = try location_at(keys, record, parent)
   if value_at(record, parent) is not some(:list(_)) { return known_member(location, token) }
-  if declaration(lists, value_at(record, parent), trail_to(lists, record, parent)) is not none {
-    known_item(location, try step_to(lists, record, tokens))
+  if declaration(keys, value_at(record, parent), trail_to(keys, record, parent)) is not none {
+    known_item(location, try step_to(keys, record, tokens))
   } else {
     known_position(location, try pointer.index(token))
   }
 }
 
 // What the keyed item that these tokens lead to adds to its list's location.
-spec fn step_to(lists: [KeyedList], record: Tree, tokens: [Text]) -> Text? {
+spec fn step_to(keys: Keys, record: Tree, tokens: [Text]) -> Text? {
   if tokens.size == 0 { return none }
   parent = tokens[..tokens.size - 1]
-  list = try declaration(lists, value_at(record, parent), trail_to(lists, record, parent))
-  known_step(try list.key(lists, try value_at(record, tokens), trail_to(lists, record, tokens)))
+  list = try declaration(keys, value_at(record, parent), trail_to(keys, record, parent))
+  known_step(try list.key(keys, try value_at(record, tokens), trail_to(keys, record, tokens)))
 }
 
 // The second pointer follows the first into another version of the record. In a keyed list it may
@@ -40,53 +38,47 @@ spec fn step_to(lists: [KeyedList], record: Tree, tokens: [Text]) -> Text? {
 pub spec fn Keys.follows(self, before: Tree, was_at: Str, after: Tree, now_at: Str) -> Bool {
   known_tokens(was_at) is some(was)
     and known_tokens(now_at) is some(now)
-    and tokens_follow(@lists, before, was, after, now)
+    and tokens_follow(self, before, was, after, now)
 }
 
 internal spec fn tokens_follow(
-  lists: [KeyedList],
+  keys: Keys,
   before: Tree,
   was: [Text],
   after: Tree,
   now: [Text],
 ) -> Bool {
   was.size == now.size and every depth in 1..=was.size {
-    step_follows(lists, before, was[..depth], after, now[..depth])
+    step_follows(keys, before, was[..depth], after, now[..depth])
   }
 }
 
-spec fn step_follows(
-  lists: [KeyedList],
-  before: Tree,
-  was: [Text],
-  after: Tree,
-  now: [Text],
-) -> Bool {
+spec fn step_follows(keys: Keys, before: Tree, was: [Text], after: Tree, now: [Text]) -> Bool {
   if was.size == 0 or now.size == 0 { return false }
   (was_in, now_in) = (was[..was.size - 1], now[..now.size - 1])
   if (value_at(before, was_in) is some(:list(_))) != (value_at(after, now_in) is some(:list(_))) {
     return false
   }
 
-  if declaration(lists, value_at(before, was_in), trail_to(lists, before, was_in)) is some(list) {
+  if declaration(keys, value_at(before, was_in), trail_to(keys, before, was_in)) is some(list) {
     value_at(before, was) is some(item)
       and value_at(after, now) is some(moved)
       and identical(
-        list.key(lists, item, trail_to(lists, before, was)),
-        list.key(lists, moved, trail_to(lists, after, now)),
+        list.key(keys, item, trail_to(keys, before, was)),
+        list.key(keys, moved, trail_to(keys, after, now)),
       )
   } else {
     was.last() == now.last()
   }
 }
 
-internal proof fn stays_refused(lists: [KeyedList], record: Tree, tokens: [Text], depth: Int) {
+internal proof fn stays_refused(keys: Keys, record: Tree, tokens: [Text], depth: Int) {
   require 0 <= depth <= tokens.size
-  claim location_at(lists, record, tokens[..depth]) is not none
-    or location_at(lists, record, tokens) is none
+  claim location_at(keys, record, tokens[..depth]) is not none
+    or location_at(keys, record, tokens) is none
   decreases tokens.size - depth
 
-  if depth < tokens.size { stays_refused(lists, record, tokens, depth + 1) }
+  if depth < tokens.size { stays_refused(keys, record, tokens, depth + 1) }
 }
 
 // A spec can only call code that allocates through a function whose result is optional. To a proof,

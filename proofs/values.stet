@@ -5,71 +5,69 @@ part of keys
 pub spec fn find_value(record: Tree, at: Str) -> Tree? { value_at(record, try known_tokens(at)) }
 
 // The pin that a locator gives for this pointer, if it leads to a value.
-pub spec fn Keys.pin_of(self, record: Tree, at: Str) -> Pin? { find_pin(@lists, record, at) }
-
-internal spec fn find_pin(lists: [KeyedList], record: Tree, at: Str) -> Pin? {
-  pin_for(lists, record, try known_tokens(at))
+pub spec fn Keys.pin_of(self, record: Tree, at: Str) -> Pin? {
+  pin_for(self, record, try known_tokens(at))
 }
 
-spec fn pin_for(lists: [KeyedList], record: Tree, tokens: [Text]) -> Pin? {
-  (value, trail) = (try value_at(record, tokens), trail_to(lists, record, tokens))
-  if not has_keyed_list(lists, value, trail) { return known_pin(value) }
+spec fn pin_for(keys: Keys, record: Tree, tokens: [Text]) -> Pin? {
+  (value, trail) = (try value_at(record, tokens), trail_to(keys, record, tokens))
+  if not has_keyed_list(keys, value, trail) { return known_pin(value) }
   if try known_alone(value) {
-    return known_pin((try known_sorted(lists, value, trail)).value)
+    return known_pin((try known_sorted(keys, value, trail)).value)
   }
 
-  known_pin_at(try known_sorted(lists, record, []), lists, record, tokens)
+  known_pin_at(try known_sorted(keys, record, []), keys, record, tokens)
 }
 
 fn known_pin(value: Tree) -> Pin? { Pin.of(value) }
 fn known_alone(value: Tree) -> Bool? { is_sorted_alone(value) }
 
-fn known_sorted(lists: [KeyedList], value: Tree, trail: [Text?]) -> Sorted? {
-  Sorted.of(lists, value, trail)
+fn known_sorted(keys: Keys, value: Tree, trail: [Text?]) -> Sorted? {
+  Sorted.of(keys, value, trail)
 }
 
-fn known_pin_at(sorted: Sorted, lists: [KeyedList], record: Tree, tokens: [Text]) -> Pin? {
-  sorted.pin_at(lists, record, tokens)
+fn known_pin_at(sorted: Sorted, keys: Keys, record: Tree, tokens: [Text]) -> Pin? {
+  sorted.pin_at(keys, record, tokens)
 }
 
 // The second value is the first, except that a keyed list's items may be anywhere in that list.
-internal spec fn is_reordering(lists: [KeyedList], a: Tree, b: Tree, trail: [Text?]) -> Bool {
+internal spec fn is_reordering(keys: Keys, a: Tree, b: Tree, trail: [Text?]) -> Bool {
   decreases a.weight()
 
   match a {
     :list(items) => b is :list(moved)
       and moved.size == items.size
-      and if declaration(lists, a, trail) is none {
-        every i, item in items { is_reordering(lists, item, moved[i], trail + ["{i}"]) }
+      and if declaration(keys, a, trail) is none {
+        every i, item in items { is_reordering(keys, item, moved[i], trail + ["{i}"]) }
       } else {
         (every item in items {
-          any each in moved { is_reordering(lists, item, each, trail + [none]) }
+          any each in moved { is_reordering(keys, item, each, trail + [none]) }
         })
           and every each in moved {
-            any item in items { is_reordering(lists, item, each, trail + [none]) }
+            any item in items { is_reordering(keys, item, each, trail + [none]) }
           }
       }
     :object(fields) => b is :object(others)
       and others.names == fields.names
       and every i, name in fields.names {
-        is_reordering(lists, fields.values[i], others.values[i], trail + [name])
+        is_reordering(keys, fields.values[i], others.values[i], trail + [name])
       }
     else => identical(a, b)
   }
 }
 
 // It's a reordering, in which the layout finds each value that holds a keyed list.
-spec fn is_laid_out(lists: [KeyedList], a: Tree, b: Tree, layout: Layout, trail: [Text?]) -> Bool {
+spec fn is_laid_out(keys: Keys, a: Tree, b: Tree, layout: Layout, trail: [Text?]) -> Bool {
   decreases a.weight()
 
-  is_reordering(lists, a, b, trail) and every token, inner in layout.inner {
+  is_reordering(keys, a, b, trail) and every token, inner in layout.inner {
     if child_at(a, token) is some(was) and layout.moved_child(b, token) is some(now) {
       is_laid_out(
-        lists,
+        keys,
         was,
         now,
         inner,
-        trail + [if declaration(lists, a, trail) is none { token } else { none }],
+        trail + [if declaration(keys, a, trail) is none { token } else { none }],
       )
     }
   }
@@ -83,38 +81,38 @@ spec fn Layout.step(self, token: Str) -> Text? {
 
 // The same, for the child that was at `token` in the value that has this layout.
 spec fn is_moved(
-  lists: [KeyedList],
+  keys: Keys,
   was: Tree,
   now: Tree,
   layout: Layout,
   token: Str,
   trail: [Text?],
 ) -> Bool {
-  is_reordering(lists, was, now, trail + [layout.step(token)])
+  is_reordering(keys, was, now, trail + [layout.step(token)])
     and if layout.inner.get(token) is some(inner) {
-      is_laid_out(lists, was, now, inner, trail + [layout.step(token)])
+      is_laid_out(keys, was, now, inner, trail + [layout.step(token)])
     }
 }
 
-proof fn is_own_reordering(lists: [KeyedList], value: Tree, trail: [Text?]) {
-  claim is_reordering(lists, value, value, trail)
+proof fn is_own_reordering(keys: Keys, value: Tree, trail: [Text?]) {
+  claim is_reordering(keys, value, value, trail)
   decreases value.weight()
 
   match value {
     :list(items) => {
       prove every i, item in items {
-        is_reordering(lists, item, item, trail + ["{i}"])
-          and is_reordering(lists, item, item, trail + [none])
+        is_reordering(keys, item, item, trail + ["{i}"])
+          and is_reordering(keys, item, item, trail + [none])
       } by {
-        is_own_reordering(lists, item, trail + ["{i}"])
-        is_own_reordering(lists, item, trail + [none])
+        is_own_reordering(keys, item, trail + ["{i}"])
+        is_own_reordering(keys, item, trail + [none])
       }
     }
     :object(fields) => {
       prove every i, name in fields.names {
-        is_reordering(lists, fields.values[i], fields.values[i], trail + [name])
+        is_reordering(keys, fields.values[i], fields.values[i], trail + [name])
       } by {
-        is_own_reordering(lists, fields.values[i], trail + [name])
+        is_own_reordering(keys, fields.values[i], trail + [name])
       }
     }
     else => {}
