@@ -3,11 +3,12 @@
 part of keys
 
 // What a keyed item adds to its list's location, or the part that keeps it from having one.
-type KnownItem = keyed(step: Text) | missing(part: Text) | meets_keyed_list(part: Text)
+type ItemKey = keyed(step: Text) | missing(part: Text) | meets_keyed_list(part: Text)
 
 // Here and below, `trail` leads to the item or the value that comes with it.
-fn KeyedList.read_key(self, keys: Keys, item: Tree, trail: [Text?]) -> KnownItem {
-  claim result.step() == if @key(keys, item, trail) is some(key) { known_step(key) } else { none }
+fn KeyedList.read_key(self, keys: Keys, item: Tree, trail: [Text?]) -> ItemKey {
+  claim result.step()
+    == if @key(keys, item, trail) is some(key) { item_step_for_proof(key) } else { none }
 
   var values = List<Tree>()
   for part in @parts {

@@ -1,8 +1,8 @@
 // Declares which of a record's lists are keyed, and finds the declaration that applies to a list.
 // Its parts have the locator, which puts the declarations to use.
 
-part item_keys, locator, values, layout
-part proofs/keys, proofs/locator, proofs/values
+part item_keys, locator, pinning, layout
+part proofs/keys, proofs/locator, proofs/pinning
 
 import json { Tree }
 import ./canonical

@@ -11,21 +11,21 @@ pub type Locator {
 
   // The keyed items that were met so far. It keeps a long key from being read again for each of its
   // item's violations.
-  known_items: Map<Place, KnownItem> = Map(),
+  cached_items: Map<Place, ItemKey> = Map(),
 
   // It keeps a large value from being hashed again for each of its violations.
-  known_pins: Map<Place, Pin> = Map(),
+  cached_pins: Map<Place, Pin> = Map(),
 
   // The record with its keyed lists sorted, once a deeply nested value has needed that.
-  sorted: Sorted? = none,
+  sorted_record: Sorted? = none,
 }
-  claim @sorted is none or identical(@sorted, known_sorted(@keys, @record, []))
-  claim every place, known in @known_items {
-    @places.route(place) is some(route) and step_to(@keys, @record, route.tokens) == known.step()
+  claim @sorted_record is none or identical(@sorted_record, sorted_for_proof(@keys, @record, []))
+  claim every place, cached in @cached_items {
+    @places.route(place) is some(route) and step_to(@keys, @record, route.tokens) == cached.step()
   }
 
-  claim every place, known in @known_pins {
-    @places.route(place) is some(route) and pin_for(@keys, @record, route.tokens) == known
+  claim every place, cached in @cached_pins {
+    @places.route(place) is some(route) and pin_at(@keys, @record, route.tokens) == cached
   }
 
 // `record` has to be the version that was validated.
@@ -52,12 +52,12 @@ pub fn Locator.locate(edit self, at: Str) -> Location fails PointerError {
   tokens = pointer.tokens(at)
   for depth, token in tokens {
     invariant identical(@keys, old @keys) and identical(@record, old @record)
-    invariant every each, known in @known_items {
-      @places.route(each) is some(route) and step_to(@keys, @record, route.tokens) == known.step()
+    invariant every each, cached in @cached_items {
+      @places.route(each) is some(route) and step_to(@keys, @record, route.tokens) == cached.step()
     }
 
-    invariant every each, known in @known_pins {
-      @places.route(each) is some(route) and pin_for(@keys, @record, route.tokens) == known
+    invariant every each, cached in @cached_pins {
+      @places.route(each) is some(route) and pin_at(@keys, @record, route.tokens) == cached
     }
 
     invariant 0 <= place_depth <= depth and @places.route(place)?.tokens == tokens[..place_depth]
@@ -80,8 +80,8 @@ pub fn Locator.locate(edit self, at: Str) -> Location fails PointerError {
       trail.push(none)
       place = @places.add(tokens[..depth + 1], place, place_depth)
       place_depth = depth + 1
-      known = @known_items.get_or_insert_by(place, () => list.read_key(@keys, item, trail))
-      location = match known {
+      cached = @cached_items.get_or_insert_by(place, () => list.read_key(@keys, item, trail))
+      location = match cached {
         :keyed(step) => location.then(step)
         :missing(part) => fail :missing_key_part(at, part)
         :meets_keyed_list(part) => fail :keyed_list_in_key(at, part)

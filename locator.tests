@@ -101,5 +101,5 @@ test "a locator doesn't mix up the values that it has pinned, and only remembers
     ) == [Pin.of("a long text"), Pin.of("another long text"), Pin.of(1), none]
   }
 
-  expect locator.known_pins.values() == [Pin.of("a long text"), Pin.of("another long text")]
+  expect locator.cached_pins.values() == [Pin.of("a long text"), Pin.of("another long text")]
 }

@@ -8,7 +8,7 @@ part laws/keys, laws/located_values, laws/reordering
 import json { Tree }
 import time { Date }
 import ./keys {
-  KeyedList, PartValue, declaration, find_value, has_keyed_list, is_reordering, known_tokens,
+  KeyedList, PartValue, declaration, value_of, has_keyed_list, is_reordering, tokens_for_proof,
   location_at, part_at, stays_refused, tokens_follow, trail_to,
 }
 import ./pairing

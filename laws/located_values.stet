@@ -6,7 +6,7 @@ part of proved
 // has none, that's the pin that a program would make by hand.
 pub proof fn pins_own_value(keys: Keys, record: Tree, at: Str) {
   claim if keys.pin_of(record, at) is some(found) {
-    known_tokens(at) is some(tokens)
+    tokens_for_proof(at) is some(tokens)
       and value_at(record, tokens) is some(value)
       and (found == Pin.of(value)
         or (has_keyed_list(keys, value, trail_to(keys, record, tokens)) and any sorted: Tree {
@@ -28,8 +28,8 @@ pub fn accepts_located(
   now_at: Str,
   today: Date,
 ) -> Bool {
-  claim if succeeds and result and find_value(before, was_at) is not none {
-    find_value(after, now_at) is not none
+  claim if succeeds and result and value_of(before, was_at) is not none {
+    value_of(after, now_at) is not none
       and keys.pin_of(after, now_at) == keys.pin_of(before, was_at)
   }
 

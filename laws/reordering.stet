@@ -14,7 +14,7 @@ pub proof fn moving_keeps_location(
   require keys.follows(before, was_at, after, now_at)
   claim keys.location_of(before, was_at) == keys.location_of(after, now_at)
 
-  if known_tokens(was_at) is some(was) and known_tokens(now_at) is some(now) {
+  if tokens_for_proof(was_at) is some(was) and tokens_for_proof(now_at) is some(now) {
     same_up_to(keys, before, was, after, now, was.size)
   }
 }

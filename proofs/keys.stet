@@ -65,6 +65,6 @@ spec fn PartValue.or_null(self) -> Tree {
   if self is :found(value) { value } else { :null }
 }
 
-spec fn KnownItem.step(self) -> Text? {
+spec fn ItemKey.step(self) -> Text? {
   if self is :keyed(step) { step } else { none }
 }

@@ -8,7 +8,7 @@ pub spec fn Locator.is_for(self, keys: Keys, record: Tree) -> Bool {
 
 // The location that a locator gives for this pointer, or none if it refuses the pointer.
 pub spec fn Keys.location_of(self, record: Tree, at: Str) -> Location? {
-  location_at(self, record, try known_tokens(at))
+  location_at(self, record, try tokens_for_proof(at))
 }
 
 // This is none if the pointer is refused.
@@ -16,11 +16,11 @@ internal spec fn location_at(keys: Keys, record: Tree, tokens: [Text]) -> Locati
   token = tokens.last() else return Location.root()
   parent = tokens[..tokens.size - 1]
   location = try location_at(keys, record, parent)
-  if value_at(record, parent) is not some(:list(_)) { return known_member(location, token) }
+  if value_at(record, parent) is not some(:list(_)) { return member_for_proof(location, token) }
   if declaration(keys, value_at(record, parent), trail_to(keys, record, parent)) is not none {
-    known_item(location, try step_to(keys, record, tokens))
+    then_for_proof(location, try step_to(keys, record, tokens))
   } else {
-    known_position(location, try pointer.index(token))
+    position_for_proof(location, try pointer.index(token))
   }
 }
 
@@ -29,15 +29,17 @@ spec fn step_to(keys: Keys, record: Tree, tokens: [Text]) -> Text? {
   if tokens.size == 0 { return none }
   parent = tokens[..tokens.size - 1]
   list = try declaration(keys, value_at(record, parent), trail_to(keys, record, parent))
-  known_step(try list.key(keys, try value_at(record, tokens), trail_to(keys, record, tokens)))
+  item_step_for_proof(
+    try list.key(keys, try value_at(record, tokens), trail_to(keys, record, tokens))
+  )
 }
 
 // The second pointer follows the first into another version of the record. In a keyed list it may
 // go to any index whose item has the same key, or from one unreadable key to another. Everywhere
 // else it takes the same step.
 pub spec fn Keys.follows(self, before: Tree, was_at: Str, after: Tree, now_at: Str) -> Bool {
-  known_tokens(was_at) is some(was)
-    and known_tokens(now_at) is some(now)
+  tokens_for_proof(was_at) is some(was)
+    and tokens_for_proof(now_at) is some(now)
     and tokens_follow(self, before, was, after, now)
 }
 
@@ -83,11 +85,11 @@ internal proof fn stays_refused(keys: Keys, record: Tree, tokens: [Text], depth:
 
 // A spec can only call code that allocates through a function whose result is optional. To a proof,
 // that's none if the call doesn't return.
-fn known_member(location: Location, name: Str) -> Location? { location.member(name) }
-fn known_step(key: List<Tree>) -> Text? { item_step(key) }
-fn known_item(location: Location, step: Str) -> Location? { location.then(step) }
-fn known_position(location: Location, index: Size) -> Location? { location.position(index) }
+fn member_for_proof(location: Location, name: Str) -> Location? { location.member(name) }
+fn item_step_for_proof(key: List<Tree>) -> Text? { item_step(key) }
+fn then_for_proof(location: Location, step: Str) -> Location? { location.then(step) }
+fn position_for_proof(location: Location, index: Size) -> Location? { location.position(index) }
 
-internal fn known_tokens(at: Str) -> List<Text>? {
+internal fn tokens_for_proof(at: Str) -> List<Text>? {
   pointer.tokens(at) catch _ { return none }
 }

@@ -17,21 +17,24 @@ pub fn Locator.violation(edit self, rule: Str, at: Str, excess: Excess) -> Viola
   }
 
   // An absent value is never taken for null, nor one that's present for absent.
-  claim if succeeds { (result.pin is none) == (find_value(@record, at) is none) }
+  claim if succeeds { (result.pin is none) == (value_of(@record, at) is none) }
 
   location = @locate(at)
-  Violation { rule, location, excess, pin: @pin_at(at) }
+  Violation { rule, location, excess, pin: @cached_pin(at) }
 }
 
-fn Locator.pin_at(edit self, at: Str) -> Pin? {
+fn Locator.cached_pin(edit self, at: Str) -> Pin? {
   claim identical(@keys, old @keys) and identical(@record, old @record)
-  claim fails == (known_tokens(at) is none)
+  claim fails == (tokens_for_proof(at) is none)
   claim if succeeds {
-    result == @keys.pin_of(@record, at) and (result is none) == (find_value(@record, at) is none)
+    result == @keys.pin_of(@record, at) and (result is none) == (value_of(@record, at) is none)
   }
 
   tokens = pointer.tokens(at)
-  if @places.find(tokens) is some(place) and @known_pins.get(place) is some(known) { return known }
+  if @places.find(tokens) is some(place) and @cached_pins.get(place) is some(cached) {
+    return cached
+  }
+
   var value: read Tree = @record, trail = List<Text?>()
   for depth, token in tokens {
     invariant value_at(@record, tokens[..depth]) is some(reached) and identical(reached, value)
@@ -47,14 +50,14 @@ fn Locator.pin_at(edit self, at: Str) -> Pin? {
   } else if is_sorted_alone(value) {
     Pin.of(Sorted.of(@keys, value, trail).value)
   } else {
-    if @sorted is none { @sorted = Sorted.of(@keys, @record, []) }
-    @sorted?.pin_at(@keys, @record, tokens) else panic("it has been sorted")
+    if @sorted_record is none { @sorted_record = Sorted.of(@keys, @record, []) }
+    @sorted_record?.moved_pin(@keys, @record, tokens) else panic("it has been sorted")
   }
 
   // A value that's no longer than its pointer is quick to hash again.
   if not value.is_within(max_bytes: at.size, levels: at.size) {
     place = @places.add(tokens)
-    @known_pins[place] = found
+    @cached_pins[place] = found
   }
 
   found
@@ -81,7 +84,7 @@ fn Sorted.of(keys: Keys, value: Tree, trail: [Text?]) -> Sorted {
 
 // The pin of the value that was at `tokens` before the record was sorted, which has to hold a keyed
 // list. Only the claim needs `keys` and `record`.
-fn Sorted.pin_at(self, keys: Keys, record: Tree, tokens: [Text]) -> Pin {
+fn Sorted.moved_pin(self, keys: Keys, record: Tree, tokens: [Text]) -> Pin {
   claim if is_laid_out(keys, record, @value, @layout, [])
       and value_at(record, tokens) is some(own) {
     any sorted: Tree {

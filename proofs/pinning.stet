@@ -2,32 +2,32 @@
 
 part of keys
 
-pub spec fn find_value(record: Tree, at: Str) -> Tree? { value_at(record, try known_tokens(at)) }
+pub spec fn value_of(record: Tree, at: Str) -> Tree? { value_at(record, try tokens_for_proof(at)) }
 
 // The pin that a locator gives for this pointer, if it leads to a value.
 pub spec fn Keys.pin_of(self, record: Tree, at: Str) -> Pin? {
-  pin_for(self, record, try known_tokens(at))
+  pin_at(self, record, try tokens_for_proof(at))
 }
 
-spec fn pin_for(keys: Keys, record: Tree, tokens: [Text]) -> Pin? {
+spec fn pin_at(keys: Keys, record: Tree, tokens: [Text]) -> Pin? {
   (value, trail) = (try value_at(record, tokens), trail_to(keys, record, tokens))
-  if not has_keyed_list(keys, value, trail) { return known_pin(value) }
-  if try known_alone(value) {
-    return known_pin((try known_sorted(keys, value, trail)).value)
+  if not has_keyed_list(keys, value, trail) { return pin_for_proof(value) }
+  if try is_sorted_alone_for_proof(value) {
+    return pin_for_proof((try sorted_for_proof(keys, value, trail)).value)
   }
 
-  known_pin_at(try known_sorted(keys, record, []), keys, record, tokens)
+  moved_pin_for_proof(try sorted_for_proof(keys, record, []), keys, record, tokens)
 }
 
-fn known_pin(value: Tree) -> Pin? { Pin.of(value) }
-fn known_alone(value: Tree) -> Bool? { is_sorted_alone(value) }
+fn pin_for_proof(value: Tree) -> Pin? { Pin.of(value) }
+fn is_sorted_alone_for_proof(value: Tree) -> Bool? { is_sorted_alone(value) }
 
-fn known_sorted(keys: Keys, value: Tree, trail: [Text?]) -> Sorted? {
+fn sorted_for_proof(keys: Keys, value: Tree, trail: [Text?]) -> Sorted? {
   Sorted.of(keys, value, trail)
 }
 
-fn known_pin_at(sorted: Sorted, keys: Keys, record: Tree, tokens: [Text]) -> Pin? {
-  sorted.pin_at(keys, record, tokens)
+fn moved_pin_for_proof(sorted: Sorted, keys: Keys, record: Tree, tokens: [Text]) -> Pin? {
+  sorted.moved_pin(keys, record, tokens)
 }
 
 // The second value is the first, except that a keyed list's items may be anywhere in that list.
