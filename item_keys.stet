@@ -29,17 +29,20 @@ internal type PartValue = found(Tree) | missing | meets_keyed_list
 fn key_part(keys: Keys, item: Tree, trail: [Text?], part: [Text]) -> PartValue {
   claim identical(result, part_at(keys, item, trail, part))
 
-  var value: read Tree = item, inner_trail = copy trail
+  var cursor = Cursor { value: item, trail: copy trail }
   for done, token in part {
     invariant identical(
       part_at(keys, item, trail, part),
-      part_at(keys, value, inner_trail, part[done..]),
+      if cursor.value is some(value) {
+        part_at(keys, value, cursor.trail, part[done..])
+      } else {
+        PartValue.missing
+      },
     )
 
-    if is_keyed(keys, value, inner_trail) { return :meets_keyed_list }
-    value = child(value, token) else return :missing
-    inner_trail.push(token)
+    if cursor.enter(keys, token) is not none { return :meets_keyed_list }
   }
 
-  if holds_keyed_list(keys, value, edit inner_trail) { :meets_keyed_list } else { :found(value) }
+  value = cursor.value else return :missing
+  if holds_keyed_list(keys, value, edit cursor.trail) { :meets_keyed_list } else { :found(value) }
 }

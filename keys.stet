@@ -1,7 +1,7 @@
 // Declares which of a record's lists are keyed, and finds the declaration that applies to a list.
 // Its parts have the locator, which puts the declarations to use.
 
-part item_keys, locator, pinning, layout
+part cursor, item_keys, locator, pinning, layout
 part proofs/keys, proofs/locator, proofs/pinning
 
 import json { Tree }
@@ -52,8 +52,21 @@ pub fn Keys.add(edit self, list: Str, parts: [Str], optional: [Str] = []) fails 
   @lists.push(KeyedList { pattern, is_at_any_depth, parts: key_parts })
 }
 
-// `trail` has the tokens that lead to a list. It has none for each keyed item, which only *
-// matches, so that where that item stands can't change how the lists inside it are keyed.
+// A value's trail is the way to it from the top of its record, as patterns see it. Each step is a
+// token, except that a keyed item's is none. Only * matches that, so where the item stands can't
+// change how the lists inside it are keyed.
+fn trail_step(token: Str, is_keyed_item: Bool) -> Text? {
+  if is_keyed_item { none } else { token }
+}
+
+// The declaration that applies to the value at the end of this trail, if it's a keyed list.
+fn Keys.keyed_list(self, value: Tree, trail: [Text?]) -> read KeyedList? {
+  from self
+  claim identical(result, declaration(self, value, trail))
+
+  if value is :list(_) { @lists.first_where(list => list.matches(trail)) } else { none }
+}
+
 fn KeyedList.matches(self, trail: [Text?]) -> Bool {
   claim result == @applies(trail)
 
@@ -62,18 +75,13 @@ fn KeyedList.matches(self, trail: [Text?]) -> Bool {
   every i, token in @pattern { token == "*" or trail[skipped + i] == token }
 }
 
-fn is_keyed(keys: Keys, value: Tree, trail: [Text?]) -> Bool {
-  claim result == (declaration(keys, value, trail) is not none)
-
-  value is :list(_) and keys.lists.any(list => list.matches(trail))
-}
-
+// The value is a keyed list, or has one somewhere inside it.
 fn holds_keyed_list(keys: Keys, value: Tree, edit trail: List<Text?>) -> Bool {
   claim trail == old trail and result == has_keyed_list(keys, value, trail)
   claim terminates
   decreases value.weight()
 
-  if is_keyed(keys, value, trail) { return true }
+  if keys.keyed_list(value, trail) is not none { return true }
   values = children(value)
   for index, inner in values {
     invariant every done in 0..index {

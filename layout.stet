@@ -34,12 +34,12 @@ fn lay_out(keys: Keys, value: Tree, edit trail: List<Text?>) -> Layout? {
   claim trail == old trail
   decreases value.weight()
 
-  keyed = if value is :list(_) { keys.lists.first_where(list => list.matches(trail)) } else { none }
+  keyed = keys.keyed_list(value, trail)
   var layout = Layout {}
   for index, inner in children(value) {
     if inner is not :list(_) | :object(_) { continue }
     token = token_at(value, index)
-    trail.push(if keyed is none { token } else { none })
+    trail.push(trail_step(token, is_keyed_item: keyed is not none))
     if lay_out(keys, inner, edit trail) is some(found) { layout.inner[token] = found }
     _ = trail.pop()
   }

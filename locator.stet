@@ -47,7 +47,9 @@ pub fn Locator.locate(edit self, at: Str) -> Location fails PointerError {
     @keys.location_of(@record, at) is none
   }
 
-  var location = Location.root(), trail = List<Text?>(), value: read Tree? = @record
+  var location = Location.root(), cursor = Cursor { value: @record }
+
+  // The place of the last keyed item on the way, so that the next one's is found from there.
   var place = places.top, place_depth = 0
   tokens = pointer.tokens(at)
   for depth, token in tokens {
@@ -61,37 +63,27 @@ pub fn Locator.locate(edit self, at: Str) -> Location fails PointerError {
     }
 
     invariant 0 <= place_depth <= depth and @places.route(place)?.tokens == tokens[..place_depth]
-    invariant identical(value, value_at(@record, tokens[..depth]))
-    invariant trail == trail_to(@keys, @record, tokens[..depth])
+    invariant cursor.is_at(@keys, @record, tokens[..depth])
     invariant location_at(@keys, @record, tokens[..depth]) == location
 
     prove tokens[..depth + 1][..depth] == tokens[..depth]
     proof stays_refused(@keys, @record, tokens, depth + 1)
-    if value is not some(:list(items)) {
-      location = location.member(token)
-      value = value?.get(token)
-      trail.push(token)
-      continue
-    }
-
-    index = pointer.index(token) else fail :no_such_item(at)
-    if @keys.lists.first_where(list => list.matches(trail)) is some(list) {
-      item = items.get(index) else fail :no_such_item(at)
-      trail.push(none)
+    is_in_list = cursor.value is some(:list(_))
+    if cursor.enter(@keys, token) is some(list) {
+      item = cursor.value else fail :no_such_item(at)
       place = @places.add(tokens[..depth + 1], place, place_depth)
       place_depth = depth + 1
-      cached = @cached_items.get_or_insert_by(place, () => list.read_key(@keys, item, trail))
-      location = match cached {
+      key = @cached_items.get_or_insert_by(place, () => list.read_key(@keys, item, cursor.trail))
+      location = match key {
         :keyed(step) => location.then(step)
         :missing(part) => fail :missing_key_part(at, part)
         :meets_keyed_list(part) => fail :keyed_list_in_key(at, part)
       }
+    } else if is_in_list {
+      location = location.position(pointer.index(token) else fail :no_such_item(at))
     } else {
-      location = location.position(index)
-      trail.push(token)
+      location = location.member(token)
     }
-
-    value = items.get(index)
   }
 
   location

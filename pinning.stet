@@ -35,20 +35,12 @@ fn Locator.cached_pin(edit self, at: Str) -> Pin? {
     return cached
   }
 
-  var value: read Tree = @record, trail = List<Text?>()
-  for depth, token in tokens {
-    invariant value_at(@record, tokens[..depth]) is some(reached) and identical(reached, value)
-    invariant trail == trail_to(@keys, @record, tokens[..depth])
-
-    proof trees.stays_absent(@record, tokens, depth + 1)
-    trail.push(if is_keyed(@keys, value, trail) { none } else { token })
-    value = try child(value, token)
-  }
-
-  found = if not holds_keyed_list(@keys, value, edit trail) {
+  var cursor = Cursor.at(@keys, @record, tokens)
+  value = try cursor.value
+  found = if not holds_keyed_list(@keys, value, edit cursor.trail) {
     Pin.of(value)
   } else if is_sorted_alone(value) {
-    Pin.of(Sorted.of(@keys, value, trail).value)
+    Pin.of(Sorted.of(@keys, value, cursor.trail).value)
   } else {
     if @sorted_record is none { @sorted_record = Sorted.of(@keys, @record, []) }
     @sorted_record?.moved_pin(@keys, @record, tokens) else panic("it has been sorted")
@@ -111,7 +103,7 @@ fn in_key_order(keys: Keys, value: Tree, layout: Layout, edit trail: List<Text?>
   decreases 2 * value.weight()
 
   // Whatever the layout says, it can only move the items of a keyed list.
-  size: Size? = if is_keyed(keys, value, trail) { children(value).size } else { none }
+  size: Size? = keys.keyed_list(value, trail).map(_ => children(value).size)
   if layout.order?.indexes.size != size { panic("the layout is the value's own") }
   match value {
     :list(items) => {
@@ -172,7 +164,7 @@ fn child_in_key_order(
 
   proof is_own_reordering(keys, value, trail + [parent.step(token)])
   layout = parent.inner.get(token) else return value
-  trail.push(if parent.order is none { token } else { none })
+  trail.push(trail_step(token, is_keyed_item: parent.order is not none))
   sorted = in_key_order(keys, value, layout, edit trail)
   _ = trail.pop()
   sorted

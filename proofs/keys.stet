@@ -29,6 +29,10 @@ internal spec fn trail_to(keys: Keys, record: Tree, tokens: [Text]) -> [Text?] {
   }
 }
 
+spec fn Cursor.is_at(self, keys: Keys, record: Tree, tokens: [Text]) -> Bool {
+  identical(@value, value_at(record, tokens)) and @trail == trail_to(keys, record, tokens)
+}
+
 // The value is a keyed list, or has one somewhere inside it.
 internal spec fn has_keyed_list(keys: Keys, value: Tree, trail: [Text?]) -> Bool {
   decreases value.weight()

@@ -28,11 +28,3 @@ pub proof fn first_step(value: Tree, tokens: [Text]) {
 
   if tokens.size > 1 { first_step(value, tokens[..tokens.size - 1]) }
 }
-
-pub proof fn stays_absent(record: Tree, tokens: [Text], depth: Int) {
-  require 0 <= depth <= tokens.size
-  claim value_at(record, tokens[..depth]) is not none or value_at(record, tokens) is none
-  decreases tokens.size - depth
-
-  if depth < tokens.size { stays_absent(record, tokens, depth + 1) }
-}
