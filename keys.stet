@@ -1,17 +1,17 @@
 // Declares which of a record's lists are keyed, and finds the declaration that applies to a list.
 // Its parts have the locator, which puts the declarations to use.
 
-part cursor, item_keys, locator, pinning, layout
+part cursor, item_keys, locator, pinning
 part proofs/keys, proofs/locator, proofs/pinning
 
 import json { Tree }
-import ./canonical
 import ./location { Location, item_step }
 import ./pin { Pin }
 import ./places { Place, Places }
 import ./pointer { PointerError }
 import ./ratchet { Excess, Violation }
-import ./trees { child, child_at, children, descendant, token_at, token_of, value_at }
+import ./sorting { Sorted }
+import ./trees { child, child_at, children, token_at, token_of, value_at }
 
 // Says which of a record's lists are keyed, and by what. Any other list is followed by position.
 pub type Keys { lists: List<KeyedList> }
@@ -55,12 +55,12 @@ pub fn Keys.add(edit self, list: Str, parts: [Str], optional: [Str] = []) fails 
 // A value's trail is the way to it from the top of its record, as patterns see it. Each step is a
 // token, except that a keyed item's is none. Only * matches that, so where the item stands can't
 // change how the lists inside it are keyed.
-fn trail_step(token: Str, is_keyed_item: Bool) -> Text? {
+internal fn trail_step(token: Str, is_keyed_item: Bool) -> Text? {
   if is_keyed_item { none } else { token }
 }
 
 // The declaration that applies to the value at the end of this trail, if it's a keyed list.
-fn Keys.keyed_list(self, value: Tree, trail: [Text?]) -> read KeyedList? {
+internal fn Keys.keyed_list(self, value: Tree, trail: [Text?]) -> read KeyedList? {
   from self
   claim identical(result, declaration(self, value, trail))
 

@@ -8,13 +8,14 @@ part laws/keys, laws/located_values, laws/reordering
 import json { Tree }
 import time { Date }
 import ./keys {
-  KeyedList, PartValue, declaration, value_of, has_keyed_list, is_reordering, tokens_for_proof,
-  location_at, part_at, stays_refused, tokens_follow, trail_to,
+  KeyedList, PartValue, declaration, value_of, has_keyed_list, tokens_for_proof, location_at,
+  part_at, stays_refused, tokens_follow, trail_to,
 }
 import ./pairing
 import ./ratchet {
   Baseline, Excess, Keys, Level, Mark, Pin, Site, Term, Violation, found_at, marks_at, occurrences,
 }
+import ./sorting { is_reordering }
 import ./term
 import ./trees { child_at, value_at }
 
