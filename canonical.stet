@@ -7,7 +7,7 @@ import sha256
 
 const hash_prefix = "sha256:"
 
-// The one text that all values which are equal as JSON share.
+// The one text that all values which are equal as JSON share. sorted_json.stet has to match it.
 pub fn spelled<V: Json>(value: V) -> Text {
   json.normalize(json.encode(value)) catch _ { panic("a value is JSON of under 1 GiB") }
 }

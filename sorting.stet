@@ -57,6 +57,8 @@ type Layout {
 
   // The layouts of its items or members, by their tokens before any sorting.
   inner: Map<Text, Layout> = Map(),
+
+  // Only the ranking uses this.
   spelling: Spelling = :unknown,
 }
 

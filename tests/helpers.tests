@@ -1,5 +1,6 @@
 // The helpers that only tests use. Importing `helpers` gives both these and those of helpers.stet.
 
+import json { Tree }
 import random { Rng }
 import ratchet { Baseline, Excess, Location, Pin, Status, Term, Violation }
 import time { Date }
@@ -42,3 +43,43 @@ pub fn after_edit(baseline: Baseline, violations: [Violation]) -> Baseline? {
 }
 
 pub fn any_of(choices: [Text], edit rng: Rng) -> Text { choices[rng.below(choices.size)] }
+
+// Many are the start of another, or sort differently once they're quoted or escaped.
+pub const awkward_names: List<Text> = ["a", "a b", "a\n", "aZ", "0", "id"]
+
+const awkward_values: List<Text> = [
+  "1",
+  "1.0",
+  "10",
+  "1.5",
+  "9",
+  "-0",
+  "1e21",
+  "1e400",
+  "-1e-400",
+  "9007199254740993",
+  "9007199254740992",
+  `"a"`,
+  `"a b"`,
+  `"a\n"`,
+  `"aZ"`,
+  `"1"`,
+  `"\u00e9"`,
+  "true",
+  "null",
+]
+
+// It has about this many values. Some of its parts are alike, so that their order is hard to tell.
+pub fn any_tree(size: Int, edit rng: Rng) -> Tree {
+  if size <= 1 { return json.parse(any_of(awkward_values, edit rng)).tree() }
+  (count, seed) = (rng.below(5), rng.below(1000))
+  inner = List.filled_by(count, index => {
+    var own = random.new(seed + rng.below(3))
+    any_tree((size - 1) / count + if index == 0 { 0 } else { rng.below(2) }, edit own)
+  })
+
+  if rng.below(2) == 0 { return :list(inner) }
+  var object = json.from_members([])
+  for each in inner { _ = object.put(any_of(awkward_names, edit rng), each) }
+  object
+}

@@ -4,53 +4,13 @@
 import json { Tree }
 import random { Rng }
 import ratchet { Keys, Pin }
-import ./helpers { any_of }
-
-// Many are the start of another, or sort differently once they're quoted or escaped.
-const names: List<Text> = ["a", "a b", "a\n", "aZ", "0", "id"]
-
-const plain_values: List<Text> = [
-  "1",
-  "1.0",
-  "10",
-  "1.5",
-  "9",
-  "-0",
-  "1e21",
-  "1e400",
-  "-1e-400",
-  "9007199254740993",
-  "9007199254740992",
-  `"a"`,
-  `"a b"`,
-  `"a\n"`,
-  `"aZ"`,
-  `"1"`,
-  `"\u00e9"`,
-  "true",
-  "null",
-]
+import ./helpers { any_of, any_tree, awkward_names }
 
 // With no name, every list is keyed.
 data Declaration { name: Text?, parts: List<List<Text>> }
 
-// It has about this many values. Some of its parts are alike, so that their order is hard to tell.
-fn any_value(size: Int, edit rng: Rng) -> Tree {
-  if size <= 1 { return json.parse(any_of(plain_values, edit rng)).tree() }
-  (count, seed) = (rng.below(5), rng.below(1000))
-  inner = List.filled_by(count, index => {
-    var own = random.new(seed + rng.below(3))
-    any_value((size - 1) / count + if index == 0 { 0 } else { rng.below(2) }, edit own)
-  })
-
-  if rng.below(2) == 0 { return :list(inner) }
-  var object = json.from_members([])
-  for each in inner { _ = object.put(any_of(names, edit rng), each) }
-  object
-}
-
 fn any_declaration(edit rng: Rng) -> Declaration {
-  name: Text? = if rng.below(4) == 0 { none } else { any_of(names, edit rng) }
+  name: Text? = if rng.below(4) == 0 { none } else { any_of(awkward_names, edit rng) }
   parts = List.filled_by(
     rng.below(3),
     _ => List.filled_by(rng.below(4), _ => any_of(["0", "1", "a", "id"], edit rng)),
@@ -131,7 +91,7 @@ fn check_pins(record: Tree, declarations: [Declaration], edit rng: Rng) {
 test "keyed items are pinned in order of their keys, and then of their JSON" (seed: Int) {
   var rng = random.new(seed)
   declarations = List.filled_by(1 + rng.below(4), _ => any_declaration(edit rng))
-  check_pins(any_value(rng.below(400), edit rng), declarations, edit rng)
+  check_pins(any_tree(rng.below(400), edit rng), declarations, edit rng)
 }
 
 fn any_lists(levels: Int, edit rng: Rng) -> Tree {
