@@ -5,8 +5,9 @@ part of keys
 // The value is none once a token has led to nothing.
 type Cursor { value: read Tree?, trail: List<Text?> = [] }
 
-// Steps to the child at `token`. If that's a step into a keyed list, returns its declaration.
-fn Cursor.enter(edit self, keys: Keys, token: Str) -> read KeyedList? {
+// Steps to the child at `token`. If that's a step into a keyed list, returns its declaration. It's
+// inline because it runs for each token of each pointer.
+inline fn Cursor.enter(edit self, keys: Keys, token: Str) -> read KeyedList? {
   from keys
 
   list = if @value is some(parent) { keys.keyed_list(parent, @trail) } else { none }

@@ -27,9 +27,14 @@ pub fn tokens(pointer: Str) -> List<Text> fails PointerError {
   if pointer.is_empty() { return [] }
   rest = pointer.strip_prefix("/") else fail :malformed(pointer)
   if rest.count("~") != rest.count("~0") + rest.count("~1") { fail :malformed(pointer) }
+  rest.split('/').map(token => unescaped(token))
+}
+
+fn unescaped(token: Str) -> Text {
+  if not token.has('~') { return token }
 
   // In the other order, ~01 would become / and not ~1.
-  rest.split('/').map(token => token.replace("~1", "/").replace("~0", "~"))
+  token.replace("~1", "/").replace("~0", "~")
 }
 
 // An index has no leading zeros. If 01 were item 1, a pattern that names item 1 would miss it, and
