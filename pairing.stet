@@ -1,5 +1,7 @@
 // Decides which allowance belongs to which occurrence, where a rule is broken several times at one
-// location. Such occurrences differ only in their marks.
+// location. Such occurrences differ only in their marks. One is an exact match if it has an
+// allowance of just its mark. The others are inexact, whether they're better, worse, changed or
+// new.
 
 part proofs/pairing
 
@@ -47,7 +49,7 @@ pub data Pairing {
   unused: List<Mark>,
 }
 
-// Leaves an unchanged occurrence with its own allowance, so the blame falls on what changed. Both
+// Leaves an exact match with its own allowance, so the blame falls on what the edit touched. Both
 // lists have the worst first.
 pub fn pair(found: [Mark], allowed: [Mark]) -> Pairing {
   proved require is_worst_first(found), is_worst_first(allowed)
@@ -56,15 +58,15 @@ pub fn pair(found: [Mark], allowed: [Mark]) -> Pairing {
   claim uses_each_once(result.partners, result.unused, allowed) and is_worst_first(result.unused)
   claim result.partners.count(partner => partner is none) == max(found.size - allowed.size, 0)
   claim result.unused.size == max(allowed.size - found.size, 0)
-  claim keeps_unchanged(result.partners, result.unused, found)
+  claim keeps_exact_matches(result.partners, result.unused, found)
 
-  split = set_aside_unchanged(found, allowed)
-  others = pair_changed(split.changed, split.spare)
+  split = set_aside_exact(found, allowed)
+  others = pair_inexact(split.inexact, split.spare)
   var partners = found.map(mark => some(mark))
   for done, rank in split.ranks {
     invariant every i in 0..found.size { split.ranks[..done].has(i) or partners[i] == found[i] }
     invariant every mark: Mark {
-      partners.count(each => each == mark) + split.changed[..done].count_of(mark)
+      partners.count(each => each == mark) + split.inexact[..done].count_of(mark)
         == found.count_of(mark) + others.partners[..done].count(each => each == mark)
     }
 
@@ -81,63 +83,63 @@ pub fn pair(found: [Mark], allowed: [Mark]) -> Pairing {
 
 data Split {
   // The occurrences that have an allowance of just their mark.
-  unchanged: List<Mark>,
+  exact: List<Mark>,
 
   // The other occurrences, and where each is in the list that was given.
-  changed: List<Mark>,
+  inexact: List<Mark>,
   ranks: List<Size>,
 
   // The other allowances.
   spare: List<Mark>,
 }
 
-// Of two equal occurrences, the earlier is unchanged first. All the lists have the worst first.
-fn set_aside_unchanged(found: [Mark], allowed: [Mark]) -> Split {
+// Of two equal occurrences, the earlier is matched first. All the lists have the worst first.
+fn set_aside_exact(found: [Mark], allowed: [Mark]) -> Split {
   proved require is_worst_first(found), is_worst_first(allowed)
-  claim is_worst_first(result.changed) and is_worst_first(result.spare)
-  claim is_permutation(result.unchanged + result.changed, found)
-  claim is_permutation(result.unchanged + result.spare, allowed)
-  claim have_none_alike(result.changed, result.spare) and result.has_ranks_in(found)
-  claim fits(found, allowed) == ranks_fit(result.changed, result.spare) by {
-    unchanged_cancel(found, allowed, result)
+  claim is_worst_first(result.inexact) and is_worst_first(result.spare)
+  claim is_permutation(result.exact + result.inexact, found)
+  claim is_permutation(result.exact + result.spare, allowed)
+  claim have_none_alike(result.inexact, result.spare) and result.has_ranks_in(found)
+  claim fits(found, allowed) == ranks_fit(result.inexact, result.spare) by {
+    exact_matches_cancel(found, allowed, result)
   }
 
-  var unchanged = List<Mark>(), changed = List<Mark>(), ranks = List<Size>()
+  var exact = List<Mark>(), inexact = List<Mark>(), ranks = List<Size>()
   var spare = List<Mark>(), next = 0
   for rank, mark in found {
-    invariant next <= allowed.size and ranks.size == changed.size
-    invariant every i, each in ranks { each < rank and found[each] == changed[i] }
-    invariant is_worst_first(changed) and is_worst_first(spare)
-    invariant is_permutation(unchanged + changed, found[..rank])
-    invariant is_permutation(unchanged + spare, allowed[..next])
-    invariant have_none_alike(changed, spare)
+    invariant next <= allowed.size and ranks.size == inexact.size
+    invariant every i, each in ranks { each < rank and found[each] == inexact[i] }
+    invariant is_worst_first(inexact) and is_worst_first(spare)
+    invariant is_permutation(exact + inexact, found[..rank])
+    invariant is_permutation(exact + spare, allowed[..next])
+    invariant have_none_alike(inexact, spare)
 
     // What one list has passed over comes before all that's left of the other.
-    invariant every each in changed { next == allowed.size or not allowed[next].may_precede(each) }
+    invariant every each in inexact { next == allowed.size or not allowed[next].may_precede(each) }
     invariant every each in spare { rank == found.size or not found[rank].may_precede(each) }
 
     while next < allowed.size and allowed[next].is_before(mark) {
-      invariant is_permutation(unchanged + spare, allowed[..next])
+      invariant is_permutation(exact + spare, allowed[..next])
 
       spare.push(allowed[next])
       next += 1
     }
 
     if next < allowed.size and allowed[next] == mark {
-      unchanged.push(mark)
+      exact.push(mark)
       next += 1
     } else {
-      changed.push(mark)
+      inexact.push(mark)
       ranks.push(rank)
     }
   }
 
   spare.extend(allowed[next..])
-  Split { unchanged, changed, ranks, spare }
+  Split { exact, inexact, ranks, spare }
 }
 
 // Covers as many occurrences as possible, and gives the others what they've outgrown.
-fn pair_changed(found: [Mark], allowed: [Mark]) -> Pairing {
+fn pair_inexact(found: [Mark], allowed: [Mark]) -> Pairing {
   proved require is_worst_first(found), is_worst_first(allowed), have_none_alike(found, allowed)
   claim result.partners.size == found.size
   claim covers_all(result.partners, found) == ranks_fit(found, allowed)
@@ -248,8 +250,8 @@ pub fn can_cover(found: [Mark], allowed: [Mark]) -> Bool {
   proved require is_worst_first(found), is_worst_first(allowed)
   claim result == fits(found, allowed)
 
-  Split { changed, spare, .. } = set_aside_unchanged(found, allowed)
-  changed.size <= spare.size and every rank, mark in changed { spare[rank].covers(mark) }
+  Split { inexact, spare, .. } = set_aside_exact(found, allowed)
+  inexact.size <= spare.size and every rank, mark in inexact { spare[rank].covers(mark) }
 }
 
 // Returns the allowances that are left when none may be worse, or more numerous, than what was
@@ -260,17 +262,17 @@ pub fn still_needed(found: [Mark], allowed: [Mark]) -> List<Mark> {
   claim is_worst_first(result) and result.size == min(found.size, allowed.size)
   claim is_tightened(result, found, allowed)
 
-  Split { unchanged, changed, spare, .. } = set_aside_unchanged(found, allowed)
+  Split { exact, inexact, spare, .. } = set_aside_exact(found, allowed)
   others = List.filled_by(
-    min(changed.size, spare.size),
-    rank => if spare[rank].covers(changed[rank]) { changed[rank] } else { spare[rank] },
+    min(inexact.size, spare.size),
+    rank => if spare[rank].covers(inexact[rank]) { inexact[rank] } else { spare[rank] },
   )
 
-  proof tightening_by_rank(others, changed, spare)
-  spec parts = (unchanged, others)
-  var kept = unchanged + others
+  proof tightening_by_rank(others, inexact, spare)
+  spec parts = (exact, others)
+  var kept = exact + others
   sort_worst_first(edit kept)
-  proof tightening_keeps_unchanged(kept, found, allowed, parts.0, parts.1, changed, spare)
+  proof tightening_keeps_exact_matches(kept, found, allowed, parts.0, parts.1, inexact, spare)
   kept
 }
 
@@ -325,7 +327,7 @@ pub spec fn is_tightened(kept: [Mark], found: [Mark], allowed: [Mark]) -> Bool {
         == min(at_least(found, Level.of(excess)), at_least(allowed, Level.of(excess)))
     })
     and (if fits(found, allowed) { is_permutation(kept, found) })
-    // An unchanged occurrence keeps its allowance, and no mark is made up.
+    // An exact match keeps its allowance, and no mark is made up.
     and every mark: Mark {
       min(found.count_of(mark), allowed.count_of(mark))
         <= kept.count_of(mark)
@@ -346,7 +348,7 @@ pub spec fn uses_each_once(partners: [Mark?], unused: [Mark], allowed: [Mark]) -
 }
 
 // An occurrence only goes without an allowance of just its mark if those all went to its equals.
-pub spec fn keeps_unchanged(partners: [Mark?], unused: [Mark], found: [Mark]) -> Bool {
+pub spec fn keeps_exact_matches(partners: [Mark?], unused: [Mark], found: [Mark]) -> Bool {
   partners.size <= found.size and every i in 0..partners.size {
     partners[i] == found[i]
       or (not unused.has(found[i])

@@ -6,7 +6,7 @@ fn pair_excesses(found: [Excess], allowed: [Excess]) -> (List<Excess?>, List<Exc
   (partners.map(partner => partner?.excess), unused.map(mark => mark.excess))
 }
 
-test "an unchanged occurrence keeps its own allowance" {
+test "an exact match keeps its own allowance" {
   expect pair_excesses([5], [10, 5]) == ([5], [10])
   expect pair_excesses([12, 10], [10]) == ([none, 10], [])
   expect pair_excesses([12, 10], [10, 5]) == ([5, 10], [])

@@ -334,7 +334,7 @@ pub spec fn Account.is_true(
   @partners.size == @findings.size
     and (every i, finding in @findings { finding.is_true(@partners[i], lasting, today) })
     and pairing.uses_each_once(@partners, fixed, allowed)
-    and pairing.keeps_unchanged(@partners, fixed, @findings.map(each => each.violation.mark()))
+    and pairing.keeps_exact_matches(@partners, fixed, @findings.map(each => each.violation.mark()))
 }
 
 // One site's findings, and its allowances that are reported as fixed, are a true account of what

@@ -24,9 +24,9 @@ spec fn is_rising(ranks: [Size]) -> Bool {
 }
 
 spec fn Split.has_ranks_in(self, found: [Mark]) -> Bool {
-  @ranks.size == @changed.size
+  @ranks.size == @inexact.size
     and is_rising(@ranks)
-    and every i, rank in @ranks { rank < found.size and found[rank] == @changed[i] }
+    and every i, rank in @ranks { rank < found.size and found[rank] == @inexact[i] }
 }
 
 // If the marks that reach a level are the first ones, their count is the rank of the next.
@@ -92,27 +92,27 @@ proof fn counts_add(whole: [Mark], a: [Mark], b: [Mark]) {
   claim every mark: Mark { whole.count_of(mark) == a.count_of(mark) + b.count_of(mark) }
 }
 
-// Nothing is lost by giving each unchanged occurrence its own allowance.
-proof fn unchanged_cancel(found: [Mark], allowed: [Mark], split: Split) {
-  require is_permutation(split.unchanged + split.changed, found)
-  require is_permutation(split.unchanged + split.spare, allowed)
-  require is_worst_first(split.changed), is_worst_first(split.spare)
-  require have_none_alike(split.changed, split.spare)
-  claim fits(found, allowed) == ranks_fit(split.changed, split.spare)
+// Nothing is lost by giving each exact match its own allowance.
+proof fn exact_matches_cancel(found: [Mark], allowed: [Mark], split: Split) {
+  require is_permutation(split.exact + split.inexact, found)
+  require is_permutation(split.exact + split.spare, allowed)
+  require is_worst_first(split.inexact), is_worst_first(split.spare)
+  require have_none_alike(split.inexact, split.spare)
+  claim fits(found, allowed) == ranks_fit(split.inexact, split.spare)
 
-  counts_add(found, split.unchanged, split.changed)
-  fits_by_rank(split.changed, split.spare)
+  counts_add(found, split.exact, split.inexact)
+  fits_by_rank(split.inexact, split.spare)
 }
 
-// What's true of the changed occurrences' partners is true once they're among the unchanged.
+// What's true of the inexact occurrences' partners is true once they're among the exact ones.
 proof fn merging_keeps_pairs(found: [Mark], split: Split, others: Pairing, partners: [Mark?]) {
-  require split.has_ranks_in(found), have_none_alike(split.changed, split.spare)
+  require split.has_ranks_in(found), have_none_alike(split.inexact, split.spare)
   require uses_each_once(others.partners, others.unused, split.spare)
   require partners.size == found.size, others.partners.size == split.ranks.size
   require every i, rank in split.ranks { partners[rank] == others.partners[i] }
   require every i in 0..found.size { split.ranks.has(i) or partners[i] == found[i] }
-  claim covers_all(partners, found) == covers_all(others.partners, split.changed)
-  claim keeps_unchanged(partners, others.unused, found)
+  claim covers_all(partners, found) == covers_all(others.partners, split.inexact)
+  claim keeps_exact_matches(partners, others.unused, found)
 }
 
 proof fn tightening_by_rank(kept: [Mark], found: [Mark], allowed: [Mark]) {
@@ -153,33 +153,33 @@ proof fn picks_by_rank(kept: [Mark], a: [Mark], b: [Mark], mark: Mark) {
   if kept.size > 0 { picks_by_rank(kept[1..], a[1..], b[1..], mark) }
 }
 
-proof fn tightening_keeps_unchanged(
+proof fn tightening_keeps_exact_matches(
   kept: [Mark],
   found: [Mark],
   allowed: [Mark],
-  unchanged: [Mark],
+  exact: [Mark],
   others: [Mark],
-  changed: [Mark],
+  inexact: [Mark],
   spare: [Mark],
 ) {
-  require is_permutation(unchanged + others, kept), is_permutation(unchanged + changed, found)
-  require is_permutation(unchanged + spare, allowed), is_tightened(others, changed, spare)
+  require is_permutation(exact + others, kept), is_permutation(exact + inexact, found)
+  require is_permutation(exact + spare, allowed), is_tightened(others, inexact, spare)
   claim is_tightened(kept, found, allowed)
 
-  counts_add(kept, unchanged, others)
-  counts_add(found, unchanged, changed)
-  counts_add(allowed, unchanged, spare)
+  counts_add(kept, exact, others)
+  counts_add(found, exact, inexact)
+  counts_add(allowed, exact, spare)
 }
 
 // If one had another partner, too few would be left to have the allowances of its mark.
-pub proof fn unchanged_keep_their_own(
+pub proof fn exact_matches_keep_their_own(
   partners: [Mark?],
   unused: [Mark],
   found: [Mark],
   allowed: [Mark],
 ) {
   require partners.size == found.size, is_permutation(found, allowed)
-  require uses_each_once(partners, unused, allowed), keeps_unchanged(partners, unused, found)
+  require uses_each_once(partners, unused, allowed), keeps_exact_matches(partners, unused, found)
   claim every i, mark in found { partners[i] == mark }
 }
 

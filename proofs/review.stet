@@ -149,7 +149,7 @@ proof fn pairing_explains(
   require pairing.uses_each_once(partners, unused, allowed), pairing.is_worst_first(unused)
   require partners.count(partner => partner is none) == max(found.size - allowed.size, 0)
   require unused.size == max(allowed.size - found.size, 0),
-    pairing.keeps_unchanged(partners, unused, found)
+    pairing.keeps_exact_matches(partners, unused, found)
   claim explains(findings, unused, allowed, lasting, today)
 
   prove Account { findings, partners }.is_true(unused, allowed, lasting, today)
@@ -233,6 +233,6 @@ proof fn explains_no_change(
     }
   } by {
     found = account.findings.map(each => each.violation.mark())
-    pairing.unchanged_keep_their_own(account.partners, fixed, found, allowed)
+    pairing.exact_matches_keep_their_own(account.partners, fixed, found, allowed)
   }
 }

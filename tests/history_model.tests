@@ -152,7 +152,7 @@ fn check_audit(before: [Allowance], found: [Violation], after: [Allowance]) {
   }
 }
 
-fn changed(model: [Allowance], changes: [Change]) -> List<Violation> {
+fn after_changes(model: [Allowance], changes: [Change]) -> List<Violation> {
   var violations = List<Violation>()
   for index, allowance in model {
     less = max(allowance.excess - 1, 0)
@@ -270,16 +270,17 @@ fn follow_history(steps: [Step]) {
         grant(edit model, violations_of(samples), term_of(last_day))
       }
       :tolerate_again(changes, last_day) => {
-        found = changed(model, changes)
+        found = after_changes(model, changes)
         baseline.tolerate(found, term_of(last_day))
         grant(edit model, found, term_of(last_day))
       }
       :rewrite(samples) => try_edit(edit baseline, edit model, violations_of(samples), date(days))
-      :keep(changes) => try_edit(edit baseline, edit model, changed(model, changes), date(days))
+      :keep(changes) =>
+        try_edit(edit baseline, edit model, after_changes(model, changes), date(days))
       :undo(back) =>
         try_edit(edit baseline, edit model, earlier[max(earlier.size - 2 - back, 0)], date(days))
       :audit(changes, samples) => {
-        found = changed(model, changes) + violations_of(samples)
+        found = after_changes(model, changes) + violations_of(samples)
         baseline = baseline.tightened(found)
         check_audit(model, found, baseline.allowances())
         tighten(edit model, found)
@@ -295,7 +296,7 @@ fn follow_history(steps: [Step]) {
     }
 
     expect baseline.allowances() == in_order(model) and baseline.count() == model.size
-    earlier.push(changed(model, []))
+    earlier.push(after_changes(model, []))
   }
 }
 
