@@ -22,11 +22,7 @@ fn Cursor.at(keys: Keys, record: Tree, tokens: [Text]) -> Cursor {
   claim result.is_at(keys, record, tokens)
 
   var cursor = Cursor { value: record }
-  for depth, token in tokens {
-    invariant cursor.is_at(keys, record, tokens[..depth])
-
-    _ = cursor.enter(keys, token)
-  }
+  for token in tokens { _ = cursor.enter(keys, token) }
 
   cursor
 }

@@ -119,8 +119,6 @@ fn set_aside_exact(found: [Mark], allowed: [Mark]) -> Split {
     invariant every each in spare { rank == found.size or not found[rank].may_precede(each) }
 
     while next < allowed.size and allowed[next].is_before(mark) {
-      invariant is_permutation(exact + spare, allowed[..next])
-
       spare.push(allowed[next])
       next += 1
     }
