@@ -8,8 +8,8 @@ part laws/keys, laws/located_values, laws/reordering
 import json { Tree }
 import time { Date }
 import ./keys {
-  KeyedList, PartValue, declaration, value_of, has_keyed_list, tokens_for_proof, location_at,
-  part_at, stays_refused, tokens_follow, trail_to,
+  KeyedList, PartValue, declaration, has_keyed_list, location_at, part_at, stays_refused,
+  tokens_follow, tokens_for_proof, trail_to, value_of,
 }
 import ./pairing
 import ./ratchet {
@@ -19,7 +19,7 @@ import ./sorting { is_reordering }
 import ./term
 import ./trees { child_at, value_at }
 
-// The days needn't be in order.
+// An edit, as the laws submit it. In a series of them, the days needn't be in order.
 pub data Edit { violations: List<Violation>, day: Date }
 
 fn submit(edit baseline: Baseline, change: Edit) -> Bool {

@@ -3,7 +3,7 @@
 part of sorting
 
 // Sorts items as a program would by hand, by their keys, so that its pins still match. Keys may be
-// equal or missing, so the whole item settles a tie. Saved baselines depend on this order.
+// equal or missing, so the whole item settles a tie.
 fn Layout.order_of(edit self, items: [Tree], parts: [KeyPart]) -> Order {
   ranks =
     List.filled_by(items.size, index => parts.map(part => @rank_part(items, index, part.tokens)))

@@ -9,6 +9,7 @@ pub spec fn Keys.pin_of(self, record: Tree, at: Str) -> Pin? {
   pin_at(self, record, try tokens_for_proof(at))
 }
 
+// The same, for a pointer's tokens.
 spec fn pin_at(keys: Keys, record: Tree, tokens: [Text]) -> Pin? {
   (value, trail) = (try value_at(record, tokens), trail_to(keys, record, tokens))
   if not has_keyed_list(keys, value, trail) { return pin_for_proof(value) }
@@ -19,6 +20,7 @@ spec fn pin_at(keys: Keys, record: Tree, tokens: [Text]) -> Pin? {
   found_pin_for_proof(try sorted_for_proof(keys, record, []), tokens)
 }
 
+// These only wrap code for the definitions above, as those in proofs/locator.stet do.
 fn pin_for_proof(value: Tree) -> Pin? { Pin.of(value) }
 fn is_sorted_alone_for_proof(value: Tree) -> Bool? { is_sorted_alone(value) }
 

@@ -75,10 +75,14 @@ test "a hand-made pin of a typed value can differ from a locator's pin of its JS
   record = `{"width":9,"note":null}`
   pin = reported("size", "", record).pin
   expect pin == Pin.of(json.parse(record).tree()) and pin != Pin.of(json.decode<Parcel>(record))
+
+  large = "9007199254740993"
+  expect reported("size", "", large).pin != Pin.of(json.decode<F64>(large))
 }
 
-test "a Set's pin depends on the order that it was filled in" {
+test "the pin of a Set, or of a Map with number keys, depends on the order that it was filled in" {
   expect Pin.of(Set.of([1, 2])) != Pin.of(Set.of([2, 1]))
+  expect Pin.of(Map.of([1, 2], n => (n, n))) != Pin.of(Map.of([2, 1], n => (n, n)))
 }
 
 test "texts that differ only in half a surrogate pair share a pin" {
