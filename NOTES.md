@@ -23,28 +23,23 @@ None.
 
 ## Other rules
 - A refused edit doesn't shrink the baseline, even if it also fixes something, since the record still has that violation.
-- An expired violation blocks every edit that doesn't remove it, even one that improves it or doesn't touch it.
-- Occurrences of one rule at one location are counted, and compared by excess. So an edit that fixes one and adds another is accepted if that's less bad, or as bad where the allowance is unpinned.
-- An edit that changes an item's key makes it a new item. So a line that's given its missing optional key has to be rid of its other violations in the same edit.
-- The allowances for one rule at one location share a term. A saved baseline that gives them different terms, or leaves a term out, is refused.
-- A violation that's worse or changed, and also past its last day, is reported as expired.
+- An expired violation blocks every edit that doesn't remove it, even one that improves it or doesn't touch it. It's reported as expired even if it's also worse or changed.
 - An expired allowance stays until its violation is fixed, so it works again if it's rescheduled, or if a review is given an earlier date.
-- Among occurrences at one location, an unchanged one is inherited, and as many others as possible are covered. It's unchanged if it has an allowance's excess and pin, or neither has a pin.
+- Among occurrences at one rule and location, as many as possible are covered. Just those beyond the number of allowances are new, and just the allowances beyond the number of occurrences are fixed.
 - Of two occurrences that are equal, the earlier one is inherited first, and the later one is the new one. Two that differ only in value take turns in the order of their pins, so the order that they're reported in changes nothing.
+- Findings are in the order of their violations. `allowances()` and `fixed` go by rule, then by location, then with the largest excess first, then the unpinned, and then by the text of their pins.
+- At each rule and location, an audit leaves a violation that has just an allowance's excess and pin with that allowance. It keeps one of the other allowances for each other violation, in the order that they're listed. Those meet the violations from the worst down, and one that covers its violation takes on that excess and pin.
+- The allowances for one rule at one location share a term. A saved baseline is refused if it gives them different terms, leaves a term out, or has a pin that's null. The order of its list doesn't matter.
 - In Stet's binary format, an unpinned allowance is written with a pin of none, so a build from before there were pins can't read a new baseline.
-- A saved pin that's null is refused, so that a pin that's lost isn't read as no pin.
-- Before a locator pins a value, it sorts each keyed list in it by its key's parts, in turn. Numbers come first, by their nearest floats and then their JSON. Texts follow, by their bytes, and then any other values, by their JSON, including numbers too large for a float. A missing part counts as null for this, and items with equal keys go by their own JSON.
-- A hand-made pin of a value that holds a keyed list only matches a locator's if the list was sorted that way, since rule 5 comes first. Otherwise the value is reported as changed until it's tolerated again.
-- A pointer to a value that holds an item whose key can't be read isn't refused, and that item is pinned with the rest.
-- An optional part of a key that's missing has no value, though it counts as null in the location.
-- Keys are compared as JSON values: 1 is 1.0, but isn't "1". Text is compared exactly, with no folding of case or accents.
-- The order of an unkeyed list in a key matters, and that of an object's members doesn't. With no parts, all of a list's items share a location.
-- A part is missing if its pointer leads to nothing, as /product/id does where the product is null, and /members/0 does where there's no such list.
-- If a pointer's way has several parts that can't be read, the error names the first one of the outermost item.
-- `Keys.add` refuses an optional part that isn't one of the key's parts.
-- Marking a part of a key as optional changes no location.
+- An edit that changes an item's key makes it a new item. So a line that's given its missing optional key has to be rid of its other violations in the same edit.
+- Keys are compared as JSON values, as pins are. Text is compared exactly, with no folding of case or accents. With no parts, all of a list's items share a location.
 - `Location.item` takes a tuple, a list or a set as a key's parts, in its order. So `["a"]` is the same key as `"a"`, and a set has to be sorted first.
 - A key of more than 256 bytes, counting its brackets and quotes, is written as its SHA-256 hash. So is the start of a location of more than 1,024 bytes, and one that was saved in full is shortened as it's read.
 - If several declarations match a list, the first applies. An item of a keyed list is only matched by `*`, and never by its index.
+- A part is missing if its pointer leads to nothing, as /product/id does where the product is null, and /members/0 does where there's no such list.
+- Marking a part of a key as optional changes no location, and `Keys.add` refuses an optional part that isn't one of the key's parts.
+- If a pointer's way has several parts that can't be read, the error names the first one of the outermost item.
 - A pointer may lead to something absent, such as a required field, but one to an absent item of a keyed list is refused. If the list itself is absent, the index is taken for a member's name.
 - A pointer that writes a list's index with a leading zero, as in /lines/01, is refused, as RFC 6901 says.
+- A pointer to a value that holds an item whose key can't be read isn't refused, and that item is pinned with the rest.
+- Before a locator pins a value, it sorts each keyed list in it by its key's parts, in turn. Numbers come first, by their nearest floats and then their JSON. Texts follow, by their bytes, and then any other values, by their JSON, including numbers too large for a float. A missing part counts as null for this, and items with equal keys go by their own JSON.
