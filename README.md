@@ -6,7 +6,7 @@ Start with [Judging an edit](#judging-an-edit), and read the [Limits](#limits) b
 
 ## Judging an edit
 
-Add the package with `stet add PATH/TO/ratchet local/ratchet`. Then save this as main.stet, and run it with `stet run main.stet`:
+Add the package to your project with `stet add PATH/TO/ratchet local/ratchet`. To try it in a new folder, run `stet new . tool empty` first. Then save this as src/main.stet, and run it with `stet run src/main.stet`:
 
 ```stet
 import json
